@@ -1,0 +1,57 @@
+// Decides whose turn it is. Each tenant in a conversation has a turn of their own, since several
+// may reply to one notice, and answering one of them doesn't answer the rest.
+import ./message { Message }
+
+pub type Turn = office(first_unanswered: Message) | tenant | finished
+
+fn is_from(message: Message, tenant: Str) -> Bool {
+  message.author is :tenant and message.address == tenant
+}
+
+fn answers(reply: Message, request: Message, now: Moment) -> Bool {
+  reply.author is :office and reply.recipients.has(request.address) and reply.follows(request, now)
+}
+
+fn finishes(filed: Message, request: Message, now: Moment) -> Bool {
+  filed.is_filed and is_from(filed, request.address) and filed.follows(request, now)
+}
+
+fn is_finished(mail: [Message], request: Message, now: Moment) -> Bool {
+  request.is_filed or mail.any(other => finishes(other, request, now))
+}
+
+fn is_waiting(mail: [Message], request: Message, tenant: Str, now: Moment) -> Bool {
+  is_from(request, tenant)
+    and not is_finished(mail, request, now)
+    and not mail.any(other => answers(other, request, now))
+}
+
+// Returns the message that started the tenant's wait, or none if they aren't waiting.
+pub fn first_unanswered(mail: [Message], tenant: Str, now: Moment) -> Message? {
+  claim (result is not none) == any request in mail { is_waiting(mail, request, tenant, now) }
+  claim if result is some(first) { mail.has(first) and is_waiting(mail, first, tenant, now) }
+  claim if result is some(first) {
+    every request in mail {
+      if is_waiting(mail, request, tenant, now) { first.age_order() <= request.age_order() }
+    }
+  }
+
+  mail
+    .filter(request => is_waiting(mail, request, tenant, now))
+    .min_by(request => request.age_order())
+}
+
+// Returns the tenant's messages that haven't been finished, whether or not they've been answered.
+pub fn unfinished(mail: [Message], tenant: Str, now: Moment) -> List<Message> {
+  mail.filter(request => is_from(request, tenant) and not is_finished(mail, request, now))
+}
+
+pub fn whose_turn(mail: [Message], tenant: Str, now: Moment) -> Turn {
+  claim match result {
+    :office(first) => first_unanswered(mail, tenant, now) == first
+    :tenant | :finished => first_unanswered(mail, tenant, now) is none
+  }
+
+  if first_unanswered(mail, tenant, now) is some(first) { return :office(first) }
+  if unfinished(mail, tenant, now).is_empty() { :finished } else { :tenant }
+}
