@@ -1,0 +1,52 @@
+// What must never happen to a tenant, stated without the helpers that decide whose turn it is.
+import ./message { Message }
+import ./turns { first_unanswered }
+
+// Either nobody is waiting in both cases, or both waits began at the same time.
+spec fn is_same_wait(before: Message?, after: Message?) -> Bool {
+  match (before, after) {
+    (some(a), some(b)) => a.age_order() == b.age_order()
+    (none, none) => true
+    else => false
+  }
+}
+
+// How often a message is stored, and in what order, makes no difference.
+pub proof fn copies_change_nothing(a: [Message], b: [Message], tenant: Str, now: Moment) {
+  require every message in a { b.has(message) }
+  require every message in b { a.has(message) }
+
+  claim is_same_wait(first_unanswered(a, tenant, now), first_unanswered(b, tenant, now))
+}
+
+pub proof fn reminder_keeps_the_wait(mail: [Message], reminder: Message, tenant: Str, now: Moment) {
+  require mail.size < Size.max_items()
+  require reminder.author is :tenant and not reminder.is_filed
+
+  claim if first_unanswered(mail, tenant, now) is some(before) {
+    first_unanswered(mail + [reminder], tenant, now) is some(after)
+      and after.age_order() <= before.age_order()
+  }
+}
+
+// This covers automatic replies, and the office's mail to anyone else.
+pub proof fn only_an_answer_counts(mail: [Message], reply: Message, tenant: Text, now: Moment) {
+  require mail.size < Size.max_items()
+  require reply.author is :other or (reply.author is :office and not reply.recipients.has(tenant))
+
+  claim is_same_wait(
+    first_unanswered(mail, tenant, now),
+    first_unanswered(mail + [reply], tenant, now),
+  )
+}
+
+// Whatever has been answered or filed, a tenant who writes again is waiting.
+pub proof fn new_message_reopens(mail: [Message], latest: Message, now: Moment) {
+  require mail.size < Size.max_items()
+  require latest.author is :tenant and not latest.is_filed
+  require every earlier in mail {
+    earlier.age_order() <= latest.age_order() and not earlier.parents.has(latest.id)
+  }
+
+  claim first_unanswered(mail + [latest], latest.address, now) is not none
+}
