@@ -1,0 +1,69 @@
+// When the office is open, by the clock on its wall.
+import time { Date, TimeOfDay }
+import zone { LocalTime, Zone }
+import ./spans { Spans }
+
+const minutes_per_day = 24 * 60
+
+type Minute = Int where 0 <= it <= minutes_per_day
+
+// A stretch of one day, in minutes after midnight.
+pub data Shift { opens: Minute, closes: Minute } where opens < closes
+
+// Reads a text such as 09:00-17:30.
+pub fn Shift.parse(text: Str) -> Shift? {
+  (first, second) = text.cut('-')
+  (opens, closes) = (try parse_minute(first), try parse_minute(try second))
+  if opens < closes { Shift { opens, closes } } else { none }
+}
+
+fn parse_minute(text: Str) -> Minute? {
+  if text == "24:00" { return minutes_per_day }
+  if text.size != "HH:MM".size { return none }
+  parsed = try TimeOfDay.parse(text)
+  parsed.hour * 60 + parsed.minute
+}
+
+// The shifts of each day, from Monday.
+pub type Week = List<List<Shift>> where it.size == 7 and it.any(shifts => not shifts.is_empty())
+
+pub data OfficeHours { zone: Zone, week: Week, holidays: Set<Date> }
+
+fn OfficeHours.seconds_at(self, date: Date, minute: Minute) -> Int {
+  midnight = LocalTime { date, time: TimeOfDay.from_ms_since_midnight(0) }
+  wall = midnight.plus(1m * minute) else panic("the calendar has run out")
+  moment = match @zone.to_moment(wall) {
+    :unique(first) | :ambiguous(first, _) => first
+    :skipped(before, _) => @zone.next_change(before) else panic("only a change skips a time")
+  }
+
+  moment.seconds()
+}
+
+// The office's opening times over some period, worked out once for all the requests in a list.
+pub type Timetable { open: Spans }
+
+// Returns a timetable that starts by `first`, and goes on for `spare` office time after `last`.
+pub fn OfficeHours.timetable(self, first: Moment, last: Moment, spare: Duration) -> Timetable {
+  var open = Spans.new(), date = @zone.to_local(first).date
+  while open.open_seconds(last.seconds(), Int.max_value()) < spare.seconds() {
+    if not @holidays.has(date) {
+      for shift in @week[date.weekday() - 1].sorted_by(each => each.opens) {
+        open.add(@seconds_at(date, shift.opens), @seconds_at(date, shift.closes))
+      }
+    }
+
+    date = date.plus_days(1) else panic("the calendar has run out")
+  }
+
+  Timetable { open }
+}
+
+pub fn Timetable.waited(self, since: Moment, now: Moment) -> Duration {
+  Duration.from_seconds(@open.open_seconds(since.seconds(), now.seconds()))
+}
+
+pub fn Timetable.deadline(self, since: Moment, allowed: Duration) -> Moment {
+  due = @open.deadline(since.seconds(), allowed.seconds()) else panic("the timetable is too short")
+  Moment.from_seconds(due)
+}
