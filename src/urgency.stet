@@ -1,0 +1,63 @@
+// Finds the configured urgent words, and says how long the office has to answer.
+import text_search
+import unicode
+
+pub type Urgency { pub readonly usual: Duration, words: List<UrgentWord> = [] }
+
+type UrgentWord { text: Text, pattern: Text, allowed: Duration }
+
+// `word` is the urgent word that set the time, if one did.
+pub data Allowance { time: Duration, word: Text? = none }
+
+pub data NotAWord {}
+
+pub fn Urgency.new(usual: Duration) -> Urgency { Urgency { usual } }
+
+// Adds a word or a phrase. One that ends in * matches any ending.
+pub fn Urgency.add(edit self, text: Str, allowed: Duration) {
+  whole = spaced_words(text)
+  if whole.is_blank() { fail NotAWord {} }
+  pattern: Text = if text.ends_with("*") { whole.trim_end() } else { whole }
+  @words.push(UrgentWord { text, pattern, allowed })
+}
+
+// Returns the text's words without case or accents, with one space on each side of each. A search
+// for " gas " then finds "Gas!", but not "gasket".
+fn spaced_words(text: Str) -> Text {
+  var spaced = " "
+  for c in text_search.fold(text).chars {
+    if unicode.is_letter(c) or unicode.is_digit(c) {
+      spaced.push_char(c)
+    } else if not spaced.ends_with(" ") {
+      spaced.push(' ')
+    }
+  }
+
+  if not spaced.ends_with(" ") { spaced.push(' ') }
+  spaced
+}
+
+pub fn Urgency.words_in(self, text: Str) -> List<Text> {
+  spaced = spaced_words(text)
+  @words.filter(word => spaced.contains(word.pattern)).map(word => word.text)
+}
+
+pub fn Urgency.allowance(self, found: [Text]) -> Allowance {
+  // An urgent word never makes a request due later, and the shortest time wins.
+  claim result.time <= @usual
+  claim every word in @words {
+    if found.has(word.text) { result.time <= word.allowed }
+  }
+
+  claim result.time == @usual
+    or any word in @words { found.has(word.text) and result.time == word.allowed }
+
+  var shortest = Allowance { time: @usual }
+  for word in @words {
+    if word.allowed < shortest.time and found.has(word.text) {
+      shortest = Allowance { time: word.allowed, word: word.text }
+    }
+  }
+
+  shortest
+}
