@@ -1,0 +1,20 @@
+fn own_words(message: Str) -> Text {
+  (parsed, _) = mime.parse(message, mime.Limits {})
+  without_quotes(text_of(parsed))
+}
+
+test "the body is decoded, and quoted lines are left out" {
+  expect own_words("Content-Transfer-Encoding: base64\n\nR2FzIQ==\n") == "Gas!\n"
+  expect own_words("Subject: x\n\n> Which flat?\n4B\n> Since when?\nMonday\n") == "4B\nMonday\n"
+}
+
+test "an Outlook quote runs to the end, but a From line alone doesn't start one" {
+  expect own_words("Subject: x\n\nYes\n\nFrom: Office\nSent: Monday\n\nGas? Call us\n") == "Yes\n"
+  expect own_words("Subject: x\n\nFrom: flat 4\nGas!\n") == "From: flat 4\nGas!\n"
+}
+
+test "HTML loses its tags, styles and quotes" {
+  page =
+    "<style>.gas</style><p>no&#32;<b>h</b>eat<br>here<blockquote><p>a\n<i>leak</i></blockquote>Ann"
+  expect own_words("Content-Type: text/html\n\n{page}") == "no heat\nhere\nAnn\n"
+}
