@@ -1,0 +1,52 @@
+fn who(fields: [Str], is_reply: Bool = false) -> Text {
+  people = People { office: ["@oak.example"], not_tenants: ["joe@pipes.example"] }
+  sender = people.sender(Headers.parse("{fields.join("\n")}\n\n"), is_reply) else return "nobody"
+  "{sender.author.name} {sender.mailbox.address}"
+}
+
+const from_ann = "From: Ann <Ann@Home.example>"
+const from_office = "From: pat@oak.example"
+
+test "the sender's address says which side a message is from" {
+  expect who([from_ann]) == "tenant ann@home.example"
+  expect who([from_office, "Auto-Submitted: No"], is_reply: true) == "office pat@oak.example"
+  expect who(["From: pat@red-oak.example"]) == "tenant pat@red-oak.example"
+  expect who(["From: joe@pipes.example"]) == "other joe@pipes.example"
+  expect who(["Subject: hello"]) == "nobody"
+}
+
+test "an automatic reply is from neither side" {
+  mark = each(
+    "Auto-Submitted: Auto-Replied (vacation)",
+    "Auto-Submitted: auto-generated",
+    "Precedence: auto_reply",
+    "Precedence: bulk",
+    "Return-Path: <>",
+    "X-Autoreply: yes",
+    "X-Autorespond: Tap",
+    "X-Failed-Recipients: ann@home.example",
+    "Content-Type: multipart/report; report-type=disposition-notification",
+    "Subject: Automatic reply: Tap",
+  )
+  expect who([each(from_ann, from_office), mark], is_reply: true).starts_with("other")
+}
+
+test "the office's automatic mail is never an answer" {
+  expect who([from_office, "Auto-Submitted: auto-generated"]) == "other pat@oak.example"
+}
+
+test "a tenant's mail isn't mistaken for an automatic reply" {
+  field = each(
+    "Subject: Re: Automatic reply: Tap",
+    "Subject: Out of office hours emergency",
+    "Precedence: list\nList-Id: <repairs.oak.example>\nReply-To: repairs@oak.example",
+  )
+  expect who([from_ann, field], is_reply: true) == "tenant ann@home.example"
+}
+
+test "a web form's request belongs to the tenant in Reply-To" {
+  form = "To: repairs@oak.example\nReply-To: ann@home.example\nAuto-Submitted: auto-generated"
+  expect who([each(from_office, "From: form@portal.example"), form]) == "tenant ann@home.example"
+  expect who([from_office, "To: ann@home.example\nReply-To: pat@phone.example"])
+    == "office pat@oak.example"
+}
