@@ -1,0 +1,87 @@
+// Turns the bytes of a mail file into a Message.
+import codec
+import sha256
+import zone { Zone }
+import extra/mime { Headers }
+import ./authors { People }
+import ./body
+import ./message { Message }
+import ./urgency { Urgency }
+
+// A date before 1981 comes from a clock that was never set.
+const earliest_date = Moment.from_seconds(347_155_200)
+
+// Returns none unless the bytes start with a whole header that has a sender. Half of a header won't
+// do, since the other half may say that this is an automatic reply.
+pub fn read_message(bytes: [u8], people: People, urgent: Urgency, local: Zone) -> Message? {
+  if not bytes.contains("\n\n") and not bytes.contains("\n\r\n") { return none }
+
+  // A tenant with a faulty mail program is still waiting, so this uses whatever can be read.
+  (parsed, _) = mime.parse(bytes, mime.Limits {})
+  headers = parsed.headers
+  id = message_id(parsed)
+  var parents = ["references", "in-reply-to"].flat_map(
+    field => mime.parse_message_ids(headers.get(field) else [])
+  )
+  parents.retain(parent => parent != id and not parent.is_empty())
+  parents.dedup()
+  is_reply = not parents.is_empty()
+
+  sender = try people.sender(headers, is_reply)
+  subject = headers.get_text("subject") else ""
+  var urgent_words = List<Text>()
+  if sender.author is :tenant {
+    text = body.text_of(parsed)
+    own_text = if is_reply { body.without_quotes(text) } else { text }
+    urgent_words = urgent.words_in("{subject}\n{own_text}")
+  }
+
+  Message {
+    id,
+    parents,
+    author: sender.author,
+    address: sender.mailbox.address,
+    name: sender.mailbox.name,
+    recipients: authors.recipients(headers),
+    subject,
+    at: arrival(headers, local),
+    urgent_words,
+  }
+}
+
+// A message with no ID gets one from the parts that all of its copies share.
+fn message_id(message: mime.Part) -> Text {
+  value = message.headers.get_text("message-id") else ""
+  ids = mime.parse_message_ids(value)
+  given = ids.first() else value
+  if not given.is_empty() and given != "<>" { return given }
+
+  var hash = sha256.Sha256.new()
+  for field in ["from", "date", "subject"] {
+    hash.add("{message.headers.get_text(field) else ""}\n")
+  }
+
+  hash.add(message.body.replace("\r\n", "\n"))
+  codec.hex(hash.digest())
+}
+
+// The latest Received line is from the office's own server, which has a better clock than the
+// sender's. But a line from fetchmail or getmail only says when the mail was downloaded.
+fn arrival(headers: Headers, local: Zone) -> Moment? {
+  for line in headers.get_all("received") {
+    (route, stamp) = line.cut_last(';')
+    if route.contains("(fetchmail") or route.contains("getmail") { continue }
+    if parse_date(stamp else continue, local) is some(at) { return at }
+  }
+
+  parse_date(try headers.get("date"), local)
+}
+
+fn parse_date(value: [u8], local: Zone) -> Moment? {
+  parsed = try zone.parse_email_date(value.utf8_lossy())
+  at = match parsed.moment_in(local) {
+    :unique(first) | :ambiguous(first, _) | :skipped(first, _) => first
+  }
+
+  if at >= earliest_date { at } else { none }
+}

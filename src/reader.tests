@@ -1,0 +1,80 @@
+import ./samples { hour }
+
+fn parse(bytes: [u8]) -> Message? {
+  var urgent = Urgency.new(16h)
+  urgent.add("gas", 1h)
+  read_message(bytes, People { office: ["@oak.example"] }, urgent, Zone.new_utc())
+}
+
+fn from_ann(fields: Str, text: Str = "Hello") -> Message {
+  parse("From: ann@home.example\n{fields}\n\n{text}\n") else panic("it's a message")
+}
+
+const sample = """
+  Received: from home.example by oak.example;
+    Mon, 4 Jan 2027 10:00:00 +0100 (CET)
+  Date: Sun, 3 Jan 2027 08:00:00 +0000
+  From: =?utf-8?Q?Zo=C3=AB?= <zoe@home.example>
+  To: Repairs@oak.example
+  Cc: bob@home.example
+  Subject: Re: Cooker
+  Message-ID: <3@home>
+  In-Reply-To: <2@oak>
+  References: <1@home>
+    <2@oak>
+
+  I can smell gas.
+  """
+
+test "reads a whole message, with either line ending" {
+  expect parse(sample.replace("\n", each("\n", "\r\n"))) == Message {
+    id: "3@home",
+    parents: ["1@home", "2@oak"],
+    author: :tenant,
+    address: "zoe@home.example",
+    name: "Zoë",
+    recipients: ["repairs@oak.example", "bob@home.example"],
+    subject: "Re: Cooker",
+    at: hour(9),
+    urgent_words: ["gas"],
+  }
+}
+
+test "the Date counts if no server has stamped the message" {
+  date = "Date: 4 Jan 2027 08:00"
+  expect from_ann(date).at == hour(8)
+  expect from_ann("Received: by pc with POP3 (fetchmail-6.4); 6 Jan 2027 08:00\n{date}").at
+    == hour(8)
+  expect from_ann(each("Subject: x", "Date: soon", "Date: 1 Jan 1970 00:00 +0000")).at is none
+}
+
+test "a message with no ID is known by its contents" {
+  id = from_ann("Subject: Tap").id
+  expect from_ann("Subject: Tap\n{each("Status: RO", "Message-ID: <>")}").id == id
+  expect from_ann("Subject: Tap", "Hello again").id != id
+  expect from_ann("Message-ID: bare@home").id == "bare@home"
+}
+
+test "an urgent word counts in the subject, but not in what a reply quotes" {
+  expect from_ann("Subject: Gas").urgent_words == ["gas"]
+  expect from_ann("Subject: Fwd", "> gas").urgent_words == ["gas"]
+  expect from_ann("In-Reply-To: <1@oak>", "> gas").urgent_words.is_empty()
+}
+
+test "a header that's still being written isn't a message yet" {
+  expect parse(
+    each(
+      "",
+      "From: pat@oak.example",
+      "From: pat@oak.example\nTo: ann@home.example\n",
+      "From: pat@oak.example\nAuto-Sub",
+    )
+  ) is none
+}
+
+test "damage to one byte doesn't cause a panic" (position: u16, new_byte: u8?) {
+  var input = copy sample.bytes
+  index = Int(position) % input.size
+  if new_byte is some(byte) { input[index] = byte } else { input.truncate(index) }
+  _ = parse(input)
+}
