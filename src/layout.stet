@@ -1,0 +1,53 @@
+// Says which paths below the top of the mail store hold mail. It suits Maildir, where messages are
+// in a folder's new/ and cur/, and plain folders of files.
+
+pub type Role = inbox | sent | finished
+
+// `roles` has each watched folder's path, which is "" for the top itself. `ignored` has the names
+// of the subfolders to leave out.
+pub data Layout { roles: Map<Text, Role>, ignored: List<Text> }
+
+// Returns a path's folder and its last name.
+fn split_path(path: Str) -> (Str, Str) {
+  (before, after) = path.cut_last('/')
+  if after is some(name) { (before, name) } else { ("", path) }
+}
+
+pub fn is_in_maildir(file: Str) -> Bool { split_path(split_path(file).0).1 is "new" | "cur" }
+
+pub fn has_draft_flag(file: Str) -> Bool {
+  split_path(file).1.cut_text(":2,").1 is some(flags) and flags.has('D')
+}
+
+// A subfolder takes the role of the nearest watched folder above it. The top's subfolders don't,
+// since they're the account's other folders.
+fn Layout.role_of_folder(self, folder: Str) -> Role? {
+  if @roles.get(folder) is some(role) { return role }
+  (parent, name) = split_path(folder)
+  if name is "new" | "cur" { return @role_of_folder(parent) }
+
+  // Maildir++ spells the subfolder Finished/2026 as .Finished.2026.
+  if name.starts_with(".") {
+    (_, some(last)) = name[1..].cut_last('.') else return none
+    return @role_of_subfolder(folder[..folder.size - last.size - 1], last)
+  }
+
+  @role_of_subfolder(parent, name)
+}
+
+fn Layout.role_of_subfolder(self, parent: Str, name: Str) -> Role? {
+  is_ignored = name == "tmp" or @ignored.any(each => each.equals_no_case_ascii(name))
+  if parent.is_empty() or is_ignored { none } else { @role_of_folder(parent) }
+}
+
+pub fn Layout.role_of_file(self, file: Str) -> Role? {
+  (folder, name) = split_path(file)
+  is_index = name.starts_with(".") or name.starts_with("dovecot")
+  if is_index { none } else { @role_of_folder(folder) }
+}
+
+// Whether this path may be a message, or a folder that may have one somewhere below it.
+pub fn Layout.includes(self, path: Str, is_folder: Bool) -> Bool {
+  if not is_folder { return @role_of_file(path) is not none }
+  @role_of_folder(path) is not none or @roles.any((folder, _) => folder.starts_with("{path}/"))
+}
