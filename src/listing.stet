@@ -45,11 +45,14 @@ fn request_row(request: Request, now: Moment, local: Zone) -> List<Text> {
   ]
 }
 
-pub fn render(board: Board, local: Zone, shows_answered: Bool) -> Text {
+fn warning_row(warning: Str) -> List<Text> { ["warning: {warning}"] }
+
+pub fn render(board: Board, local: Zone, shows_answered: Bool, warnings: [Text]) -> Text {
   now = board.now
   late_count = board.requests.count(request => is_overdue(request, now))
   var text = "{local.format("%a %d %b %Y %H:%M %Z", now)}: {board.requests.size} waiting "
   text.add("({late_count} late), {board.answered.size} answered, {board.finished_count} finished\n")
+  text.add(unicode.format_table(warnings.map(warning => warning_row(warning)), []))
 
   if not board.requests.is_empty() {
     var rows: List<List<Text>> = [["DUE", "", "WAITED", "URGENT", "TENANT", "SUBJECT"]]

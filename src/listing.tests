@@ -19,8 +19,9 @@ test "shows each kind of row" {
     finished_count: 7,
   }
 
-  expect render(board, Zone.new_utc(), shows_answered: true) == """
+  expect render(board, Zone.new_utc(), shows_answered: true, warnings: ["a\nb"]) == """
     Mon 04 Jan 2027 12:00 UTC: 3 waiting (1 late), 1 answered, 7 finished
+    warning: a\u{fffd}b
 
     DUE                          WAITED  URGENT  TENANT  SUBJECT
     no valid date                     ?          ann     (no subject)
