@@ -1,19 +1,21 @@
 // What's known about the files in the watched folders. Nothing here is saved, since the mail itself
 // says all that the list needs.
 import io
+import tasks
 import ./config { Config }
 import ./layout { Role }
 import ./message { Message }
 import ./reader
 
-// `message` is none if the file isn't mail.
-type MailFile { role: Role, stat: io.Stat, message: Message? }
+type MailFile { role: Role, stat: io.Stat, is_gone: Bool = false }
 
 // Paths are relative to `top`.
 pub type Mailbox {
   top: Path,
-  config: Config,
+  pub readonly config: Config,
   files: Map<Text, MailFile> = Map(),
+  // A rename or a hard link keeps a file's Stat, so it isn't read again. None isn't mail.
+  contents: Map<io.Stat, Message?> = Map(),
   unreadable: Map<Text, io.Error> = Map(),
   missing_folders: Set<Text> = Set(),
 }
@@ -23,13 +25,35 @@ pub fn Mailbox.new(top: Path, config: Config) -> Mailbox { Mailbox { top, config
 // Looks at every watched folder.
 pub fn Mailbox.scan(edit self) {
   folder = io.Folder.open_to_read(@top)
+  for _, edit file in @files { file.is_gone = true }
+  @unreadable.clear()
   @missing_folders = Set.of(@config.layout.roles.keys().filter(path => path != ""))
   for name in folder.list_names() { @visit(folder, name) }
 }
 
+// Looks again at just these files.
+pub fn Mailbox.update(edit self, paths: Set<Text>) {
+  folder = io.Folder.open_to_read(@top)
+  for path in paths {
+    if edit @files.get(path) is some(file) { file.is_gone = true }
+    @unreadable.swap_remove(path)
+    @visit(folder, path)
+  }
+}
+
+// A file that's gone may be on its way to a name that hasn't been seen yet, so it counts as one
+// more copy until this is called. Call it when the folders have been quiet.
+pub fn Mailbox.forget_gone(edit self) {
+  @files.retain((_, file) => not file.is_gone)
+  in_use = Set.of(@files.map((_, file) => file.stat))
+  @contents.retain((stat, _) => in_use.has(stat))
+}
+
 // A name that can't be read mustn't hide the others in its folder, as it would in `io.walk`.
 fn Mailbox.visit(edit self, folder: io.Folder, path: Str) {
+  if not tasks.yield_now() { fail folder.error(path, :canceled) }
   @load(folder, path) catch e {
+    if e.reason is :canceled { fail e }
     if e.reason is not :missing { @unreadable[path] = e }
   }
 }
@@ -44,19 +68,26 @@ fn Mailbox.load(edit self, folder: io.Folder, path: Str) {
   }
 
   role = @config.layout.role_of_file(path) else return
-  bytes = folder.read(path)
-  message = reader.read_message(bytes, @config.people, @config.urgency, @config.hours.zone)
-  @files[path] = MailFile { role, stat, message }
+  known = if @contents.has(stat) { stat } else { @read_contents(folder.open(path)) }
+  @files[path] = MailFile { role, stat: known }
 }
 
-fn MailFile.as_copy(self, path: Str) -> Message? {
-  message = try @message
+// Returns the open file's own Stat, since its name may have just passed to it from another file.
+fn Mailbox.read_contents(edit self, file: io.File) -> io.Stat {
+  stat = file.stat()
+  bytes = file.read_all()
+  @contents[stat] = reader.read_message(bytes, @config.people, @config.urgency, @config.hours.zone)
+  stat
+}
+
+fn Mailbox.copy_at(self, path: Str, file: MailFile) -> Message? {
+  message = try @contents[file.stat]
   if message.author is :office and layout.has_draft_flag(path) { return none }
-  Message { ..message, is_filed: @role is :finished }
+  Message { ..message, is_filed: file.role is :finished }
 }
 
 pub fn Mailbox.copies(self) -> List<Message> {
-  @files.filter_map((path, file) => file.as_copy(path))
+  @files.filter_map((path, file) => @copy_at(path, file))
 }
 
 // Returns whatever may have made the list wrong.
@@ -65,7 +96,7 @@ pub fn Mailbox.warnings(self) -> List<Text> {
   for path in @missing_folders { warnings.add("there's no folder {path}") }
   for _, e in @unreadable { warnings.add(e.unquoted()) }
   for path, file in @files {
-    match file.message {
+    match @contents[file.stat] {
       some(message) => if file.role is :sent and message.author is :tenant {
         warnings.add("there's sent mail from {message.address}, which isn't an office address")
       }

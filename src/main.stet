@@ -6,7 +6,7 @@ import zone { Zone }
 import ./board { Board }
 import ./config { Config }
 import ./listing
-import ./mailbox { Mailbox }
+import ./watcher { Watcher }
 
 // Lists the tenants who are still waiting for an answer, by their deadlines.
 type Command =
@@ -28,17 +28,17 @@ fn find_zone(name: Text?) -> Zone? {
 
 fn read_config(file: cli.File) -> Config { config.parse(io.read(file.path()), find_zone) }
 
-fn current_list(mail: Mailbox, office: Config, shows_answered: Bool) -> Text {
-  ranked = Board.of(mail.copies(), office.hours, office.urgency, Clock.now())
-  listing.render(ranked, office.hours.zone, shows_answered, mail.warnings())
+fn current_list(watcher: Watcher, shows_answered: Bool) -> Text {
+  office = watcher.mail.config
+  ranked = Board.of(watcher.mail.copies(), office.hours, office.urgency, Clock.now())
+  listing.render(ranked, office.hours.zone, shows_answered, watcher.warnings())
 }
 
+// Even one look needs a watch, or it could miss a message that's renamed meanwhile.
 fn list(top: Path, options: ListOptions) -> u8 {
-  office = read_config(options.config)
-  var mail = Mailbox.new(top, office)
-  mail.scan()
-  io.write_stdout(current_list(mail, office, options.all))
-  if mail.warnings().is_empty() { 0 } else { 1 }
+  watcher = Watcher.start(top, read_config(options.config))
+  io.write_stdout(current_list(watcher, options.all))
+  if watcher.warnings().is_empty() { 0 } else { 1 }
 }
 
 fn run(command: Command) -> u8 {

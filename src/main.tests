@@ -1,6 +1,7 @@
 // These tests run the real main on a simulated machine.
+import io
 import server/scenarios {
-  CommandResult, checkpoint, main_host, move_clock, run_command, write_file,
+  CommandResult, checkpoint, main_host, move_clock, run_command, start_command, wait, write_file,
 }
 import ./samples { hour }
 
@@ -110,5 +111,35 @@ test "a missing mail folder or a bad config is an error" with scenarios {
     write_file("office.json", office_json.replace("UTC", "Mars"))
     expect run_list()
       == CommandResult { exit_code: 2, stderr: "waiting: in the config: unknown time zone Mars\n" }
+  })
+}
+
+fn move_mail(from: Str, to: Str) {
+  main_host().run_function(() => {
+    io.Folder.open_to_edit("mail").rename(from, to, durable: false) catch e { panic("{e}") }
+  })
+}
+
+test "a message that's moved into the inbox during the listing isn't missed" with scenarios {
+  with_office(() => {
+    write_file("mail/Sent/cur/1", from_ann("tap", "08:00"))
+    process = start_command("list mail --config office.json")
+    wait(1ms * each(0, 1, 5, 50))
+    move_mail("Sent/cur/1", "Inbox/cur/1:2,S")
+    expect process.wait_for_exit(1m) == 0 and rows(process.stdout()) == [tap_row]
+  })
+}
+
+test "folders that never go quiet are listed with a warning" with scenarios {
+  with_office(() => {
+    process = start_command("list mail --config office.json")
+    for number in 0..60 {
+      write_file("mail/Inbox/cur/{number}", from_ann("tap", "08:00"))
+      wait(50ms)
+    }
+
+    expect process.exit_code() == 1
+    expect rows(process.stdout())
+      == ["warning: the folders are busy, so some mail may have been missed", tap_row]
   })
 }
