@@ -1,24 +1,36 @@
-// waiting list MAIL --config FILE
+// waiting list MAIL --config FILE [--all]
+// waiting watch MAIL --config FILE [--all] [--out FILE]
 import cli
 import io
+import sockets
 import system
+import tasks
 import zone { Zone }
 import ./board { Board }
 import ./config { Config }
 import ./listing
+import ./output
 import ./watcher { Watcher }
 
 // Lists the tenants who are still waiting for an answer, by their deadlines.
 type Command =
-  | list(mail: cli.File, ListOptions)  // print the list once
+  | list(mail: cli.File, ListOptions)    // print the list once
+  | watch(mail: cli.File, WatchOptions)  // keep the list current until it's stopped
 
 data ListOptions {
   config: cli.File,  // the office's addresses, hours and urgent words
   all: Bool,         // also show the conversations where it's the tenant's turn
 }
 
+data WatchOptions {
+  config: cli.File,  // the office's addresses, hours and urgent words
+  all: Bool,         // also show the conversations where it's the tenant's turn
+  out: cli.File?,    // keep the list in this file, and don't print it
+}
+
 Command is cli.Cli
 ListOptions is cli.Cli { config as "--config FILE" }
+WatchOptions is cli.Cli { config as "--config FILE", out as "--out FILE" }
 
 fn find_zone(name: Text?) -> Zone? {
   zone.parse_tzif(
@@ -41,9 +53,36 @@ fn list(top: Path, options: ListOptions) -> u8 {
   if watcher.warnings().is_empty() { 0 } else { 1 }
 }
 
+fn keep_current(top: Path, options: WatchOptions) {
+  var watcher = Watcher.start(top, read_config(options.config))
+  var display = output.Output.new(options.out?.path())
+  while not tasks.is_canceled() {
+    display.show(current_list(watcher, options.all))
+    watcher.wait()
+  }
+}
+
+fn watch(top: Path, options: WatchOptions) -> u8 {
+  if options.out is some(out)
+      and (io.is_within(out.path(), top) or io.is_same_file(out.path(), options.config.path())) {
+    return io.report(2, "waiting: --out can't be in the mail folder, or be the config")
+  }
+
+  (_, received) = sockets.until_signal([:int, :term, :hup], 5s, () => {
+    // A signal also makes file calls fail, which isn't worth reporting.
+    keep_current(top, options) catch e {
+      if not tasks.is_canceled() { fail e }
+    }
+  })
+
+  if received is some(signal) { Signals.exit_with_signal(signal) }
+  0
+}
+
 fn run(command: Command) -> u8 {
   match command {
     :list(mail, options) => list(mail.path(), options)
+    :watch(mail, options) => watch(mail.path(), options)
   }
 }
 

@@ -1,7 +1,8 @@
 // These tests run the real main on a simulated machine.
 import io
 import server/scenarios {
-  CommandResult, checkpoint, main_host, move_clock, run_command, start_command, wait, write_file,
+  CommandResult, HostProcess, checkpoint, main_host, move_clock, read_file, remove_file,
+  run_command, start_command, wait, write_file,
 }
 import ./samples { hour }
 
@@ -11,7 +12,10 @@ const office_json = `{"office": ["@oak.example"], "time_zone": "UTC", "deadline_
 fn with_office(scene: fn()) {
   scenarios.run(main, autostart: false, files: [("office.json", office_json)], () => {
     move_clock(hour(12) - Moment.from_ms(checkpoint().at))
-    for folder in ["Inbox", "Sent", "Finished"] { write_file("mail/{folder}/cur/.keep", "") }
+    for folder in ["Inbox", "Sent", "Finished"] {
+      for part in ["tmp", "new", "cur"] { write_file("mail/{folder}/{part}/.keep", "") }
+    }
+
     scene()
   })
 }
@@ -141,5 +145,102 @@ test "folders that never go quiet are listed with a warning" with scenarios {
     expect process.exit_code() == 1
     expect rows(process.stdout())
       == ["warning: the folders are busy, so some mail may have been missed", tap_row]
+  })
+}
+
+fn start_watching() -> HostProcess {
+  process = start_command("watch mail --config office.json --out list.txt")
+  wait(1s)
+  process
+}
+
+fn saved_rows() -> List<Text> { rows(read_file("list.txt") else panic("there's no list")) }
+
+fn settled_rows() -> List<Text> {
+  wait(1s)
+  saved_rows()
+}
+
+test "the watcher follows a request through its whole life" with scenarios {
+  with_office(() => {
+    process = start_watching()
+    write_file("mail/Inbox/tmp/1", from_ann("tap", "08:00"))
+    expect settled_rows().is_empty()
+    move_mail("Inbox/tmp/1", "Inbox/new/1")
+    expect settled_rows() == [tap_row]
+
+    move_mail("Inbox/new/1", "Inbox/cur/1:2,DFRST")
+    write_file("mail/Inbox/cur/copy", from_ann("tap", "08:00"))
+    write_file("mail/Inbox/cur/2", from_ann("reminder", "10:00", [about_tap]))
+    expect settled_rows() == [tap_row]
+
+    move_mail("Inbox/cur/2", "Finished/cur/2")
+    expect settled_rows().is_empty()
+    move_mail("Finished/cur/2", "Inbox/cur/2")
+    expect settled_rows() == [tap_row]
+
+    write_file("mail/Sent/cur/3", to_ann("answer", "10:30", [about_tap]))
+    expect settled_rows().is_empty()
+    move_mail("Inbox/cur/2", "Finished/cur/2")
+    write_file("mail/Inbox/cur/4", from_ann("again", "11:00", [about_tap]))
+    expect settled_rows() == ["Wed 06 Jan 11:00 1h00 ann@home.example again"]
+
+    remove_file("mail/Inbox/cur/4")
+    expect settled_rows().is_empty()
+    process.signal(:term)
+    expect process.wait_for_exit(1s) == 143 and process.stderr() == ""
+  })
+}
+
+test "the clock runs with no mail arriving, and a restart doesn't reset it" with scenarios {
+  with_office(() => {
+    write_file("mail/Inbox/cur/1", from_ann("tap", "08:00"))
+    process = start_watching()
+    wait(5m)
+    expect saved_rows() == [tap_row.replace("3h00", "3h05")]
+
+    process.signal(:kill)
+    move_mail("Inbox/cur/1", "Inbox/cur/1:2,S")
+    move_clock(32h)
+    _ = start_watching()
+    expect saved_rows() == [tap_row.replace("3h00", "LATE 16h00")]
+  })
+}
+
+test "a request doesn't leave the list while it's between two names" with scenarios {
+  with_office(() => {
+    write_file("mail/Inbox/cur/0", from_ann("tap", "08:00"))
+    process = start_command("watch mail --config office.json")
+    wait(1s)
+    for number in 0..100 {
+      move_mail("Inbox/cur/{number}", "Inbox/tmp/moving")
+      wait(60ms)
+      move_mail("Inbox/tmp/moving", "Inbox/cur/{number + 1}")
+      wait(60ms)
+    }
+
+    expect rows(process.stdout()) == [tap_row]
+  })
+}
+
+test "a full disk keeps the old list until there's room" with scenarios {
+  with_office(() => {
+    write_file("mail/Finished/cur/1", from_ann("tap", "08:00"))
+    process = start_watching()
+    main_host().edit_disk(disk => { disk.free_bytes = 0 })
+    move_mail("Finished/cur/1", "Inbox/cur/1")
+    expect settled_rows().is_empty() and process.stderr().contains("the list is out of date")
+
+    main_host().edit_disk(disk => { disk.free_bytes = 1 << 20 })
+    wait(1m)
+    expect saved_rows() == [tap_row.replace("3h00", "3h01")]
+  })
+}
+
+test "the list can't replace a message or the config" with scenarios {
+  with_office(() => {
+    result =
+      run_command("watch mail --config office.json --out {each("mail/Inbox/cur/1", "office.json")}")
+    expect result.exit_code == 2 and result.stderr.contains("--out can't be")
   })
 }

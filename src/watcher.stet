@@ -17,6 +17,7 @@ pub type Watcher {
   top: Path,
   tree: TreeWatch,
   pub readonly mail: Mailbox,
+  scanned_minute: Int,
   is_settled: Bool = false,
   has_ever_settled: Bool = false,
 }
@@ -25,7 +26,7 @@ pub fn Watcher.start(top: Path, config: Config) -> Watcher {
   // The watch begins before the scan, so that nothing can change unseen between the two.
   tree =
     file_watch.watch_tree_filtered(top, [], (path, is_folder) => skips(config, path, is_folder))
-  var watcher = Watcher { top, tree, mail: Mailbox.new(top, config) }
+  var watcher = Watcher { top, tree, mail: Mailbox.new(top, config), scanned_minute: this_minute() }
   watcher.mail.scan()
   watcher.settle()
   watcher
@@ -33,6 +34,26 @@ pub fn Watcher.start(top: Path, config: Config) -> Watcher {
 
 fn skips(config: Config, path: [u8], is_folder: Bool) -> Bool {
   not config.layout.includes(system.decode_file_name(path), is_folder)
+}
+
+fn this_minute() -> Int { Clock.now().seconds().floor_div(60) }
+
+// Waits until the list may be out of date, which is when the mail changes or a new minute begins.
+pub fn Watcher.wait(edit self) {
+  if @is_settled {
+    next_minute = Moment.from_seconds((@scanned_minute + 1) * 60)
+
+    // The clock may have been set back.
+    _ = @apply_next_changes(min(next_minute - Clock.now(), 1m))
+  }
+
+  // This retries failed reads, and finds what inotify doesn't report, as on a network disk.
+  if this_minute() != @scanned_minute {
+    @scanned_minute = this_minute()
+    @mail.scan()
+  }
+
+  @settle()
 }
 
 fn Watcher.settle(edit self) {

@@ -1,0 +1,53 @@
+// Shows each new version of the list: in a file, on a terminal or down a pipe.
+import io
+import unicode
+
+const clear_screen = "\u{1b}[H\u{1b}[2J"
+
+pub type Output { file: Path?, shown: Text? = none }
+
+pub fn Output.new(file: Path?) -> Output { Output { file } }
+
+pub fn Output.show(edit self, list: Str) {
+  text: Text = if @file is none { for_stdout(list) } else { list }
+  if @shown == text { return }
+
+  if @file is some(path) {
+    io.save(path, text, durable: false) catch e {
+      // A failure at the start is probably a wrong path. A later one, such as a full disk, may
+      // pass.
+      if @shown is none or e.reason is :canceled { fail e }
+      Log.line("waiting: the list is out of date: {e}")
+      return
+    }
+  } else {
+    io.write_stdout(text)
+  }
+
+  @shown = text
+}
+
+fn for_stdout(list: Str) -> Text {
+  if Terminal.is_terminal(:output) and Terminal.size(:output) is :ok(columns, rows) and rows > 2 {
+    clear_screen + fit(list, columns, rows)
+  } else {
+    "{list}\n"
+  }
+}
+
+// Cuts the list to the screen, or its most urgent lines would scroll away. The cursor takes a row.
+fn fit(list: Str, columns: Int, rows: Int) -> Text {
+  require rows > 2
+
+  var lines: List<Text> = list.lines().map(line => unicode.truncate(line, columns))
+  if lines.size >= rows {
+    more = "… {lines.size - (rows - 2)} more lines"
+    lines.truncate(rows - 2)
+    lines.push(more)
+  }
+
+  "{lines.join("\n")}\n"
+}
+
+expect fit("a\nb\nlong line\n", 5, 4) == "a\nb\nlong…\n"
+expect fit("a\nb\nc\nd\n", 80, 4) == "a\nb\n… 2 more lines\n"
