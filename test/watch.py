@@ -1,0 +1,116 @@
+#!/usr/bin/env python3
+# Runs the built watcher against real folders and inotify, while several threads move the mail.
+import contextlib, os, shutil, signal, subprocess, time
+from concurrent.futures import ThreadPoolExecutor
+from pathlib import Path
+
+CONFIG = Path(__file__).parent.parent / "example/office.json"
+ARGUMENTS = ["mail", "--config", CONFIG]
+
+
+def deliver(path, subject):
+    Path(path).write_text(
+        f"From: ann@home.example\nMessage-ID: <{subject}@home.example>\nSubject: {subject}\n"
+        "Date: 6 Jan 2025 09:00 +0000\n\nHello\n"
+    )
+
+
+def subjects(listing):
+    return sorted(line.split()[-1] for line in listing.splitlines() if "ann@home" in line)
+
+
+def saved():
+    return Path("list").read_text() if Path("list").exists() else ""
+
+
+def wait_until(condition):
+    deadline = time.monotonic() + 20
+    while not condition():
+        assert time.monotonic() < deadline, saved()
+        time.sleep(0.02)
+
+
+def expect(*wanted):
+    wait_until(lambda: subjects(saved()) == sorted(wanted))
+
+
+def shuffle(name, duplicate):
+    path, deadline, step = f"mail/Inbox/cur/{name}", time.monotonic() + 5, 0
+    while time.monotonic() < deadline:
+        step += 1
+        target = f"mail/Inbox/{['new', 'cur'][step % 2]}/{name}.{step}:2,S"
+        duplicate(path, target)
+        with contextlib.suppress(FileNotFoundError):
+            os.unlink(path)
+        path = target
+        time.sleep(0.001)
+    os.rename(path, f"mail/Inbox/cur/{name}")
+
+
+def snapshot():
+    return {path: path.lstat().st_ctime_ns for path in Path("mail").rglob("*")}
+
+
+for folder in ["Inbox", "Sent", "Finished"]:
+    for part in ["tmp", "new", "cur"]:
+        os.makedirs(f"mail/{folder}/{part}")
+for name in "abc":
+    deliver(f"mail/Inbox/cur/{name}", name)
+
+watcher = subprocess.Popen([os.environ["PROGRAM"], "watch", *ARGUMENTS, "--out", "list"])
+try:
+    expect("a", "b", "c")
+
+    # However a mail program moves its files, every version of the list has each request once.
+    with ThreadPoolExecutor(3) as pool:
+        moves = [pool.submit(shuffle, *job) for job in zip("abc", [os.rename, os.link, shutil.copy])]
+        while not all(move.done() for move in moves):
+            assert subjects(saved()) == ["a", "b", "c"], saved()
+            time.sleep(0.005)
+        for move in moves:
+            move.result()
+
+    # A delivery by hard link, under a name that isn't UTF-8.
+    deliver("mail/Inbox/tmp/d", "d")
+    os.link(b"mail/Inbox/tmp/d", b"mail/Inbox/new/\xff")
+    expect("a", "b", "c", "d")
+
+    # A new subfolder, which is then filed whole.
+    os.mkdir("mail/Inbox/Flat 4")
+    deliver("mail/Inbox/Flat 4/e", "e")
+    expect("a", "b", "c", "d", "e")
+    os.rename("mail/Inbox/Flat 4", "mail/Finished/Flat 4")
+    expect("a", "b", "c", "d")
+
+    # The kernel's queue overflows while the watcher is stopped, so it never hears of this move.
+    watcher.send_signal(signal.SIGSTOP)
+    for _ in range(10_000):
+        os.rename("mail/Inbox/cur/a", "mail/Inbox/cur/a:2,F")
+        os.rename("mail/Inbox/cur/a:2,F", "mail/Inbox/cur/a")
+    os.rename("mail/Inbox/cur/b", "mail/Finished/cur/b")
+    watcher.send_signal(signal.SIGCONT)
+    expect("a", "c", "d")
+
+    # A pipe doesn't hang it, and a link isn't followed.
+    os.mkfifo("mail/Inbox/cur/pipe")
+    deliver("outside", "outside")
+    os.symlink("../../../outside", "mail/Inbox/cur/link")
+    wait_until(lambda: "cur/pipe" in saved() and "cur/link" in saved())
+
+    # A fresh look agrees with the watcher, and changes nothing.
+    before = snapshot()
+    fresh = subprocess.run([os.environ["PROGRAM"], "list", *ARGUMENTS], capture_output=True, text=True)
+    assert fresh.returncode == 1 and subjects(fresh.stdout) == subjects(saved()) == ["a", "c", "d"]
+    assert snapshot() == before
+
+    # The inbox is removed and made again.
+    shutil.rmtree("mail/Inbox")
+    wait_until(lambda: "there's no folder Inbox" in saved())
+    os.makedirs("mail/Inbox/new")
+    deliver("mail/Inbox/new/f", "f")
+    expect("f")
+
+    os.rename("mail", "moved")
+    assert watcher.wait(20) == 2
+finally:
+    watcher.kill()
