@@ -35,11 +35,12 @@ pub fn People.sender(self, headers: Headers, is_reply: Bool) -> Sender? {
 
   // A web form writes from the office to the office, and puts the tenant in Reply-To.
   is_from_office = is_among(@office, from.address)
-  to = recipients(headers)
-  is_incoming =
-    not is_from_office or (not to.is_empty() and to.all(address => is_among(@office, address)))
-  reply_to =
-    mailboxes(headers, "reply-to").filter(mailbox => not is_among(@office, mailbox.address))
+  is_to_office = mailboxes(headers, "to").any(mailbox => is_among(@office, mailbox.address))
+  is_incoming = is_to_office or not is_from_office
+  reply_to = mailboxes(headers, "reply-to").filter(mailbox => {
+    mailbox.address.has('@') and not is_among(@office, mailbox.address)
+  })
+
   if is_incoming and reply_to.first() is some(tenant) {
     return Sender { author: :tenant, mailbox: tenant }
   }

@@ -50,3 +50,15 @@ test "a web form's request belongs to the tenant in Reply-To" {
   expect who([from_office, "To: ann@home.example\nReply-To: pat@phone.example"])
     == "office pat@oak.example"
 }
+
+test "a web form's request counts even if the tenant gets a copy" {
+  to = each(
+    "To: repairs@oak.example, ann@home.example",
+    "To: repairs@oak.example\nCc: ann@home.example",
+  )
+  expect who([from_office, to, "Reply-To: ann@home.example"]) == "tenant ann@home.example"
+}
+
+test "a Reply-To with no address in it is ignored" {
+  expect who([from_ann, each("Reply-To: <>", "Reply-To: Ann")]) == "tenant ann@home.example"
+}
