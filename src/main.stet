@@ -12,6 +12,9 @@ import ./listing
 import ./output
 import ./watcher { Watcher }
 
+// Nothing is written, renamed or removed, apart from the list itself.
+claim never uses files except [files.read, output.Output.show]
+
 // Lists the tenants who are still waiting for an answer, by their deadlines.
 type Command =
   | list(mail: cli.File, ListOptions)    // print the list once
