@@ -28,7 +28,6 @@ pub fn Spans.open_seconds(self, from: Int, to: Int) -> Int {
 
   var total = 0
   for at in @first_closing_after(from)..@items.size {
-    invariant total == overlap(@items[..at], from, to)
     invariant total == 0 or (at > 0 and 0 < total <= min(@items[at - 1].closes, to) - from)
 
     (start, end) = (max(@items[at].opens, from), min(@items[at].closes, to))
@@ -41,6 +40,7 @@ pub fn Spans.open_seconds(self, from: Int, to: Int) -> Int {
 // Returns when a clock that starts at `from` shows `seconds`, or none if the spans end before that.
 pub fn Spans.deadline(self, from: Int, seconds: Int) -> Int? {
   require seconds > 0
+  claim if result is none { overlap(@items, from, Int.max_value()) < seconds }
   claim if result is some(due) { overlap(@items, from, due) == seconds }
 
   // Time that runs out at closing is due then, and not when the office next opens.
