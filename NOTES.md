@@ -20,3 +20,31 @@
 5. Only office hours count, towards the wait and towards the deadline.
 6. The request that's due first is listed first, and an urgent word never makes one due later.
 7. The mail is never changed.
+
+## Other rules
+- A request is one tenant's unanswered mail in one conversation. Only Message-ID, In-Reply-To and
+  References join a conversation, and never the subject.
+- A tenant is known by their Reply-To address, or else by From, whatever its case.
+- A message is the office's if its From is an office address, whichever watched folder it's in. But
+  one that's also to the office, with an outside Reply-To, is a tenant's request from a web form.
+- An answer has the tenant in To, Cc or Bcc, and doesn't have Maildir's draft flag. It covers the
+  tenant's earlier messages in that conversation. No other flag matters, not even replied or trashed.
+- Every message that a tenant writes needs an answer or filing, even "thank you".
+- Automatic replies include bounces and read receipts. A tenant's own doesn't reopen anything. A
+  bounce doesn't undo the answer that bounced.
+- Copies have the same Message-ID and sender, or with no ID the same From, Date, Subject and body.
+  The earliest arrival counts, and the message is filed if any copy is in a finished folder.
+- Moving a message back from a finished folder brings back its original clock.
+- A message arrives at the time in its latest Received line, apart from fetchmail's and getmail's, or
+  else at its Date. File times are never used.
+- Reply headers outrank dates in deciding which message came first. One that's dated in the future
+  answers or finishes only the messages that it names, until that date comes.
+- A request has no clock, and is listed first, if an unanswered message in it has no date or one
+  before 1981, or if they're all dated over a day ahead.
+- Urgent words match whole words, ignoring case and accents, in a tenant's subject and text, but not
+  in attachments or in what a reply quotes. They apply until that message is finished.
+- An urgent reminder's shorter deadline counts from the start of the wait, so it may be late at once.
+- Links aren't followed, and hidden files, Dovecot's indexes and tmp/ aren't read.
+- A file that has gone still counts until the folders have been quiet for 100 ms.
+- `watch` rereads the folders each minute. If it can't save the list after the first time, it says
+  so, leaves the old one and tries again.
