@@ -4,6 +4,10 @@
 - **Which mail is a repair request?** No header says so, and a missed request costs more than a
   spare line. So all mail from outside the office counts, apart from automatic replies and the
   senders that the config calls `not_tenants`.
+- **Is a reply that a program sent a tenant's, or automatic?** Portals and some autoresponders use
+  the same marks: `Auto-Submitted: auto-generated`, `Precedence: bulk` or an empty Return-Path. Such
+  a reply is a tenant's if its Reply-To is an outside address other than its From, and is otherwise
+  automatic. So a portal that puts the tenant in From has its follow-ups ignored, with no warning.
 - **What if only part of a conversation is filed as finished?** Filing a tenant's message finishes
   it and their earlier ones. A later one that's still in the inbox counts as new, and its own
   arrival starts the clock.
@@ -24,7 +28,8 @@
 ## Other rules
 - A request is one tenant's unanswered mail in one conversation. Only Message-ID, In-Reply-To and
   References join a conversation, and never the subject.
-- A tenant is known by their Reply-To address, or else by From, whatever its case.
+- A tenant is known by their Reply-To address, or else by From, whatever its case. Mail isn't
+  listed if either is in `not_tenants`.
 - A message is the office's if its From is an office address, whichever watched folder it's in. But
   one that's also to the office, with an outside Reply-To, is a tenant's request from a web form.
 - An answer has the tenant in To, Cc or Bcc, and doesn't have Maildir's draft flag. It covers the

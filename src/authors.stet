@@ -25,28 +25,68 @@ pub fn recipients(headers: Headers) -> List<Text> {
   ["to", "cc", "bcc"].flat_map(field => mailboxes(headers, field)).map(mailbox => mailbox.address)
 }
 
+type Origin =
+  | office
+  | outside    // a tenant's own address
+  | passed_on  // a web form or a portal, which puts the tenant in Reply-To
+  | not_tenant
+
+// What a header says about whether a person wrote the message.
+type Mark =
+  | unmarked
+  | generated  // a program sent it, though a person may have written the words
+  | automatic_reply
+
+table author_of(origin: Origin, mark: Mark, is_reply: Bool) -> Author {
+  :not_tenant | _                | _     => :other
+  _           | :automatic_reply | _     => :other
+  :passed_on  | _                | _     => :tenant
+  :outside    | :unmarked        | _     => :tenant
+  :outside    | _                | false => :tenant
+  :office     | :unmarked        | _     => :office
+  _           | :generated       | _     => :other
+}
+
+pub proof fn no_program_answers(origin: Origin, mark: Mark, is_reply: Bool) {
+  claim (author_of(origin, mark, is_reply) is :office) == (origin is :office and mark is :unmarked)
+}
+
+// A portal marks a tenant's follow-up just as it marked their request.
+pub proof fn no_tenant_is_ignored(mark: Mark, is_reply: Bool) {
+  claim author_of(:outside, :unmarked, is_reply) is :tenant
+  claim (author_of(:passed_on, mark, is_reply) is :tenant) == (mark is not :automatic_reply)
+}
+
 // Returns none if the message doesn't say who it's from.
 pub fn People.sender(self, headers: Headers, is_reply: Bool) -> Sender? {
   senders = mailboxes(headers, "from")
   from = try senders.first()
-  if is_automatic_reply(headers, is_reply) or is_among(@not_tenants, from.address) {
-    return Sender { author: :other, mailbox: from }
-  }
+  mailbox = @reply_to(headers, from) else from
+  Sender { author: author_of(@origin(from, mailbox), mark_in(headers), is_reply), mailbox }
+}
 
-  // A web form writes from the office to the office, and puts the tenant in Reply-To.
-  is_from_office = is_among(@office, from.address)
+// Returns the outside address at which incoming mail asks to be answered. A web form's mail is
+// incoming too, though it's from the office to the office.
+fn People.reply_to(self, headers: Headers, from: Mailbox) -> Mailbox? {
   is_to_office = mailboxes(headers, "to").any(mailbox => is_among(@office, mailbox.address))
-  is_incoming = is_to_office or not is_from_office
-  reply_to = mailboxes(headers, "reply-to").filter(mailbox => {
+  if is_among(@office, from.address) and not is_to_office { return none }
+  mailboxes(headers, "reply-to").first_where(mailbox => {
     mailbox.address.has('@') and not is_among(@office, mailbox.address)
   })
+}
 
-  if is_incoming and reply_to.first() is some(tenant) {
-    return Sender { author: :tenant, mailbox: tenant }
+fn People.origin(self, from: Mailbox, reply_to: Mailbox) -> Origin {
+  if is_among(@not_tenants, from.address) or is_among(@not_tenants, reply_to.address) {
+    return :not_tenant
   }
 
-  if not is_from_office { return Sender { author: :tenant, mailbox: from } }
-  Sender { author: if is_from_a_program(headers) { :other } else { :office }, mailbox: from }
+  if reply_to.address != from.address { return :passed_on }
+  if is_among(@office, from.address) { :office } else { :outside }
+}
+
+fn mark_in(headers: Headers) -> Mark {
+  if is_automatic_reply(headers) { return :automatic_reply }
+  if is_from_a_program(headers) { :generated } else { :unmarked }
 }
 
 // Returns the first word of a field in lower case, without any parameters or comment.
@@ -71,8 +111,7 @@ const automatic_subjects: List<Text> = [
   "out of office autoreply:",
 ]
 
-// Mail from a program that replies to nothing may be a request that a portal has passed on.
-fn is_automatic_reply(headers: Headers, is_reply: Bool) -> Bool {
+fn is_automatic_reply(headers: Headers) -> Bool {
   subject = (headers.get_text("subject") else "").lower_ascii()
   keyword(headers, "auto-submitted") == "auto-replied"
     or keyword(headers, "precedence") == "auto_reply"
@@ -81,5 +120,4 @@ fn is_automatic_reply(headers: Headers, is_reply: Bool) -> Bool {
     )
     or headers.content_type() == "multipart/report"  // a bounce or a read receipt
     or automatic_subjects.any(prefix => subject.starts_with(prefix))
-    or (is_reply and is_from_a_program(headers))
 }

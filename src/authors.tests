@@ -62,3 +62,22 @@ test "a web form's request counts even if the tenant gets a copy" {
 test "a Reply-To with no address in it is ignored" {
   expect who([from_ann, each("Reply-To: <>", "Reply-To: Ann")]) == "tenant ann@home.example"
 }
+
+const through_portal = "From: form@portal.example\nReply-To: ann@home.example"
+
+test "what a portal passes on is the tenant's, with or without reply headers" {
+  mark = each("Auto-Submitted: auto-generated", "Precedence: bulk", "Return-Path: <>")
+  expect who([through_portal, mark], is_reply: each(false, true)) == "tenant ann@home.example"
+}
+
+test "a Reply-To doesn't disguise an automatic reply" {
+  expect who([through_portal, "Auto-Submitted: auto-replied"], is_reply: true)
+    == "other ann@home.example"
+  expect who([from_ann, "Reply-To: ann@home.example\nAuto-Submitted: auto-generated"], true)
+    == "other ann@home.example"
+}
+
+test "a contractor who writes through a portal isn't listed" {
+  expect who(["From: form@portal.example\nReply-To: joe@pipes.example"], each(false, true))
+    == "other joe@pipes.example"
+}

@@ -77,6 +77,19 @@ test "lists the open requests by deadline" with scenarios {
   })
 }
 
+test "a tenant's follow-up through a portal reopens a finished conversation" with scenarios {
+  with_office(() => {
+    portal = each("form@portal.example", "form@oak.example")
+    marks = "Auto-Submitted: auto-generated\nReply-To: ann@home.example"
+    write_file("mail/Finished/cur/1", letter(portal, "pat@oak.example", "tap", "08:00", [marks]))
+    write_file("mail/Inbox/cur/2", letter(portal, "pat@oak.example", "again", "11:00", [
+      marks,
+      about_tap,
+    ]))
+    expect rows(run_list().stdout) == ["Wed 06 Jan 11:00 1h00 ann@home.example again"]
+  })
+}
+
 test "mail that can't be read gets a warning, and the rest is listed" with scenarios {
   with_office(() => {
     write_file("mail/Inbox/cur/1", from_ann("tap", "08:00"))
