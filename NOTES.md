@@ -38,7 +38,11 @@
 - Automatic replies include bounces and read receipts. A tenant's own doesn't reopen anything. A
   bounce doesn't undo the answer that bounced.
 - Copies have the same Message-ID and sender, or with no ID the same From, Date, Subject and body.
-  The earliest arrival counts, and the message is filed if any copy is in a finished folder.
+  The earliest known arrival counts, and the message is filed if any copy is in a finished folder. It
+  has the reply headers, recipients and urgent words of all its copies, and the subject and name
+  that sort last.
+- If any copy looks like a tenant's, the message is. The office's is automatic if any copy is marked
+  so, but `Precedence: bulk` or `junk`, which mailing lists add, only counts if it's on every copy.
 - Moving a message back from a finished folder brings back its original clock.
 - A message arrives at the time in its latest Received line, apart from fetchmail's and getmail's, or
   else at its Date. File times are never used.

@@ -34,6 +34,7 @@ type Origin =
 // What a header says about whether a person wrote the message.
 type Mark =
   | unmarked
+  | bulk       // an autoresponder sent it, or it has been through a mailing list
   | generated  // a program sent it, though a person may have written the words
   | automatic_reply
 
@@ -44,6 +45,7 @@ table author_of(origin: Origin, mark: Mark, is_reply: Bool) -> Author {
   :outside    | :unmarked        | _     => :tenant
   :outside    | _                | false => :tenant
   :office     | :unmarked        | _     => :office
+  _           | :bulk            | _     => :bulk
   _           | :generated       | _     => :other
 }
 
@@ -86,7 +88,8 @@ fn People.origin(self, from: Mailbox, reply_to: Mailbox) -> Origin {
 
 fn mark_in(headers: Headers) -> Mark {
   if is_automatic_reply(headers) { return :automatic_reply }
-  if is_from_a_program(headers) { :generated } else { :unmarked }
+  if is_from_a_program(headers) { return :generated }
+  if keyword(headers, "precedence") is some("bulk" | "junk") { :bulk } else { :unmarked }
 }
 
 // Returns the first word of a field in lower case, without any parameters or comment.
@@ -97,7 +100,6 @@ fn keyword(headers: Headers, field: Str) -> Text? {
 
 fn is_from_a_program(headers: Headers) -> Bool {
   (keyword(headers, "auto-submitted") is some(kind) and kind != "no")
-    or keyword(headers, "precedence") is some("bulk" | "junk")
     or keyword(headers, "return-path") == "<>"
 }
 

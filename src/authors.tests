@@ -20,7 +20,6 @@ test "an automatic reply is from neither side" {
     "Auto-Submitted: Auto-Replied (vacation)",
     "Auto-Submitted: auto-generated",
     "Precedence: auto_reply",
-    "Precedence: bulk",
     "Return-Path: <>",
     "X-Autoreply: yes",
     "X-Autorespond: Tap",
@@ -29,6 +28,11 @@ test "an automatic reply is from neither side" {
     "Subject: Automatic reply: Tap",
   )
   expect who([each(from_ann, from_office), mark], is_reply: true).starts_with("other")
+}
+
+test "a bulk reply is from neither side, unless another copy says so" {
+  mark = each("Precedence: bulk", "Precedence: junk")
+  expect who([each(from_ann, from_office), mark], is_reply: true).starts_with("bulk")
 }
 
 test "the office's automatic mail is never an answer" {

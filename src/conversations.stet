@@ -2,17 +2,41 @@
 import graph
 import ./message { Message }
 
-// Mail that's delivered twice has two arrival times, and the first one counts. Many programs move a
-// message by copying it and deleting the original later, so one filed copy is enough.
-fn absorb(edit kept: Message, duplicate: Message) {
-  claim kept.age_order() == min((old kept).age_order(), duplicate.age_order())
-  claim kept.is_filed == (old kept.is_filed or duplicate.is_filed)
+fn union(a: [Text], b: [Text]) -> List<Text> {
+  var both = a + b
+  both.sort()
+  both.dedup()
+  both
+}
 
-  if duplicate.age_order() < kept.age_order() { kept.at = duplicate.at }
-  if duplicate.is_filed { kept.is_filed = true }
+fn first_arrival(a: Moment?, b: Moment?) -> Moment? {
+  if a is some(one) and b is some(another) { min(one, another) } else { a else b }
+}
 
-  // Only the sender's own copy lists the Bcc recipients.
-  for recipient in duplicate.recipients { kept.recipients.push_unique(recipient) }
+// Copies can differ: one may be only a header, or have been through a mailing list, and only the
+// sender's own lists the Bcc recipients. File names decide which is found first, so that mustn't
+// matter.
+fn merged(a: Message, b: Message) -> Message {
+  claim result.is_filed == (a.is_filed or b.is_filed)
+  claim if a.at is none or b.at is none {
+    result.at == (a.at else b.at)
+  } else {
+    result.age_order() == min(a.age_order(), b.age_order())
+  }
+
+  Message {
+    id: a.id,
+    parents: union(a.parents, b.parents),
+    author: if a.author.weight >= b.author.weight { a.author } else { b.author },
+    address: a.address,
+    name: max(a.name, b.name),
+    recipients: union(a.recipients, b.recipients),
+    subject: max(a.subject, b.subject),
+    at: first_arrival(a.at, b.at),
+    urgent_words: union(a.urgent_words, b.urgent_words),
+    // Many programs move a message by copying it and deleting the original later.
+    is_filed: a.is_filed or b.is_filed,
+  }
 }
 
 // The sender is part of a message's identity, so that nobody's mail can hide another's by its ID.
@@ -23,7 +47,7 @@ fn distinct(take copies: List<Message>) -> List<Message> {
     if position == messages.size {
       messages.push(message)
     } else {
-      absorb(edit messages[position], message)
+      messages[position] = merged(messages[position], message)
     }
   }
 

@@ -30,3 +30,15 @@ test "a copy that lacks the Bcc recipients doesn't lose them" {
 test "two senders who use one ID have sent two messages" {
   expect joined_ids([from_tenant("a", "ann", 1), from_tenant("a", "bob", 1)]) == "a a"
 }
+
+test "three copies of a message make the same one in any order" (
+  a: Message,
+  b: Message,
+  c: Message,
+) {
+  copies = [a, b, c].map(message => Message { ..message, id: "a", address: "ann" })
+  var shuffled = copy copies
+  shuffled.swap(0, each(0, 1, 2))
+  shuffled.swap(1, each(1, 2))
+  expect join(shuffled) == join(copies)
+}

@@ -90,6 +90,69 @@ test "a tenant's follow-up through a portal reopens a finished conversation" wit
   })
 }
 
+// Stores two copies of a message, and tries them under each other's names too.
+fn write_copies(one: Str, another: Str) {
+  (first, second) = each(("a", "b"), ("b", "a"))
+  write_file("mail/Inbox/cur/{first}", one)
+  write_file("mail/Inbox/cur/{second}", another)
+}
+
+test "a copy that's only a header doesn't hide an urgent word" with scenarios {
+  with_office(() => {
+    whole = from_ann("cooker", "11:30").replace("Hello", "I smell gas")
+    write_copies(whole, whole.replace("I smell gas\n", ""))
+    expect rows(run_list().stdout) == ["Mon 04 Jan 12:30 0h30 gas ann@home.example cooker"]
+  })
+}
+
+test "a copy that has lost its date doesn't stop the clock" with scenarios {
+  with_office(() => {
+    write_copies(from_ann("tap", "08:00"), from_ann("tap", "never"))
+    expect rows(run_list().stdout) == [tap_row]
+  })
+}
+
+test "a copy that has lost its reply headers isn't another request" with scenarios {
+  with_office(() => {
+    write_file("mail/Inbox/cur/1", from_ann("tap", "08:00"))
+    write_copies(from_ann("reminder", "11:00", [about_tap]), from_ann("reminder", "11:00"))
+    expect rows(run_list().stdout) == [tap_row]
+  })
+}
+
+const from_list = "Precedence: bulk"
+
+test "a mailing list's copy doesn't keep a conversation from reopening" with scenarios {
+  with_office(() => {
+    write_file("mail/Finished/cur/1", from_ann("tap", "08:00"))
+    write_copies(
+      from_ann("again", "11:30", [about_tap]).replace("Hello\n", ""),
+      from_ann("again", "11:30", [about_tap, from_list]).replace("Hello", "I smell gas"),
+    )
+    expect rows(run_list().stdout) == ["Mon 04 Jan 12:30 0h30 gas ann@home.example again"]
+  })
+}
+
+test "a mailing list's copy of an answer doesn't bring the request back" with scenarios {
+  with_office(() => {
+    write_file("mail/Inbox/cur/1", from_ann("tap", "08:00"))
+    write_copies(
+      to_ann("yes", "09:00", [about_tap]),
+      to_ann("yes", "09:00", [about_tap, from_list]),
+    )
+    expect rows(run_list().stdout).is_empty()
+  })
+}
+
+test "an automatic reply doesn't end the wait, though one copy isn't marked" with scenarios {
+  with_office(() => {
+    mark = each("Auto-Submitted: auto-replied", "Return-Path: <>\n{from_list}")
+    write_file("mail/Inbox/cur/1", from_ann("tap", "08:00"))
+    write_copies(to_ann("away", "09:00", [about_tap]), to_ann("away", "09:00", [about_tap, mark]))
+    expect rows(run_list().stdout) == [tap_row]
+  })
+}
+
 test "mail that can't be read gets a warning, and the rest is listed" with scenarios {
   with_office(() => {
     write_file("mail/Inbox/cur/1", from_ann("tap", "08:00"))

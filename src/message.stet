@@ -1,9 +1,13 @@
 // What the rules need to know about one mail message.
 
-pub type Author =
-  | tenant
-  | office  // a person in the office, and not its autoresponder
-  | other   // an automatic reply, or someone such as a contractor
+// If a message's copies disagree about who wrote it, the heaviest one is believed. That's the one
+// that keeps the tenant waiting, unless it's only been marked as a mailing list marks all its mail.
+pub table Author | weight: Int {
+  tenant         | 3
+  other          | 2  // an automatic reply, or someone such as a contractor
+  office         | 1  // a person in the office, and not its autoresponder
+  bulk           | 0  // an automatic reply, or else a mailing list's copy of a person's
+}
 
 // Only `is_filed` depends on where the message is stored. The rest comes from its bytes, and never
 // from its file's name or times, so renaming or copying the file can't change it.

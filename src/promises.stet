@@ -32,7 +32,8 @@ pub proof fn reminder_keeps_the_wait(mail: [Message], reminder: Message, tenant:
 // This covers automatic replies, and the office's mail to anyone else.
 pub proof fn only_an_answer_counts(mail: [Message], reply: Message, tenant: Text, now: Moment) {
   require mail.size < Size.max_items()
-  require reply.author is :other or (reply.author is :office and not reply.recipients.has(tenant))
+  require reply.author is :other | :bulk
+    or (reply.author is :office and not reply.recipients.has(tenant))
 
   claim is_same_wait(
     first_unanswered(mail, tenant, now),

@@ -30,7 +30,9 @@ pub fn read_message(bytes: [u8], people: People, urgent: Urgency, local: Zone) -
   sender = try people.sender(headers, is_reply)
   subject = headers.get_text("subject") else ""
   var urgent_words = List<Text>()
-  if sender.author is :tenant {
+
+  // Another copy may show that what looks automatic is a tenant's.
+  if sender.author is not :office {
     text = body.text_of(parsed)
     own_text = if is_reply { body.without_quotes(text) } else { text }
     urgent_words = urgent.words_in("{subject}\n{own_text}")

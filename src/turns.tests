@@ -1,3 +1,4 @@
+import ./message { Author }
 import ./samples { filed, from_tenant, hour, to_tenant }
 
 fn turn_of(tenant: Str, mail: [Message]) -> Text {
@@ -23,7 +24,12 @@ test "an answer covers what came before it, and nothing else" {
 }
 
 test "an automatic reply, or a note to the plumber, doesn't end the wait" {
-  automatic = Message { ..answer(10), author: :other, is_filed: each(false, true) }
+  automatic = Message {
+    ..answer(10),
+    author: each(Author.other, :bulk),
+    is_filed: each(false, true),
+  }
+
   forward = to_tenant("forward", "plumber", 10, ["request"])
   expect turn_of("ann", [request(), automatic, forward]) == "waiting since request"
 }
