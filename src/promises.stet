@@ -1,4 +1,5 @@
 // What must never happen to a tenant, stated without the helpers that decide whose turn it is.
+import ./merging { distinct, is_alike, is_within }
 import ./message { Message }
 import ./turns { first_unanswered }
 
@@ -17,6 +18,45 @@ pub proof fn copies_change_nothing(a: [Message], b: [Message], tenant: Str, now:
   require every message in b { a.has(message) }
 
   claim is_same_wait(first_unanswered(a, tenant, now), first_unanswered(b, tenant, now))
+}
+
+// Nor does the order of copies that differ, or one more that's later or has lost something.
+pub proof fn stored_copies_change_nothing(
+  a: List<Message>,
+  b: List<Message>,
+  tenant: Str,
+  now: Moment,
+) {
+  require is_within(a, b) and is_within(b, a)
+
+  claim is_same_wait(
+    first_unanswered(distinct(a), tenant, now),
+    first_unanswered(distinct(b), tenant, now),
+  )
+
+  merging.same_copies_same_messages(a, b)
+  merging.same_copies_same_messages(b, a)
+  alike_mail_waits_as_long(distinct(a), distinct(b), tenant, now)
+  alike_mail_waits_as_long(distinct(b), distinct(a), tenant, now)
+}
+
+proof fn alike_mail_waits_as_long(a: [Message], b: [Message], tenant: Str, now: Moment) {
+  require every message in a {
+    any other in b { is_alike(message, other) }
+  }
+
+  require every message in b {
+    any other in a { is_alike(message, other) }
+  }
+
+  claim if first_unanswered(a, tenant, now) is some(one) {
+    first_unanswered(b, tenant, now) is some(other) and other.age_order() <= one.age_order()
+  }
+
+  if first_unanswered(a, tenant, now) is some(one)
+      and b.first_where(other => is_alike(one, other)) is some(twin) {
+    prove turns.is_waiting(b, twin, tenant, now)
+  }
 }
 
 pub proof fn reminder_keeps_the_wait(mail: [Message], reminder: Message, tenant: Str, now: Moment) {

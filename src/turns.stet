@@ -20,7 +20,7 @@ fn is_finished(mail: [Message], request: Message, now: Moment) -> Bool {
   request.is_filed or mail.any(other => finishes(other, request, now))
 }
 
-fn is_waiting(mail: [Message], request: Message, tenant: Str, now: Moment) -> Bool {
+pub fn is_waiting(mail: [Message], request: Message, tenant: Str, now: Moment) -> Bool {
   is_from(request, tenant)
     and not is_finished(mail, request, now)
     and not mail.any(other => answers(other, request, now))
