@@ -1,7 +1,7 @@
 // What must never happen to a tenant, stated without the helpers that decide whose turn it is.
 import ./merging { distinct, is_alike, is_within }
 import ./message { Message }
-import ./turns { first_unanswered }
+import ./turns { first_unanswered, whose_turn }
 
 // Either nobody is waiting in both cases, or both waits began at the same time.
 spec fn is_same_wait(before: Message?, after: Message?) -> Bool {
@@ -69,6 +69,38 @@ pub proof fn reminder_keeps_the_wait(mail: [Message], reminder: Message, tenant:
   }
 }
 
+// An ordinary reminder is dated after the wait began. One with a wrong date may start it earlier.
+pub proof fn later_reminder_changes_nothing(
+  mail: [Message],
+  reminder: Message,
+  tenant: Str,
+  now: Moment,
+) {
+  require mail.size < Size.max_items()
+  require reminder.author is :tenant and not reminder.is_filed
+
+  claim if first_unanswered(mail, tenant, now) is some(before)
+      and before.age_order() <= reminder.age_order() {
+    is_same_wait(before, first_unanswered(mail + [reminder], tenant, now))
+  }
+}
+
+// That's so even if it's filed.
+pub proof fn a_neighbor_changes_nothing(
+  mail: [Message],
+  message: Message,
+  tenant: Str,
+  now: Moment,
+) {
+  require mail.size < Size.max_items()
+  require message.author is :tenant and message.address != tenant
+
+  claim is_same_wait(
+    first_unanswered(mail, tenant, now),
+    first_unanswered(mail + [message], tenant, now),
+  )
+}
+
 // This covers automatic replies, and the office's mail to anyone else.
 pub proof fn only_an_answer_counts(mail: [Message], reply: Message, tenant: Text, now: Moment) {
   require mail.size < Size.max_items()
@@ -90,4 +122,45 @@ pub proof fn new_message_reopens(mail: [Message], latest: Message, now: Moment) 
   }
 
   claim first_unanswered(mail + [latest], latest.address, now) is not none
+}
+
+// Time that passed before the conversation was finished doesn't count against the new request.
+pub proof fn reopening_starts_a_new_wait(mail: [Message], latest: Message, now: Moment) {
+  require mail.size < Size.max_items()
+  require latest.author is :tenant and not latest.is_filed
+  require first_unanswered(mail, latest.address, now) is none
+
+  claim if first_unanswered(mail + [latest], latest.address, now) is some(first) { first == latest }
+}
+
+// Whether `last` comes after all of the tenant's other mail, by its reply headers or by its date.
+spec fn has_last_word(last: Message, mail: [Message], tenant: Str, now: Moment) -> Bool {
+  every request in mail {
+    if request.author is :tenant and request.address == tenant and request != last {
+      not request.parents.has(last.id)
+        and (last.parents.has(request.id)
+          or (request.at is some(asked) and last.at is some(written) and asked < written <= now))
+    }
+  }
+}
+
+pub proof fn an_answer_ends_the_wait(mail: [Message], answer: Message, tenant: Text, now: Moment) {
+  require mail.has(answer) and answer.author is :office and answer.recipients.has(tenant)
+  require has_last_word(answer, mail, tenant, now)
+
+  claim first_unanswered(mail, tenant, now) is none
+}
+
+pub proof fn filing_the_latest_finishes(mail: [Message], latest: Message, now: Moment) {
+  require mail.has(latest) and latest.author is :tenant and latest.is_filed
+  require has_last_word(latest, mail, latest.address, now)
+
+  claim whose_turn(mail, latest.address, now) is :finished
+}
+
+// This needs no dates or reply headers, so there's a way to clear any request.
+pub proof fn filing_everything_finishes(mail: [Message], tenant: Str, now: Moment) {
+  require every message in mail { message.is_filed or message.address != tenant }
+
+  claim whose_turn(mail, tenant, now) is :finished
 }
