@@ -63,7 +63,8 @@ pub fn Board.of(
           requests.push(Request { first, wait, urgent_word: allowance.word })
         }
         :tenant => answered.push(
-          unfinished.max_by(message => message.age_order()) else panic("it isn't finished")
+          unfinished.max_by(message => (message.age_order(), message.id[..]))
+            else panic("it isn't finished")
         )
         :finished => finished_count += 1
       }

@@ -40,6 +40,20 @@ test "a request that's dated far in the future goes first, with no clock" {
   expect board.requests[1].wait == Wait { since: hour(60), waited: 0h, due: hour(108) }
 }
 
+test "the order of the files doesn't choose between two messages that arrived together" {
+  var copies: List<Message> = [
+    from_tenant("a", "ann", 9),
+    from_tenant("b", "ann", 9, ["a"]),
+    from_tenant("c", "bob", 9),
+    from_tenant("d", "bob", 9, ["c"]),
+    to_tenant("e", "bob", 10, ["d"]),
+  ]
+  if each(false, true) { copies.reverse() }
+  board = board_of(copies)
+  expect board.requests.map(request => request.first.id) == ["a"]
+  expect board.answered.map(message => message.id) == ["d"]
+}
+
 type Tenant = ann | bob
 
 type Action =

@@ -26,7 +26,8 @@ pub fn is_waiting(mail: [Message], request: Message, tenant: Str, now: Moment) -
     and not mail.any(other => answers(other, request, now))
 }
 
-// Returns the message that started the tenant's wait, or none if they aren't waiting.
+// Returns the message that started the tenant's wait, or none if they aren't waiting. IDs break a
+// tie, so that file names can't.
 pub fn first_unanswered(mail: [Message], tenant: Str, now: Moment) -> Message? {
   claim (result is not none) == any request in mail { is_waiting(mail, request, tenant, now) }
   claim if result is some(first) { mail.has(first) and is_waiting(mail, first, tenant, now) }
@@ -38,7 +39,7 @@ pub fn first_unanswered(mail: [Message], tenant: Str, now: Moment) -> Message? {
 
   mail
     .filter(request => is_waiting(mail, request, tenant, now))
-    .min_by(request => request.age_order())
+    .min_by(request => (request.age_order(), request.id[..]))
 }
 
 // Returns the tenant's messages that haven't been finished, whether or not they've been answered.
