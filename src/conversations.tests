@@ -42,3 +42,27 @@ test "three copies of a message make the same one in any order" (
   shuffled.swap(1, each(1, 2))
   expect join(shuffled) == join(copies)
 }
+
+type Id = Int where 0 <= it <= 9
+type Parents = List<Id> where it.size <= 2
+
+// The model spreads out from each ID until it reaches no more.
+test "two messages are joined exactly when a chain of reply headers connects them" (
+  headers: List<(Id, Parents)>,
+) {
+  copies =
+    headers.map(((id, parents)) => from_tenant("{id}", "ann", 1, parents.map(each => "{each}")))
+  for mail in join(copies) {
+    var reached = Set.of([mail[0].id]), size_before = 0
+    while reached.size > size_before {
+      size_before = reached.size
+      for message in copies {
+        named = message.parents + [message.id]
+        if named.any(id => reached.has(id)) { reached.extend(named) }
+      }
+    }
+
+    ids = Set.of(mail.map(message => message.id))
+    expect copies.all(message => ids.has(message.id) == reached.has(message.id))
+  }
+}
