@@ -59,11 +59,26 @@ pub fn OfficeHours.timetable(self, first: Moment, last: Moment, spare: Duration)
   Timetable { open }
 }
 
+// The time for which the office is open between two moments.
+pub spec fn Timetable.open_seconds(self, from: Moment, to: Moment) -> Int {
+  spans.overlap(@open.items, from.seconds(), to.seconds())
+}
+
+// Whether `due` is the first moment at which the office has been open for the time allowed.
+pub spec fn Timetable.runs_out(self, since: Moment, allowed: Duration, due: Moment) -> Bool {
+  @open_seconds(since, due) == allowed.seconds()
+    and any span in @open.items { span.opens < due.seconds() <= span.closes }
+}
+
 pub fn Timetable.waited(self, since: Moment, now: Moment) -> Duration {
+  claim result == Duration.from_seconds(@open_seconds(since, now))
+
   Duration.from_seconds(@open.open_seconds(since.seconds(), now.seconds()))
 }
 
 pub fn Timetable.deadline(self, since: Moment, allowed: Duration) -> Moment {
+  claim @runs_out(since, allowed, result)
+
   due = @open.deadline(since.seconds(), allowed.seconds()) else panic("the timetable is too short")
   Moment.from_seconds(due)
 }

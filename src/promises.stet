@@ -1,7 +1,9 @@
 // What must never happen to a tenant, stated without the helpers that decide whose turn it is.
 import ./merging { distinct, is_alike, is_within }
 import ./message { Message }
+import ./office_hours { Timetable }
 import ./turns { first_unanswered, whose_turn }
+import ./urgency { Urgency }
 
 // Either nobody is waiting in both cases, or both waits began at the same time.
 spec fn is_same_wait(before: Message?, after: Message?) -> Bool {
@@ -163,4 +165,15 @@ pub proof fn filing_everything_finishes(mail: [Message], tenant: Str, now: Momen
   require every message in mail { message.is_filed or message.address != tenant }
 
   claim whose_turn(mail, tenant, now) is :finished
+}
+
+pub proof fn urgent_is_never_due_later(
+  timetable: Timetable,
+  urgent: Urgency,
+  words: [Text],
+  since: Moment,
+) {
+  claim if timetable.deadline(since, urgent.allowance(words).time) returns due {
+    if timetable.deadline(since, urgent.usual) returns usual { due <= usual }
+  }
 }

@@ -16,7 +16,7 @@ pub fn Spans.add(edit self, opens: Int, closes: Int) {
   if start < closes { @items.push(Span { opens: start, closes }) }
 }
 
-spec fn overlap(items: [Span], from: Int, to: Int) -> Int {
+pub spec fn overlap(items: [Span], from: Int, to: Int) -> Int {
   items.sum(span => max(min(span.closes, to) - max(span.opens, from), 0))
 }
 
