@@ -1,8 +1,8 @@
 // Puts a clock on each open request, and ranks them.
-import ./conversations
+import ./conversations { are_apart }
 import ./message { Message }
-import ./office_hours { OfficeHours }
-import ./turns
+import ./office_hours { OfficeHours, Timetable }
+import ./turns { first_unanswered }
 import ./urgency { Urgency }
 
 // How far ahead a sender's clock or time zone may be before their date is disbelieved.
@@ -30,12 +30,55 @@ fn believable_date(message: Message, now: Moment) -> Moment? {
   if at <= now + max_skew { at } else { none }
 }
 
+// Whether this is the row of a tenant who's waiting in this conversation, with that wait's clock.
+spec fn is_row_of(
+  row: Request,
+  mail: [Message],
+  timetable: Timetable,
+  urgent: Urgency,
+  now: Moment,
+) -> Bool {
+  tenant = row.first.address
+  allowance = urgent.allowance(turns.urgent_words(mail, tenant, now))
+  first_unanswered(mail, tenant, now) == row.first
+    and row.urgent_word == allowance.word
+    and match row.wait {
+      some(wait) => row.first.at == wait.since
+        and wait.since <= now + 24h
+        and timetable.is_open_for(wait.waited, wait.since, now)
+        and timetable.runs_out(wait.since, allowance.time, wait.due)
+      none => row.first.at is none or (row.first.at is some(at) and at > now + 24h)
+    }
+}
+
+spec fn has_no_repeats(rows: [Request]) -> Bool {
+  rows.all_distinct(row => (row.first.id, row.first.address))
+}
+
+spec fn lists_everyone(rows: [Request], mail: [Message], now: Moment) -> Bool {
+  every tenant: Text {
+    if first_unanswered(mail, tenant, now) is some(first) {
+      any row in rows { row.first == first }
+    }
+  }
+}
+
 pub fn Board.of(
   take copies: List<Message>,
   hours: OfficeHours,
   urgent: Urgency,
   now: Moment,
 ) -> Board {
+  spec all = conversations.join(old copies)
+  spec calendar = timetable_for(old copies, hours, urgent, now)
+
+  // Each wait has exactly one row, and there are no others.
+  claim every mail in all { lists_everyone(result.requests, mail, now) }
+  claim has_no_repeats(result.requests)
+  claim every row in result.requests {
+    any mail in all { is_row_of(row, mail, calendar, urgent, now) }
+  }
+
   claim every j in 0..result.requests.size {
     every i in 0..j {
       if result.requests[i].wait is some(above) {
@@ -44,47 +87,119 @@ pub fn Board.of(
     }
   }
 
-  earliest = min(copies.filter_map(message => message.at).min() else now, now)
-  timetable = hours.timetable(earliest, now + max_skew, urgent.usual)
-  var requests = List<Request>(), answered = List<Message>(), finished_count = 0
-  for mail in conversations.join(copies) {
-    for tenant in tenants_in(mail) {
-      unfinished = turns.unfinished(mail, tenant, now)
-      match turns.whose_turn(mail, tenant, now) {
-        :office(first) => {
-          // A gas leak is still urgent after the office has asked which flat it's in.
-          allowance = urgent.allowance(unfinished.flat_map(message => message.urgent_words))
-          wait = believable_date(first, now).map(since => Wait {
-            since,
-            waited: timetable.waited(since, now),
-            due: timetable.deadline(since, allowance.time),
-          })
+  timetable = timetable_for(copies, hours, urgent, now)
+  var board = unranked(conversations.join(copies), timetable, urgent, now)
 
-          requests.push(Request { first, wait, urgent_word: allowance.word })
-        }
-        :tenant => answered.push(
-          unfinished.max_by(message => (message.age_order(), message.id[..]))
-            else panic("it isn't finished")
-        )
-        :finished => finished_count += 1
+  // Ties are broken by what the messages say, so that renaming a file can't reorder the list.
+  board.answered.sort_by(message => (message.age_order(), message.id[..], message.address[..]))
+  board.requests.sort_by(
+    request => (request.first.age_order(), request.first.id[..], request.first.address[..])
+  )
+  board.requests.sort_by(request => request.due_order())
+  board
+}
+
+fn timetable_for(copies: [Message], hours: OfficeHours, urgent: Urgency, now: Moment) -> Timetable {
+  earliest = min(copies.filter_map(message => message.at).min() else now, now)
+  hours.timetable(earliest, now + max_skew, urgent.usual)
+}
+
+fn unranked(all: [List<Message>], timetable: Timetable, urgent: Urgency, now: Moment) -> Board {
+  proved require are_apart(all)
+  claim every mail in all { lists_everyone(result.requests, mail, now) }
+  claim has_no_repeats(result.requests)
+  claim every row in result.requests {
+    any mail in all { is_row_of(row, mail, timetable, urgent, now) }
+  }
+
+  var board = Board { now, requests: [], answered: [], finished_count: 0 }
+  for done, mail in all {
+    invariant every earlier in all[..done] { lists_everyone(board.requests, earlier, now) }
+    invariant has_no_repeats(board.requests)
+    invariant every row in board.requests {
+      any earlier in all[..done] {
+        earlier.has(row.first) and is_row_of(row, earlier, timetable, urgent, now)
       }
+    }
+
+    part = of_conversation(mail, timetable, urgent, now)
+    board.requests.append(part.requests)
+    board.answered.append(part.answered)
+    board.finished_count += part.finished_count
+  }
+
+  board
+}
+
+fn of_conversation(mail: [Message], timetable: Timetable, urgent: Urgency, now: Moment) -> Board {
+  claim lists_everyone(result.requests, mail, now)
+  claim has_no_repeats(result.requests)
+  claim every row in result.requests {
+    mail.has(row.first) and is_row_of(row, mail, timetable, urgent, now)
+  }
+
+  var requests = List<Request>(), answered = List<Message>(), finished_count = 0
+  tenants = tenants_in(mail)
+  for done, tenant in tenants {
+    invariant every earlier in tenants[..done] {
+      if first_unanswered(mail, earlier, now) is some(first) {
+        any row in requests { row.first == first }
+      }
+    }
+
+    invariant has_no_repeats(requests)
+    invariant every row in requests { tenants[..done].has(row.first.address) }
+    invariant every row in requests {
+      mail.has(row.first) and is_row_of(row, mail, timetable, urgent, now)
+    }
+
+    match turns.whose_turn(mail, tenant, now) {
+      :office(first) => requests.push(row_of(first, mail, timetable, urgent, now))
+      :tenant => answered.push(
+        turns.unfinished(mail, tenant, now).max_by(message => (message.age_order(), message.id[..]))
+          else panic("it isn't finished")
+      )
+      :finished => finished_count += 1
     }
   }
 
-  // Ties are broken by what the messages say, so that renaming a file can't reorder the list.
-  answered.sort_by(message => (message.age_order(), message.id[..], message.address[..]))
-  requests.sort_by(
-    request => (request.first.age_order(), request.first.id[..], request.first.address[..])
-  )
-  requests.sort_by(request => request.due_order())
   Board { now, requests, answered, finished_count }
 }
 
-fn tenants_in(mail: [Message]) -> Set<Text> {
+fn row_of(
+  first: Message,
+  mail: [Message],
+  timetable: Timetable,
+  urgent: Urgency,
+  now: Moment,
+) -> Request {
+  proved require first_unanswered(mail, first.address, now) == first
+  claim result.first == first and is_row_of(result, mail, timetable, urgent, now)
+
+  allowance = urgent.allowance(turns.urgent_words(mail, first.address, now))
+  wait = believable_date(first, now).map(since => Wait {
+    since,
+    waited: timetable.waited(since, now),
+    due: timetable.deadline(since, allowance.time),
+  })
+
+  Request { first, wait, urgent_word: allowance.word }
+}
+
+fn tenants_in(mail: [Message]) -> List<Text> {
+  claim result.all_distinct(tenant => tenant)
+  claim every message in mail {
+    if message.author is :tenant { result.has(message.address) }
+  }
+
   var tenants = Set<Text>()
-  for message in mail {
+  for done, message in mail {
+    invariant every earlier in mail[..done] {
+      if earlier.author is :tenant { tenants.has(earlier.address) }
+    }
+
     if message.author is :tenant { tenants.add(message.address) }
   }
 
-  tenants
+  tenants.keys()
 }

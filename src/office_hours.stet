@@ -59,9 +59,14 @@ pub fn OfficeHours.timetable(self, first: Moment, last: Moment, spare: Duration)
   Timetable { open }
 }
 
-// The time for which the office is open between two moments.
-pub spec fn Timetable.open_seconds(self, from: Moment, to: Moment) -> Int {
+spec fn Timetable.open_seconds(self, from: Moment, to: Moment) -> Int {
   spans.overlap(@open.items, from.seconds(), to.seconds())
+}
+
+// Whether the office is open for just this much of the time from `since` to `now`.
+pub spec fn Timetable.is_open_for(self, time: Duration, since: Moment, now: Moment) -> Bool {
+  seconds = @open_seconds(since, now)
+  0 <= seconds <= Int.max_value() and time == Duration.from_seconds(seconds)
 }
 
 // Whether `due` is the first moment at which the office has been open for the time allowed.
@@ -71,7 +76,7 @@ pub spec fn Timetable.runs_out(self, since: Moment, allowed: Duration, due: Mome
 }
 
 pub fn Timetable.waited(self, since: Moment, now: Moment) -> Duration {
-  claim result == Duration.from_seconds(@open_seconds(since, now))
+  claim @is_open_for(result, since, now)
 
   Duration.from_seconds(@open.open_seconds(since.seconds(), now.seconds()))
 }

@@ -47,6 +47,19 @@ pub fn unfinished(mail: [Message], tenant: Str, now: Moment) -> List<Message> {
   mail.filter(request => is_from(request, tenant) and not is_finished(mail, request, now))
 }
 
+// A gas leak is still urgent after the office has asked which flat it's in.
+pub fn urgent_words(mail: [Message], tenant: Str, now: Moment) -> List<Text> {
+  claim every word: Text {
+    result.has(word) == any request in mail {
+      is_from(request, tenant)
+        and not is_finished(mail, request, now)
+        and request.urgent_words.has(word)
+    }
+  }
+
+  unfinished(mail, tenant, now).flat_map(message => message.urgent_words)
+}
+
 pub fn whose_turn(mail: [Message], tenant: Str, now: Moment) -> Turn {
   claim match result {
     :office(first) => first_unanswered(mail, tenant, now) == first
