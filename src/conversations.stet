@@ -1,6 +1,6 @@
 // Turns the stored copies of messages into conversations.
 import graph
-import ./merging { is_copy }
+import ./merging { covers, is_copy, is_made_of }
 import ./message { Message }
 
 fn number_of(edit numbers: Map<Text, Size>, id: Str) -> Size {
@@ -20,6 +20,15 @@ pub fn join(take copies: List<Message>) -> List<List<Message>> {
   }
 
   claim are_apart(result)
+  claim every stored in old copies {
+    any mail in result {
+      any message in mail { covers(message, stored) }
+    }
+  }
+
+  claim every mail in result {
+    every message in mail { is_made_of(message, old copies) }
+  }
 
   messages = merging.distinct(copies)
   var numbers = Map<Text, Size>(), connected = graph.UnionFind.new()

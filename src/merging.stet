@@ -36,6 +36,12 @@ pub spec fn comes_from(message: Message, copies: [Message]) -> Bool {
     })
 }
 
+pub spec fn is_made_of(message: Message, copies: [Message]) -> Bool {
+  comes_from(message, copies) and every stored in copies {
+    if is_copy(stored, message) { covers(message, stored) }
+  }
+}
+
 fn union(a: [Text], b: [Text]) -> List<Text> {
   claim every item in result { a.has(item) or b.has(item) }
   claim every item in a { result.has(item) }
@@ -83,7 +89,7 @@ pub fn distinct(take copies: List<Message>) -> List<Message> {
     any message in result { covers(message, stored) }
   }
 
-  claim every message in result { comes_from(message, old copies) }
+  claim every message in result { is_made_of(message, old copies) }
 
   var messages = List<Message>(), positions = Map<(Text, Text), Size>()
   for done, message in take copies {

@@ -1,7 +1,9 @@
 // What must never happen to a tenant, stated without the helpers that decide whose turn it is.
-import ./merging { distinct, is_alike, is_within }
+import ./board { Board }
+import ./conversations
+import ./merging { covers, distinct, is_alike, is_copy, is_within }
 import ./message { Message }
-import ./office_hours { Timetable }
+import ./office_hours { OfficeHours, Timetable }
 import ./turns { first_unanswered, whose_turn }
 import ./urgency { Urgency }
 
@@ -175,5 +177,84 @@ pub proof fn urgent_is_never_due_later(
 ) {
   claim if timetable.deadline(since, urgent.allowance(words).time) returns due {
     if timetable.deadline(since, urgent.usual) returns usual { due <= usual }
+  }
+}
+
+// Whether no stored mail could have dealt with this message: none of its copies is filed, nothing
+// replies to it, and whatever else is there arrived no later.
+spec fn is_newest(latest: Message, copies: [Message]) -> Bool {
+  every other in copies {
+    not other.parents.has(latest.id)
+      and if is_copy(other, latest) {
+        not other.is_filed and (other.at is none or other.age_order() >= latest.age_order())
+      } else {
+        other.age_order() <= latest.age_order()
+      }
+  }
+}
+
+// This goes all the way from the stored copies to the list, however they're merged and joined.
+pub proof fn newest_message_is_listed(
+  copies: List<Message>,
+  latest: Message,
+  hours: OfficeHours,
+  urgent: Urgency,
+  now: Moment,
+) {
+  require copies.has(latest) and latest.author is :tenant and latest.at is not none
+  require is_newest(latest, copies)
+
+  claim if Board.of(copies, hours, urgent, now) returns board {
+    any row in board.requests {
+      row.first.address == latest.address and row.first.age_order() <= latest.age_order()
+    }
+  }
+
+  if Board.of(copies, hours, urgent, now) returns _ {
+    prove conversations.join(copies) returns _
+    all = conversations.join(copies)
+    prove any mail in all {
+      any whole in mail { covers(whole, latest) }
+    }
+
+    if all.first_where(mail => mail.any(whole => covers(whole, latest))) is some(mail)
+        and mail.first_where(whole => covers(whole, latest)) is some(whole) {
+      prove whole.author is :tenant and not whole.is_filed and whole.at == latest.at
+      prove every other in mail { not other.parents.has(latest.id) }
+      prove every other in mail { other.age_order() <= latest.age_order() }
+      prove turns.is_waiting(mail, whole, latest.address, now)
+      prove first_unanswered(mail, latest.address, now) is some(first)
+        and first.age_order() <= latest.age_order()
+    }
+  }
+}
+
+// Nobody is listed who hasn't written, or for a message that has a copy in a finished folder.
+pub proof fn only_open_mail_is_listed(
+  copies: List<Message>,
+  hours: OfficeHours,
+  urgent: Urgency,
+  now: Moment,
+) {
+  claim if Board.of(copies, hours, urgent, now) returns board {
+    every row in board.requests {
+      (any stored in copies { is_copy(stored, row.first) and stored.author is :tenant })
+        and (every stored in copies { not (is_copy(stored, row.first) and stored.is_filed) })
+    }
+  }
+
+  if Board.of(copies, hours, urgent, now) returns board {
+    prove conversations.join(copies) returns _
+    prove every row in board.requests {
+      any mail in conversations.join(copies) {
+        mail.has(row.first) and turns.is_waiting(mail, row.first, row.first.address, now)
+      }
+    }
+
+    prove every row in board.requests {
+      merging.is_made_of(row.first, copies)
+        and row.first.author is :tenant
+        and not row.first.is_filed
+    }
   }
 }
