@@ -1,3 +1,4 @@
+import random
 import zone { Zone }
 import ./office_hours { Shift }
 import ./samples { filed, from_tenant, hour, to_tenant }
@@ -7,6 +8,7 @@ fn board_of(copies: List<Message>) -> Board {
   shifts: List<Shift> = [Shift { opens: 9 * 60, closes: 17 * 60 }]
   hours = OfficeHours { zone: Zone.new_utc(), week: List.filled(7, shifts), holidays: Set() }
   var urgent = Urgency.new(16h)
+  urgent.add("leak", 4h)
   urgent.add("gas", 1h)
   Board.of(copies, hours, urgent, hour(36))
 }
@@ -106,4 +108,120 @@ test "matches a model of two tenants who reply to one notice" (
   for request in requests {
     expect request.wait?.since == waiting_since[request.first.address]
   }
+}
+
+type Topic = tap | door | boiler
+
+table Word | hours: Int {
+  leak     | 4
+  gas      | 1
+}
+
+// How a second copy differs from the first.
+type Difference = nothing | header_only | undated | unthreaded | through_a_list | arrives_now
+
+type Event =
+  | writes(Word?)
+  | is_answered
+  | gets_automatic_reply
+  | latest_is_filed
+  | is_duplicated(Difference)
+
+type Diary = List<(Topic, Tenant, Event)> where it.size <= 36
+
+// What the clerk notes about one tenant in one conversation.
+data Card {
+  latest: Message? = none,
+  waiting_since: Int? = none,
+  word: Word? = none,
+  is_finished: Bool = false,
+}
+
+fn is_open(at: Int) -> Bool { 9 <= at % 24 < 17 }
+
+// Returns the card's row, by stepping through the hours.
+fn Card.row(self) -> (Moment, Moment, Duration, Text)? {
+  since = try @waiting_since
+  var due = since, left = @word?.hours else 16, waited = 0h
+  while left > 0 {
+    if is_open(due) { left -= 1 }
+    due += 1
+  }
+
+  for at in since..36 {
+    if is_open(at) { waited += 1h }
+  }
+
+  (hour(due), hour(since), waited, @word?.name else "")
+}
+
+fn second_copy(message: Message, difference: Difference, at: Int) -> Message {
+  match difference {
+    :nothing => message
+    :header_only => Message { ..message, urgent_words: [] }
+    :undated => Message { ..message, at: none }
+    :unthreaded => Message { ..message, parents: [] }
+    :through_a_list => Message { ..message, author: :bulk, recipients: [] }
+    :arrives_now => Message { ..message, at: hour(at) }
+  }
+}
+
+// Something happens each hour, and each message replies only to the one before it on its topic.
+test "matches a clerk's cards for several conversations, with urgent words and uneven copies" (
+  diary: Diary,
+  seed: u64,
+) {
+  var copies = List<Message>()
+  var last_on = Map<Topic, Message>()
+  var cards = Map<(Topic, Tenant), Card>()
+  for at, (topic, tenant, event) in diary {
+    edit card = cards.get_or_insert((topic, tenant), Card {})
+    parents: List<Text> = if last_on.get(topic) is some(last) { [last.id] } else { [] }
+    reply = to_tenant("{at}", tenant.name, at, parents)
+    match event {
+      :writes(word) => {
+        var request = from_tenant("{at}", tenant.name, at, parents)
+        if word is some(found) {
+          request.urgent_words.push(found.name)
+          if card.word is not some(:gas) { card.word = found }
+        }
+
+        card = Card { latest: request, waiting_since: card.waiting_since else at, word: card.word }
+        last_on[topic] = request
+        copies.push(request)
+      }
+      :is_answered => {
+        card.waiting_since = none
+        last_on[topic] = reply
+        copies.push(reply)
+      }
+      :gets_automatic_reply => {
+        last_on[topic] = Message { ..reply, author: :other }
+        copies.push(last_on[topic])
+      }
+      :latest_is_filed => if card.latest is some(latest) {
+        copies.push(filed(latest))
+        card = Card { is_finished: true }
+      }
+      :is_duplicated(difference) => if last_on.get(topic) is some(last) {
+        copies.push(second_copy(last, difference, at))
+      }
+    }
+  }
+
+  var rng = random.new(seed)
+  rng.shuffle(edit copies)
+  board = board_of(copies)
+  rows = board.requests.map(request => {
+    wait = request.wait else panic("every message has a dated copy")
+    (wait.due, wait.since, wait.waited, copy (request.urgent_word else ""))
+  })
+
+  expect rows == cards.filter_map((_, card) => card.row()).sorted()
+  expect board.finished_count == cards.count((_, card) => card.is_finished)
+  expect board.answered.map(message => message.at)
+    == cards
+      .filter_map((_, card) => if card.waiting_since is none { card.latest } else { none })
+      .sorted_by(message => message.age_order())
+      .map(message => message.at)
 }
