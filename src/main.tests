@@ -268,6 +268,67 @@ test "the watcher follows a request through its whole life" with scenarios {
   })
 }
 
+type Handling =
+  | is_read
+  | is_flagged
+  | is_moved_to_a_subfolder
+  | is_copied
+  | has_its_header_copied
+  | is_delivered_again
+  | gains_a_status_line
+
+type Handlings = List<(u8, Handling)> where it.size <= 12
+
+// Returns what a mail program leaves for a file that it has handled: a subfolder, flags and a text.
+fn handled(text: Str, handling: Handling) -> (Text, Text, Text) {
+  match handling {
+    :is_read => ("cur", ":2,S", text)
+    :is_flagged => ("cur", ":2,FRST", text)
+    :is_moved_to_a_subfolder => ("Flat 4/cur", ":2,", text)
+    :is_copied => ("new", "", text)
+    :has_its_header_copied => ("new", "", "{text.cut_text("\n\n").0}\n\n")
+    :is_delivered_again => ("new", "", "Received: by oak.example; 4 Jan 2027 11:59 +0000\n{text}")
+    :gains_a_status_line => ("cur", ":2,S", "Status: RO\n{text}")
+  }
+}
+
+test "no way of reading, flagging or copying the mail changes the list" (handlings: Handlings)
+    with scenarios {
+  with_office(() => {
+    var files: List<(Text, Text)> = [
+      ("Inbox/new/tap", from_ann("tap", "08:00")),
+      ("Inbox/new/reminder", from_ann("reminder", "11:00", [about_tap])),
+      ("Sent/cur/away", to_ann("away", "08:01", [about_tap, "Auto-Submitted: auto-replied"])),
+      ("Inbox/new/cooker", from_ann("cooker", "10:30").replace("Hello", "I smell gas")),
+      ("Inbox/new/door", from_ann("door", "09:00")),
+      ("Sent/cur/answer", to_ann("answer", "09:30", ["In-Reply-To: <door>"])),
+      ("Finished/cur/bell", from_ann("bell", "09:00")),
+    ]
+    for (path, text) in files { write_file("mail/{path}", text) }
+    for folder in ["Inbox", "Sent", "Finished"] { write_file("mail/{folder}/Flat 4/cur/.keep", "") }
+    _ = start_watching()
+
+    wanted: List<Text> = ["Mon 04 Jan 11:30 LATE 1h30 gas ann@home.example cooker", tap_row]
+    for step, (choice, handling) in handlings {
+      chosen = Int(choice) % files.size
+      (path, text) = copy files[chosen]
+      (subfolder, flags, new_text) = handled(text, handling)
+      new_path = "{path.cut('/').0}/{subfolder}/{step}{flags}"
+      if handling is :is_read | :is_flagged | :is_moved_to_a_subfolder {
+        move_mail(path, new_path)
+        files[chosen].0 = new_path
+      } else {
+        write_file("mail/{new_path}", new_text)
+        files.push((new_path, new_text))
+      }
+
+      expect settled_rows() == wanted
+    }
+
+    expect rows(run_list().stdout) == wanted
+  })
+}
+
 test "the clock runs with no mail arriving, and a restart doesn't reset it" with scenarios {
   with_office(() => {
     write_file("mail/Inbox/cur/1", from_ann("tap", "08:00"))
