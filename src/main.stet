@@ -65,10 +65,19 @@ fn keep_current(top: Path, options: WatchOptions) {
   }
 }
 
+// `stat` follows a link, and `exists` doesn't.
+fn is_broken_link(path: Path) -> Bool { io.exists(path) and io.stat(path) is none }
+
 fn watch(top: Path, options: WatchOptions) -> u8 {
-  if options.out is some(out)
-      and (io.is_within(out.path(), top) or io.is_same_file(out.path(), options.config.path())) {
-    return io.report(2, "waiting: --out can't be in the mail folder, or be the config")
+  if options.out is some(out) {
+    if io.is_within(out.path(), top) or io.is_same_file(out.path(), options.config.path()) {
+      return io.report(2, "waiting: --out can't be in the mail folder, or be the config")
+    }
+
+    // A save would create whatever the link names, and `is_within` can't tell where that is.
+    if is_broken_link(out.path()) {
+      return io.report(2, "waiting: --out can't be a link to a file that doesn't exist")
+    }
   }
 
   (_, received) = sockets.until_signal([:int, :term, :hup], 5s, () => {

@@ -374,6 +374,13 @@ test "a full disk keeps the old list until there's room" with scenarios {
   })
 }
 
+test "a list that can't be saved at the start is an error" with scenarios {
+  with_office(() => {
+    result = run_command("watch mail --config office.json --out nowhere/list.txt")
+    expect result.exit_code == 2 and result.stderr.contains("no such file or folder")
+  })
+}
+
 test "the list can't replace a message or the config" with scenarios {
   with_office(() => {
     result =

@@ -103,6 +103,16 @@ try:
     assert fresh.returncode == 1 and subjects(fresh.stdout) == subjects(saved()) == ["a", "c", "d"]
     assert snapshot() == before
 
+    # Nor can a link lead the list into the mail.
+    os.symlink("mail/Inbox/cur/a", "to-message")
+    os.symlink("mail/Inbox/cur", "to-folder")
+    os.symlink("mail/Inbox/cur/missing", "to-nothing")
+    for out in ["to-message", "to-folder/list", "to-nothing"]:
+        command = [os.environ["PROGRAM"], "watch", *ARGUMENTS, "--out", out]
+        refused = subprocess.run(command, capture_output=True, text=True, timeout=20)
+        assert refused.returncode == 2 and "--out can't be" in refused.stderr, refused
+    assert snapshot() == before
+
     # The inbox is removed and made again.
     shutil.rmtree("mail/Inbox")
     wait_until(lambda: "there's no folder Inbox" in saved())
