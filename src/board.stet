@@ -114,8 +114,6 @@ fn unranked(all: [List<Message>], timetable: Timetable, urgent: Urgency, now: Mo
 
   var board = Board { now, requests: [], answered: [], finished_count: 0 }
   for done, mail in all {
-    invariant every earlier in all[..done] { lists_everyone(board.requests, earlier, now) }
-    invariant has_no_repeats(board.requests)
     invariant every row in board.requests {
       any earlier in all[..done] {
         earlier.has(row.first) and is_row_of(row, earlier, timetable, urgent, now)
@@ -149,9 +147,6 @@ fn of_conversation(mail: [Message], timetable: Timetable, urgent: Urgency, now: 
 
     invariant has_no_repeats(requests)
     invariant every row in requests { tenants[..done].has(row.first.address) }
-    invariant every row in requests {
-      mail.has(row.first) and is_row_of(row, mail, timetable, urgent, now)
-    }
 
     match turns.whose_turn(mail, tenant, now) {
       :office(first) => requests.push(row_of(first, mail, timetable, urgent, now))

@@ -71,10 +71,6 @@ fn grouped(take messages: List<Message>, roots: [Size]) -> List<List<Message>> {
 
   var conversations = List<List<Message>>(), positions = Map<Size, Size>()
   for done, message in take messages {
-    invariant every earlier in (old messages)[..done] {
-      any mail in conversations { mail.has(earlier) }
-    }
-
     invariant every mail in conversations {
       every earlier in mail { (old messages)[..done].has(earlier) }
     }

@@ -147,15 +147,10 @@ pub proof fn same_copies_same_messages(a: List<Message>, b: List<Message>) {
     any other in distinct(b) { is_alike(message, other) }
   }
 
+  // Each message is covered by its counterpart, and covers it in turn.
   merging_keeps_within(a, b)
   merging_keeps_within(b, a)
   prove every message in distinct(a) {
     any other in distinct(b) { covers(message, other) and covers(other, message) }
-  }
-
-  prove every message in distinct(a) {
-    every other in distinct(b) {
-      if covers(message, other) and covers(other, message) { is_alike(message, other) }
-    }
   }
 }

@@ -38,6 +38,7 @@ pub proof fn stored_copies_change_nothing(
     first_unanswered(distinct(b), tenant, now),
   )
 
+  // Both have the same messages, so neither wait is longer than the other.
   merging.same_copies_same_messages(a, b)
   merging.same_copies_same_messages(b, a)
   alike_mail_waits_as_long(distinct(a), distinct(b), tenant, now)
