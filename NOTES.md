@@ -11,6 +11,9 @@
 - **What if only part of a conversation is filed as finished?** Filing a tenant's message finishes
   it and their earlier ones. A later one that's still in the inbox counts as new, and its own
   arrival starts the clock.
+- **What if a Message-ID misleads?** It's believed. So a sender who reuses one has their second
+  message taken for a copy, and a mailing list that puts its own outside address in Reply-To makes
+  its copy another request.
 - **What about deleted mail?** It no longer counts, and nor does mail that's moved to a folder that
   isn't watched. So deleting a request takes it off the list, deleting it but keeping its reminder
   starts the clock at the reminder, and deleting an answer brings its request back.
@@ -27,7 +30,8 @@
 
 ## Other rules
 - A request is one tenant's unanswered mail in one conversation. Only Message-ID, In-Reply-To and
-  References join a conversation, and never the subject.
+  References join a conversation, and never the subject. A message that names two conversations makes
+  them one, so an answer in either then covers the tenant's earlier mail in both.
 - A tenant is known by their Reply-To address, or else by From, whatever its case. Mail isn't
   listed if either is in `not_tenants`.
 - A message is the office's if its From is an office address, whichever watched folder it's in. But

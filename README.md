@@ -45,26 +45,49 @@ For Maildir++, write `"inbox": ["."], "sent": [".Sent"], "finished": [".Finished
 doesn't include the other folders in it. [NOTES.md](NOTES.md) has the finer rules.
 
 ## What's proved, and what's tested
-Once a conversation's messages have been read and joined, these are proved of a tenant's wait:
-- It's the same whatever order the messages are in, and however many exact copies there are.
-- A reminder never ends it, or makes it start later.
-- A message that's been recognized as automatic, or that the office sent to someone else, doesn't
-  change it.
+The proofs start from mail that has been read, and stop at the rows, before they're printed. Most of
+the rules are stated in [src/promises.stet](src/promises.stet).
+
+**Who wrote a message.** Given the sender and the marks that were found in its header, mail that's
+marked as a program's is never taken for a person's in the office. What a portal passes on is the
+tenant's, with or without reply headers, unless it's marked as an automatic reply.
+
+**Copies.** Those with one Message-ID and sender make exactly one message, in exactly one
+conversation. It has their earliest known arrival, and all their reply headers, recipients and urgent
+words, and it's filed if any of them is. None of that, nor its author, depends on the order of the
+files. An exact copy changes none of it, and nor does one that's later or has lost something.
+
+**A tenant's wait, within one conversation:**
+- Its start is the same whatever order the messages are in, and however many such copies there are.
+- A reminder never ends it, or makes it start later. Unless it's undated or dated before the start,
+  it leaves the start as it was.
+- It isn't changed by a message that's been recognized as automatic, by the office's mail to someone
+  else, or by another tenant's.
+- An answer ends it, and so does filing the tenant's latest message, if reply headers or dates put
+  that after all their other mail. Filing all their mail always ends it.
 - If the newest message is the tenant's, isn't filed and has no reply, they're waiting, whatever was
-  finished before.
+  finished before. If they weren't waiting already, the wait starts at that message.
 
-These are proved too:
-- Given the times when the office is open, a wait counts exactly those, and a deadline is when that
+**The list:**
+- Each wait has exactly one row, and there are no other rows. They're ranked by deadline.
+- A row's clock starts at that wait's first unanswered message. It has no clock only if that's
+  undated, or dated over a day ahead.
+- Given the times when the office is open, a row counts exactly those, and its deadline is when that
   count reaches the time allowed.
-- The time allowed is the shortest of the usual one and those of the urgent words that were found.
-- The requests that are listed are ranked by deadline.
+- The time allowed is the shortest of the usual one and those of the urgent words that were found in
+  the tenant's unfinished mail, so an urgent word never makes a request due later.
+- However the mail is joined, the newest message of all puts its tenant on the list, unless it's
+  filed or has a reply. No row is for a message that has a filed copy, or that no tenant wrote.
 
-The compiler checks that no file is written but the list, and `watch` refuses an `--out` inside the
-mail folder.
+The compiler checks that no file is written but the list. `watch` checks, when it starts, that
+`--out` is outside the mail folder.
 
-The rest is only tested: reading mail and the config, recognizing automatic replies and urgent words,
-merging copies and joining conversations, giving each wait exactly one row, working out opening times
-from the calendar, printing, and following files. The rows and the calendar are compared with simple
-models. test/watch.py moves real files from several threads, and overflows inotify's queue.
+The rest is only tested:
+- Reading mail and the config, and finding senders, marks and urgent words.
+- Which messages belong in one conversation, and working out opening times from the calendar. Both
+  are compared with simple models, and so is the whole list, with its answered and finished counts.
+- Which subject and name a row shows, the order of rows that are due together, and printing.
+- Following files. Generated renames, flags and copies have to leave the watcher's list as it was.
+  test/watch.py moves real files from several threads, and overflows inotify's queue.
 
 With 200,000 messages and 20,000 open requests, it took 6 s to start, 2 s to show a change, and 270 MB.
