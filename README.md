@@ -55,7 +55,8 @@ tenant's, with or without reply headers, unless it's marked as an automatic repl
 **Copies.** Those with one Message-ID and sender make exactly one message, in exactly one
 conversation. It has their earliest known arrival, and all their reply headers, recipients and urgent
 words, and it's filed if any of them is. None of that, nor its author, depends on the order of the
-files. An exact copy changes none of it, and nor does one that's later or has lost something.
+files. Another copy changes none of it, unless it's filed, arrived earlier, adds to those lists or
+seems to have a different author.
 
 **A tenant's wait, within one conversation:**
 - Its start is the same whatever order the messages are in, and however many such copies there are.
@@ -76,8 +77,9 @@ files. An exact copy changes none of it, and nor does one that's later or has lo
   count reaches the time allowed.
 - The time allowed is the shortest of the usual one and those of the urgent words that were found in
   the tenant's unfinished mail, so an urgent word never makes a request due later.
-- However the mail is joined, the newest message of all puts its tenant on the list, unless it's
-  filed or has a reply. No row is for a message that has a filed copy, or that no tenant wrote.
+- However the mail is joined, a tenant is listed if no file arrived after their message, and it
+  isn't filed and has no reply. No row is for a message that has a filed copy, or that no tenant
+  wrote.
 
 The compiler checks that no file is written but the list. `watch` checks, when it starts, that
 `--out` is outside the mail folder.
