@@ -90,6 +90,17 @@ test "a tenant's follow-up through a portal reopens a finished conversation" wit
   })
 }
 
+test "a form that has the office in Cc doesn't answer the tenant who filled it in" with scenarios {
+  with_office(() => {
+    write_file("mail/Inbox/cur/1", from_ann("tap", "08:00"))
+    write_file("mail/Inbox/cur/2", letter("form@oak.example", "ann@home.example", "more", "11:00", [
+      "Cc: repairs@oak.example\nReply-To: ann@home.example",
+      about_tap,
+    ]))
+    expect rows(run_list().stdout) == [tap_row]
+  })
+}
+
 // Stores two copies of a message, and tries them under each other's names too.
 fn write_copies(one: Str, another: Str) {
   (first, second) = each(("a", "b"), ("b", "a"))
