@@ -63,6 +63,31 @@ test "a web form's request counts even if the tenant gets a copy" {
   expect who([from_office, to, "Reply-To: ann@home.example"]) == "tenant ann@home.example"
 }
 
+// A Bcc leaves no trace in the copy that arrives.
+test "what's passed on is the tenant's, however it's addressed" {
+  from = each("form@portal.example", "form@oak.example", "repairs@oak.example")
+  to = each(
+    "To: repairs@oak.example",
+    "Cc: repairs@oak.example",
+    "To: owner@elm.example, repairs@oak.example",
+    "To: owner@elm.example\nCc: bob@home.example, repairs@oak.example",
+    "To: ann@home.example\nCc: repairs@oak.example",
+    "To: ann@home.example",
+  )
+  mark = each("Subject: Tap", "Auto-Submitted: auto-generated", "Precedence: list")
+  expect who(["From: {from}", to, "Reply-To: ann@home.example", mark], each(false, true))
+    == "tenant ann@home.example"
+}
+
+test "the office's own mail stays its own, whoever gets a copy" {
+  others = each("Cc: sam@oak.example", "Cc: sam@oak.example\nReply-To: repairs@oak.example")
+  expect who([from_office, "To: ann@home.example", others], true) == "office pat@oak.example"
+  expect who([
+    from_office,
+    "To: joe@pipes.example\nCc: ann@home.example\nReply-To: ann@home.example",
+  ]) == "office pat@oak.example"
+}
+
 test "a Reply-To with no address in it is ignored" {
   expect who([from_ann, each("Reply-To: <>", "Reply-To: Ann")]) == "tenant ann@home.example"
 }
