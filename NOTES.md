@@ -35,7 +35,8 @@
 - A tenant is known by their Reply-To address, or else by From, whatever its case. Mail isn't
   listed if either is in `not_tenants`.
 - A message is the office's if its From is an office address, whichever watched folder it's in. But
-  one that's also to the office, with an outside Reply-To, is a tenant's request from a web form.
+  one with an outside Reply-To is a tenant's request from a web form, if it has the office in To or
+  Cc, or that Reply-To address in To. So list the staff's own outside Reply-To addresses in `office`.
 - An answer has the tenant in To, Cc or Bcc, and doesn't have Maildir's draft flag. It covers the
   tenant's earlier messages in that conversation. No other flag matters, not even replied or trashed.
 - Every message that a tenant writes needs an answer or filing, even "thank you".

@@ -21,9 +21,11 @@ fn mailboxes(headers: Headers, field: Str) -> List<Mailbox> {
   found.map(mailbox => Mailbox { name: mailbox.name, address: unicode.lower(mailbox.address) })
 }
 
-pub fn recipients(headers: Headers) -> List<Text> {
-  ["to", "cc", "bcc"].flat_map(field => mailboxes(headers, field)).map(mailbox => mailbox.address)
+fn addresses(headers: Headers, fields: [Str]) -> List<Text> {
+  fields.flat_map(field => mailboxes(headers, field)).map(mailbox => mailbox.address)
 }
+
+pub fn recipients(headers: Headers) -> List<Text> { addresses(headers, ["to", "cc", "bcc"]) }
 
 type Origin =
   | office
@@ -68,13 +70,17 @@ pub fn People.sender(self, headers: Headers, is_reply: Bool) -> Sender? {
 }
 
 // Returns the outside address at which incoming mail asks to be answered. A web form's mail is
-// incoming too, though it's from the office to the office.
+// incoming too, though it's from the office. It goes to the office, or back to whoever filled it
+// in.
 fn People.reply_to(self, headers: Headers, from: Mailbox) -> Mailbox? {
-  is_to_office = mailboxes(headers, "to").any(mailbox => is_among(@office, mailbox.address))
-  if is_among(@office, from.address) and not is_to_office { return none }
-  mailboxes(headers, "reply-to").first_where(mailbox => {
+  outside = try mailboxes(headers, "reply-to").first_where(mailbox => {
     mailbox.address.has('@') and not is_among(@office, mailbox.address)
   })
+
+  is_incoming = not is_among(@office, from.address)
+    or addresses(headers, ["to", "cc"]).any(address => is_among(@office, address))
+    or addresses(headers, ["to"]).has(outside.address)
+  if is_incoming { outside } else { none }
 }
 
 fn People.origin(self, from: Mailbox, reply_to: Mailbox) -> Origin {
