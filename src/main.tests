@@ -144,6 +144,46 @@ test "a mailing list's copy doesn't keep a conversation from reopening" with sce
   })
 }
 
+fn through_list(from: Str, id: Str, time: Str, fields: [Str]) -> Text {
+  "List-Post: <mailto:oak@lists.example>\n{letter(from, "oak@lists.example", id, time, fields)}"
+}
+
+const reply_to_list = "Reply-To: oak@lists.example"
+
+test "a mailing list's Reply-To doesn't make another request" with scenarios {
+  with_office(() => {
+    write_copies(
+      from_ann("tap", "08:00"),
+      through_list("ann@home.example", "tap", "08:00", [reply_to_list]),
+    )
+    expect rows(run_list().stdout) == [tap_row]
+  })
+}
+
+test "a mailing list's Reply-To doesn't make two tenants one" with scenarios {
+  with_office(() => {
+    write_file("mail/Inbox/cur/1", through_list("ann@home.example", "tap", "08:00", [
+      reply_to_list,
+    ]))
+    write_file("mail/Finished/cur/2", through_list("bob@home.example", "mine", "09:00", [
+      reply_to_list,
+      about_tap,
+    ]))
+    expect rows(run_list().stdout) == [tap_row]
+  })
+}
+
+test "a follow-up that only came through a mailing list reopens a conversation" with scenarios {
+  with_office(() => {
+    write_file("mail/Finished/cur/1", from_ann("tap", "08:00"))
+    write_file("mail/Inbox/cur/2", through_list("ann@home.example", "again", "11:00", [
+      from_list,
+      about_tap,
+    ]))
+    expect rows(run_list().stdout) == ["Wed 06 Jan 11:00 1h00 ann@home.example again"]
+  })
+}
+
 test "a mailing list's copy of an answer doesn't bring the request back" with scenarios {
   with_office(() => {
     write_file("mail/Inbox/cur/1", from_ann("tap", "08:00"))
