@@ -110,3 +110,31 @@ test "a contractor who writes through a portal isn't listed" {
   expect who(["From: form@portal.example\nReply-To: joe@pipes.example"], each(false, true))
     == "other joe@pipes.example"
 }
+
+test "nothing that a mailing list adds changes which tenant wrote" {
+  list = each(
+    "To: oak@lists.example\nList-Post: <mailto:oak@lists.example>",
+    "Cc: Oak@Lists.example\nList-Post: <https://lists.example>, <MAILTO:OAK@lists.example?subject=x>",
+  )
+  mark = each("Precedence: list", "Precedence: bulk", "Precedence: list\nPrecedence: junk")
+  sender = each(
+    from_ann,
+    "{from_ann}\nReply-To: oak@lists.example",
+    "From: ann@work.example\nReply-To: oak@lists.example, ann@home.example",
+    "From: Ann via Oak <oak@lists.example>\nReply-To: ann@home.example, oak@lists.example",
+  )
+  expect who([sender, list, mark], each(false, true)) == "tenant ann@home.example"
+}
+
+test "a mailing list doesn't disguise an automatic reply or a contractor" {
+  list = "To: oak@lists.example\nList-Post: <mailto:oak@lists.example>\nPrecedence: bulk"
+  expect who([from_office, list], is_reply: true) == "bulk pat@oak.example"
+  expect who([from_ann, list, "Auto-Submitted: auto-generated"], true) == "other ann@home.example"
+  expect who([from_ann, list.replace("oak@lists", "joe@pipes"), "Reply-To: joe@pipes.example"])
+    == "other joe@pipes.example"
+}
+
+test "a portal's address for answers isn't a mailing list" {
+  fields = "To: pat@oak.example\nList-Post: <mailto:7@portal.example>\nReply-To: 7@portal.example"
+  expect who(["From: form@portal.example", fields]) == "tenant 7@portal.example"
+}
