@@ -12,8 +12,7 @@
   it and their earlier ones. A later one that's still in the inbox counts as new, and its own
   arrival starts the clock.
 - **What if a Message-ID misleads?** It's believed. So a sender who reuses one has their second
-  message taken for a copy, and a mailing list that puts its own outside address in Reply-To makes
-  its copy another request.
+  message taken for a copy.
 - **What about deleted mail?** It no longer counts, and nor does mail that's moved to a folder that
   isn't watched. So deleting a request takes it off the list, deleting it but keeping its reminder
   starts the clock at the reminder, and deleting an answer brings its request back.
@@ -34,6 +33,9 @@
   them one, so an answer in either then covers the tenant's earlier mail in both.
 - A tenant is known by their Reply-To address, or else by From, whatever its case. Mail isn't
   listed if either is in `not_tenants`.
+- A mailing list isn't a tenant, so an answer that goes only to the list ends no wait. Its Reply-To
+  is ignored if that address is also in List-Post and in To or Cc. Its `Precedence: bulk` doesn't
+  make a tenant's reply automatic if there's a List-Id, List-Post or Mailing-List field.
 - A message is the office's if its From is an office address, whichever watched folder it's in. But
   one with an outside Reply-To is a tenant's request from a web form, if it has the office in To or
   Cc, or that Reply-To address in To. So list the staff's own outside Reply-To addresses in `office`.

@@ -37,18 +37,19 @@ type Origin =
 type Mark =
   | unmarked
   | bulk       // an autoresponder sent it, or it has been through a mailing list
+  | list_bulk  // the same, but it has certainly been through a list
   | generated  // a program sent it, though a person may have written the words
   | automatic_reply
 
 table author_of(origin: Origin, mark: Mark, is_reply: Bool) -> Author {
-  :not_tenant | _                | _     => :other
-  _           | :automatic_reply | _     => :other
-  :passed_on  | _                | _     => :tenant
-  :outside    | :unmarked        | _     => :tenant
-  :outside    | _                | false => :tenant
-  :office     | :unmarked        | _     => :office
-  _           | :bulk            | _     => :bulk
-  _           | :generated       | _     => :other
+  :not_tenant | _                       | _     => :other
+  _           | :automatic_reply        | _     => :other
+  :passed_on  | _                       | _     => :tenant
+  :outside    | :unmarked or :list_bulk | _     => :tenant
+  :outside    | _                       | false => :tenant
+  :office     | :unmarked               | _     => :office
+  _           | :bulk or :list_bulk     | _     => :bulk
+  _           | :generated              | _     => :other
 }
 
 pub proof fn no_program_answers(origin: Origin, mark: Mark, is_reply: Bool) {
@@ -57,7 +58,7 @@ pub proof fn no_program_answers(origin: Origin, mark: Mark, is_reply: Bool) {
 
 // A portal marks a tenant's follow-up just as it marked their request.
 pub proof fn no_tenant_is_ignored(mark: Mark, is_reply: Bool) {
-  claim author_of(:outside, :unmarked, is_reply) is :tenant
+  claim if mark is :unmarked | :list_bulk { author_of(:outside, mark, is_reply) is :tenant }
   claim (author_of(:passed_on, mark, is_reply) is :tenant) == (mark is not :automatic_reply)
 }
 
@@ -74,13 +75,24 @@ pub fn People.sender(self, headers: Headers, is_reply: Bool) -> Sender? {
 // in.
 fn People.reply_to(self, headers: Headers, from: Mailbox) -> Mailbox? {
   outside = try mailboxes(headers, "reply-to").first_where(mailbox => {
-    mailbox.address.has('@') and not is_among(@office, mailbox.address)
+    address = mailbox.address
+    address.has('@')
+      and not is_among(@office, address)
+      and (is_among(@not_tenants, address) or not is_its_list(headers, address))
   })
 
   is_incoming = not is_among(@office, from.address)
     or addresses(headers, ["to", "cc"]).any(address => is_among(@office, address))
     or addresses(headers, ["to"]).has(outside.address)
   if is_incoming { outside } else { none }
+}
+
+// Whether this is the mailing list that the message was sent to. Some portals have a List-Post too,
+// but that's an address for answering one request, so nobody sent the message there.
+fn is_its_list(headers: Headers, address: Text) -> Bool {
+  links = unicode.lower(headers.get_text("list-post") else "")
+  (links.contains("<mailto:{address}>") or links.contains("<mailto:{address}?"))
+    and addresses(headers, ["to", "cc"]).has(address)
 }
 
 fn People.origin(self, from: Mailbox, reply_to: Mailbox) -> Origin {
@@ -95,7 +107,10 @@ fn People.origin(self, from: Mailbox, reply_to: Mailbox) -> Origin {
 fn mark_in(headers: Headers) -> Mark {
   if is_automatic_reply(headers) { return :automatic_reply }
   if is_from_a_program(headers) { return :generated }
-  if keyword(headers, "precedence") is some("bulk" | "junk") { :bulk } else { :unmarked }
+  if keyword(headers, "precedence") is not some("bulk" | "junk") { return :unmarked }
+  has_list_field =
+    ["list-id", "list-post", "mailing-list"].any(field => headers.get(field) is not none)
+  if has_list_field { :list_bulk } else { :bulk }
 }
 
 // Returns the first word of a field in lower case, without any parameters or comment.
