@@ -204,6 +204,15 @@ test "an automatic reply doesn't end the wait, though one copy isn't marked" wit
   })
 }
 
+test "a request isn't lost because its subject begins with Out of office" with scenarios {
+  with_office(() => {
+    request = from_ann("x", "11:30").replace("Subject: x", "Subject: Out of office: gas smell")
+    write_file("mail/Inbox/cur/1", request)
+    expect rows(run_list().stdout)
+      == ["Mon 04 Jan 12:30 0h30 gas ann@home.example Out of office: gas smell"]
+  })
+}
+
 test "mail that can't be read gets a warning, and the rest is listed" with scenarios {
   with_office(() => {
     write_file("mail/Inbox/cur/1", from_ann("tap", "08:00"))
