@@ -48,6 +48,20 @@ test "a tenant's mail isn't mistaken for an automatic reply" {
   expect who([from_ann, field], is_reply: true) == "tenant ann@home.example"
 }
 
+test "no subject in a tenant's own words hides a new request" {
+  opening = each("Out of office", "Out of hours", "Auto", "Automatic door", "Away", "Undelivered")
+  subject = "Subject: {opening}{each(":", " -", "")} gas smell"
+  form = "From: form@oak.example\nTo: repairs@oak.example\nReply-To: ann@home.example"
+  expect who([each(from_ann, form, "{form}\nAuto-Submitted: auto-generated"), subject])
+    == "tenant ann@home.example"
+}
+
+test "an Out of office subject still marks a reply, and anything from the office" {
+  subject = "Subject: Out of Office: Tap"
+  expect who([from_ann, subject], is_reply: true) == "other ann@home.example"
+  expect who([from_office, subject], is_reply: each(false, true)) == "other pat@oak.example"
+}
+
 test "a web form's request belongs to the tenant in Reply-To" {
   form = "To: repairs@oak.example\nReply-To: ann@home.example\nAuto-Submitted: auto-generated"
   expect who([each(from_office, "From: form@portal.example"), form]) == "tenant ann@home.example"
