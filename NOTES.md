@@ -44,6 +44,8 @@
 - Every message that a tenant writes needs an answer or filing, even "thank you".
 - Automatic replies include bounces and read receipts. A tenant's own doesn't reopen anything. A
   bounce doesn't undo the answer that bounced.
+- A subject such as "Automatic reply:" marks a message as automatic. One that a tenant might write,
+  such as "Out of office:", only marks a reply or the office's mail.
 - Copies have the same Message-ID and sender, or with no ID the same From, Date, Subject and body.
   The earliest known arrival counts, and the message is filed if any copy is in a finished folder. It
   has the reply headers, recipients and urgent words of all its copies, and the subject and name

@@ -67,7 +67,9 @@ pub fn People.sender(self, headers: Headers, is_reply: Bool) -> Sender? {
   senders = mailboxes(headers, "from")
   from = try senders.first()
   mailbox = @reply_to(headers, from) else from
-  Sender { author: author_of(@origin(from, mailbox), mark_in(headers), is_reply), mailbox }
+  origin = @origin(from, mailbox)
+  mark = mark_in(headers, is_new_request: origin is not :office and not is_reply)
+  Sender { author: author_of(origin, mark, is_reply), mailbox }
 }
 
 // Returns the outside address at which incoming mail asks to be answered. A web form's mail is
@@ -104,8 +106,9 @@ fn People.origin(self, from: Mailbox, reply_to: Mailbox) -> Origin {
   if is_among(@office, from.address) { :office } else { :outside }
 }
 
-fn mark_in(headers: Headers) -> Mark {
+fn mark_in(headers: Headers, is_new_request: Bool) -> Mark {
   if is_automatic_reply(headers) { return :automatic_reply }
+  if has_subject(headers, doubtful_subjects) and not is_new_request { return :automatic_reply }
   if is_from_a_program(headers) { return :generated }
   if keyword(headers, "precedence") is not some("bulk" | "junk") { return :unmarked }
   has_list_field =
@@ -124,23 +127,28 @@ fn is_from_a_program(headers: Headers) -> Bool {
     or keyword(headers, "return-path") == "<>"
 }
 
-// The colons matter, since a tenant may well write "Out of office hours emergency".
 const automatic_subjects: List<Text> = [
   "automatic reply:",
   "auto reply:",
   "auto-reply:",
   "autoreply:",
-  "out of office:",
   "out of office autoreply:",
 ]
 
-fn is_automatic_reply(headers: Headers) -> Bool {
+// A tenant might begin a request this way. But a person's reply begins with "Re:".
+const doubtful_subjects: List<Text> = ["out of office:"]
+
+fn has_subject(headers: Headers, openings: [Text]) -> Bool {
   subject = (headers.get_text("subject") else "").lower_ascii()
+  openings.any(opening => subject.starts_with(opening))
+}
+
+fn is_automatic_reply(headers: Headers) -> Bool {
   keyword(headers, "auto-submitted") == "auto-replied"
     or keyword(headers, "precedence") == "auto_reply"
     or ["x-autoreply", "x-autorespond", "x-failed-recipients"].any(
       field => headers.get(field) is not none
     )
     or headers.content_type() == "multipart/report"  // a bounce or a read receipt
-    or automatic_subjects.any(prefix => subject.starts_with(prefix))
+    or has_subject(headers, automatic_subjects)
 }
