@@ -204,6 +204,19 @@ test "an automatic reply doesn't end the wait, though one copy isn't marked" wit
   })
 }
 
+test "the office's \"Auto:\" reply doesn't end the wait, and a bounce isn't a request"
+    with scenarios {
+  with_office(() => {
+    write_file("mail/Inbox/cur/1", from_ann("tap", "08:00"))
+    away = to_ann("away", "08:01", [about_tap]).replace("Subject: away", "Subject: Auto: tap")
+    write_file("mail/Sent/cur/2", away)
+    bounce =
+      letter("MAILER-DAEMON@mx.example", "pat@oak.example", "failure", "09:00", ["Return-Path: <>"])
+    write_file("mail/Inbox/cur/3", bounce)
+    expect rows(run_list().stdout) == [tap_row]
+  })
+}
+
 test "a request isn't lost because its subject begins with Out of office" with scenarios {
   with_office(() => {
     request = from_ann("x", "11:30").replace("Subject: x", "Subject: Out of office: gas smell")
