@@ -30,6 +30,42 @@ test "an automatic reply is from neither side" {
   expect who([each(from_ann, from_office), mark], is_reply: true).starts_with("other")
 }
 
+test "no autoresponder's mark is missed, in any case and beside any other field" {
+  mark = each(
+    "Auto-Submitted: auto-replied",
+    "Auto-Submitted: auto-generated",
+    "Delivered-To: Autoresponder",
+    "Precedence: auto_reply",
+    "Precedence: bulk",
+    "Subject: Auto: Tap",
+    "Subject: Auto Response: Tap",
+    "Subject: Autoresponse: Tap",
+    "Subject: Out of Office AutoReply: Tap",
+    "X-Autogenerated: Reply",
+    "X-Autoreply-From: pat@oak.example",
+    "X-Autoresponder: yes",
+    "X-Mail-Autoreply: yes",
+  )
+  spelled: Text = if each(false, true) { mark.upper_ascii() } else { mark }
+  other = each(
+    "Auto-Submitted: no",
+    "Delivered-To: pat@oak.example",
+    "Precedence: normal",
+    "X-Autogenerated: Mirror",
+  )
+  from = each(from_ann, from_office)
+  fields = if each(false, true) { "{other}\n{spelled}" } else { "{spelled}\n{other}" }
+  expect who([from, fields], is_reply: true).cut(' ').0 is "other" | "bulk"
+
+  // The other field doesn't mark anything by itself.
+  expect who([from, other], is_reply: true).cut(' ').0 is "tenant" | "office"
+}
+
+test "a mail server's bounce is nobody's request, with or without reply headers" {
+  from = each("MAILER-DAEMON", "MAILER-DAEMON@mx.example", "Mail System <mailer-daemon@mx.example>")
+  expect who(["From: {from}"], is_reply: each(false, true)).starts_with("other")
+}
+
 test "a bulk reply is from neither side, unless another copy says so" {
   mark = each("Precedence: bulk", "Precedence: junk")
   expect who([each(from_ann, from_office), mark], is_reply: true).starts_with("bulk")
