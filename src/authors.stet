@@ -110,21 +110,23 @@ fn mark_in(headers: Headers, is_new_request: Bool) -> Mark {
   if is_automatic_reply(headers) { return :automatic_reply }
   if has_subject(headers, doubtful_subjects) and not is_new_request { return :automatic_reply }
   if is_from_a_program(headers) { return :generated }
-  if keyword(headers, "precedence") is not some("bulk" | "junk") { return :unmarked }
-  has_list_field =
-    ["list-id", "list-post", "mailing-list"].any(field => headers.get(field) is not none)
-  if has_list_field { :list_bulk } else { :bulk }
+  if not keywords(headers, "precedence").any(kind => kind is "bulk" | "junk") { return :unmarked }
+  if has_field(headers, ["list-id", "list-post", "mailing-list"]) { :list_bulk } else { :bulk }
 }
 
-// Returns the first word of a field in lower case, without any parameters or comment.
-fn keyword(headers: Headers, field: Str) -> Text? {
-  value = try headers.get_text(field)
-  value.cut(';').0.cut('(').0.trim().lower_ascii()
+// Returns the first word of each field with this name in lower case, without parameters or
+// comments.
+fn keywords(headers: Headers, field: Str) -> List<Text> {
+  headers.get_all(field).map(value => value.utf8_lossy().cut(';').0.cut('(').0.trim().lower_ascii())
+}
+
+fn has_field(headers: Headers, fields: [Str]) -> Bool {
+  fields.any(field => headers.get(field) is not none)
 }
 
 fn is_from_a_program(headers: Headers) -> Bool {
-  (keyword(headers, "auto-submitted") is some(kind) and kind != "no")
-    or keyword(headers, "return-path") == "<>"
+  keywords(headers, "auto-submitted").any(kind => kind != "no")
+    or keywords(headers, "return-path").first() == "<>"
 }
 
 const automatic_subjects: List<Text> = [
@@ -132,23 +134,29 @@ const automatic_subjects: List<Text> = [
   "auto reply:",
   "auto-reply:",
   "autoreply:",
+  "autoresponse:",
   "out of office autoreply:",
 ]
 
 // A tenant might begin a request this way. But a person's reply begins with "Re:".
-const doubtful_subjects: List<Text> = ["out of office:"]
+const doubtful_subjects: List<Text> = ["auto:", "auto response:", "out of office:"]
 
 fn has_subject(headers: Headers, openings: [Text]) -> Bool {
   subject = (headers.get_text("subject") else "").lower_ascii()
   openings.any(opening => subject.starts_with(opening))
 }
 
+// These include bounces and read receipts.
 fn is_automatic_reply(headers: Headers) -> Bool {
-  keyword(headers, "auto-submitted") == "auto-replied"
-    or keyword(headers, "precedence") == "auto_reply"
-    or ["x-autoreply", "x-autorespond", "x-failed-recipients"].any(
-      field => headers.get(field) is not none
-    )
-    or headers.content_type() == "multipart/report"  // a bounce or a read receipt
+  keywords(headers, "auto-submitted").has("auto-replied")
+    or keywords(headers, "precedence").has("auto_reply")
+    or keywords(headers, "x-autogenerated").has("reply")
+    or keywords(headers, "delivered-to").has("autoresponder")
+    or has_field(headers, [
+      "x-autoreply", "x-autoreply-from", "x-autorespond", "x-autoresponder", "x-failed-recipients",
+      "x-mail-autoreply",
+    ])
+    or headers.content_type() == "multipart/report"
+    or addresses(headers, ["from"]).any(address => address.cut('@').0 == "mailer-daemon")
     or has_subject(headers, automatic_subjects)
 }
