@@ -402,6 +402,15 @@ test "no way of reading, flagging or copying the mail changes the list" (handlin
   })
 }
 
+test "a request comes back from a finished folder, though a trashed copy stays there"
+    with scenarios {
+  with_office(() => {
+    write_file("mail/Finished/cur/1:2,ST", from_ann("tap", "08:00"))
+    write_file("mail/Inbox/cur/2:2,S", from_ann("tap", "08:00"))
+    expect rows(run_list().stdout) == [tap_row]
+  })
+}
+
 test "the clock runs with no mail arriving, and a restart doesn't reset it" with scenarios {
   with_office(() => {
     write_file("mail/Inbox/cur/1", from_ann("tap", "08:00"))
