@@ -411,6 +411,38 @@ test "a request comes back from a finished folder, though a trashed copy stays t
   })
 }
 
+type Move = renames | copies_and_removes | copies_and_trashes
+type Moves = List<Move> where it.size <= 5
+
+test "a request is open just when it was last moved to the inbox, however that's done" (
+  moves: Moves,
+) with scenarios {
+  with_office(() => {
+    request = from_ann("tap", "08:00")
+    var path = "Inbox/cur/first:2,S"
+    write_file("mail/{path}", request)
+    _ = start_watching()
+    for step, move in moves {
+      is_filed = step % 2 == 0
+      new_path = "{if is_filed { "Finished" } else { "Inbox" }}/cur/{step}:2,S"
+      if move is not :renames { write_file("mail/{new_path}", request) }
+      match move {
+        :renames => move_mail(path, new_path)
+        :copies_and_removes => remove_file("mail/{path}")
+        :copies_and_trashes => move_mail(path, "{path}T")
+      }
+
+      path = new_path
+      expect settled_rows() == if is_filed { [] } else { [tap_row] }
+    }
+
+    // Trashing the last copy only flags it.
+    before = saved_rows()
+    if not moves.has(:copies_and_trashes) { move_mail(path, "{path}T") }
+    expect settled_rows() == before and rows(run_list().stdout) == before
+  })
+}
+
 test "the clock runs with no mail arriving, and a restart doesn't reset it" with scenarios {
   with_office(() => {
     write_file("mail/Inbox/cur/1", from_ann("tap", "08:00"))
