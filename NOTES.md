@@ -40,7 +40,7 @@
   one with an outside Reply-To is a tenant's request from a web form, if it has the office in To or
   Cc, or that Reply-To address in To. So list the staff's own outside Reply-To addresses in `office`.
 - An answer has the tenant in To, Cc or Bcc, and doesn't have Maildir's draft flag. It covers the
-  tenant's earlier messages in that conversation. No other flag matters, not even replied or trashed.
+  tenant's earlier messages in that conversation. The replied flag doesn't count as an answer.
 - Every message that a tenant writes needs an answer or filing, even "thank you".
 - Automatic replies include bounces and read receipts. A tenant's own doesn't reopen anything. A
   bounce doesn't undo the answer that bounced.
@@ -52,7 +52,8 @@
   that sort last.
 - If any copy looks like a tenant's, the message is. The office's is automatic if any copy is marked
   so, but `Precedence: bulk` or `junk`, which mailing lists add, only counts if it's on every copy.
-- Moving a message back from a finished folder brings back its original clock.
+- Moving a message back from a finished folder brings back its original clock. A copy that's left
+  there with the trashed flag doesn't file it, if an inbox has one without. That flag does nothing else.
 - A message arrives at the time in its latest Received line, apart from fetchmail's and getmail's, or
   else at its Date. File times are never used.
 - Reply headers outrank dates in deciding which message came first. One that's dated in the future

@@ -15,9 +15,11 @@ fn split_path(path: Str) -> (Str, Str) {
 
 pub fn is_in_maildir(file: Str) -> Bool { split_path(split_path(file).0).1 is "new" | "cur" }
 
-pub fn has_draft_flag(file: Str) -> Bool {
-  split_path(file).1.cut_text(":2,").1 is some(flags) and flags.has('D')
-}
+fn flags_of(file: Str) -> Str { split_path(file).1.cut_text(":2,").1 else "" }
+
+pub fn has_draft_flag(file: Str) -> Bool { flags_of(file).has('D') }
+
+pub fn has_trashed_flag(file: Str) -> Bool { flags_of(file).has('T') }
 
 // A subfolder takes the role of the nearest watched folder above it. The top's subfolders don't,
 // since they're the account's other folders.

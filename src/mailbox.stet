@@ -80,14 +80,30 @@ fn Mailbox.read_contents(edit self, file: io.File) -> io.Stat {
   stat
 }
 
-fn Mailbox.copy_at(self, path: Str, file: MailFile) -> Message? {
-  message = try @contents[file.stat]
-  if message.author is :office and layout.has_draft_flag(path) { return none }
-  Message { ..message, is_filed: file.role is :finished }
+// Returns the ID and sender of each message that's in an inbox, and isn't trashed there.
+fn Mailbox.kept_in_inbox(self) -> Set<(Text, Text)> {
+  var kept = Set<(Text, Text)>()
+  for path, file in @files {
+    if file.role is :inbox
+        and not layout.has_trashed_flag(path)
+        and @contents[file.stat] is some(message) {
+      kept.add((message.id, message.address))
+    }
+  }
+
+  kept
 }
 
 pub fn Mailbox.copies(self) -> List<Message> {
-  @files.filter_map((path, file) => @copy_at(path, file))
+  kept = @kept_in_inbox()
+  @files.filter_map((path, file) => {
+    message = try @contents[file.stat]
+    if message.author is :office and layout.has_draft_flag(path) { return none }
+
+    // Some programs move a message by copying it, and flagging the original as trashed.
+    is_moved_back = layout.has_trashed_flag(path) and kept.has((message.id, message.address))
+    Message { ..message, is_filed: file.role is :finished and not is_moved_back }
+  })
 }
 
 // Returns whatever may have made the list wrong.
