@@ -243,6 +243,15 @@ test "mail that can't be read gets a warning, and the rest is listed" with scena
   })
 }
 
+test "a request in a plain folder isn't skipped for its name, or in silence" with scenarios {
+  with_office(() => {
+    write_file("mail/Inbox/dovecote roof.eml", from_ann("tap", "08:00"))
+    write_file("mail/Inbox/12", "From: bob@home.example\nSubject: I smell gas\n")
+    expect rows(run_list().stdout)
+      == ["warning: Inbox/12 has no sender, or its header is incomplete", tap_row]
+  })
+}
+
 test "a config that doesn't fit the mail gets a warning" with scenarios {
   with_office(() => {
     write_file(
