@@ -252,6 +252,29 @@ test "a request in a plain folder isn't skipped for its name, or in silence" wit
   })
 }
 
+test "a request is listed or warned of, whatever it's called and wherever it's cut" (cut: u8)
+    with scenarios {
+  with_office(() => {
+    name = each("12", "tap.txt", "dovecote", "dovecot-lane.eml", "cur/dovecot.1:2,S", "Flat 4/tap")
+    whole = "Received: by oak.example; 4 Jan 2027 08:00 +0000\n{from_ann("tap", "08:00")}"
+    text = whole.first_bytes("Received:".size + Int(cut))
+    write_file("mail/Inbox/{name}", text)
+    warning = "warning: Inbox/{name} has no sender, or its header is incomplete"
+    expect rows(run_list().stdout) == if text.contains("\n\n") { [tap_row] } else { [warning] }
+  })
+}
+
+test "a mail program's own files get no warning" with scenarios {
+  with_office(() => {
+    write_file("mail/Inbox/dovecot-uidlist", "3 V1 N2\n1 :1799049600.M1P2.oak\n")
+    write_file("mail/Inbox/dovecot.index.cache", from_ann("tap", "08:00"))
+    write_file("mail/Inbox/courierimapuiddb", "1 1799049600 2\n1 1799049600.M1P2.oak\n")
+    write_file("mail/Inbox/syncstate", "MaxPulledUid: 2\n\n1 1 S\n")
+    result = run_list()
+    expect result.exit_code == 0 and rows(result.stdout).is_empty()
+  })
+}
+
 test "a config that doesn't fit the mail gets a warning" with scenarios {
   with_office(() => {
     write_file(
