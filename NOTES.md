@@ -64,6 +64,8 @@
   in attachments or in what a reply quotes. They apply until that message is finished.
 - An urgent reminder's shorter deadline counts from the start of the wait, so it may be late at once.
 - Links aren't followed, and hidden files, Dovecot's indexes and tmp/ aren't read.
+- A file that isn't a whole message gets a warning if it begins like one, is in new/ or cur/, or ends
+  in .eml. Any other is taken for the mail program's own.
 - A file that has gone still counts until the folders have been quiet for 100 ms.
 - `--out` can't be a link to a file that doesn't exist yet, since that may be in the mail folder.
 - `watch` rereads the folders each minute. If it can't save the list after the first time, it says

@@ -13,7 +13,10 @@ fn split_path(path: Str) -> (Str, Str) {
   if after is some(name) { (before, name) } else { ("", path) }
 }
 
-pub fn is_in_maildir(file: Str) -> Bool { split_path(split_path(file).0).1 is "new" | "cur" }
+// Whether only a message would have this path.
+pub fn is_named_as_mail(file: Str) -> Bool {
+  split_path(split_path(file).0).1 is "new" | "cur" or file.ends_with(".eml")
+}
 
 fn flags_of(file: Str) -> Str { split_path(file).1.cut_text(":2,").1 else "" }
 
@@ -44,8 +47,9 @@ fn Layout.role_of_subfolder(self, parent: Str, name: Str) -> Role? {
 
 pub fn Layout.role_of_file(self, file: Str) -> Role? {
   (folder, name) = split_path(file)
-  is_index = name.starts_with(".") or name.starts_with("dovecot")
-  if is_index { none } else { @role_of_folder(folder) }
+  is_index =
+    (name.starts_with("dovecot.") or name.starts_with("dovecot-")) and not is_named_as_mail(file)
+  if is_index or name.starts_with(".") { none } else { @role_of_folder(folder) }
 }
 
 // Whether this path may be a message, or a folder that may have one somewhere below it.

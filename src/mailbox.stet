@@ -9,13 +9,15 @@ import ./reader
 
 type MailFile { role: Role, stat: io.Stat, is_gone: Bool = false }
 
+type Contents = mail(Message) | damaged_mail | unknown
+
 // Paths are relative to `top`.
 pub type Mailbox {
   top: Path,
   pub readonly config: Config,
   files: Map<Text, MailFile> = Map(),
-  // A rename or a hard link keeps a file's Stat, so it isn't read again. None isn't mail.
-  contents: Map<io.Stat, Message?> = Map(),
+  // A rename or a hard link keeps a file's Stat, so it isn't read again.
+  contents: Map<io.Stat, Contents> = Map(),
   unreadable: Map<Text, io.Error> = Map(),
   missing_folders: Set<Text> = Set(),
 }
@@ -76,7 +78,13 @@ fn Mailbox.load(edit self, folder: io.Folder, path: Str) {
 fn Mailbox.read_contents(edit self, file: io.File) -> io.Stat {
   stat = file.stat()
   bytes = file.read_all()
-  @contents[stat] = reader.read_message(bytes, @config.people, @config.urgency, @config.hours.zone)
+  @contents[stat] = match reader.read_message(
+    bytes, @config.people, @config.urgency, @config.hours.zone,
+  ) {
+    some(message) => :mail(message)
+    none => if reader.looks_like_mail(bytes) { :damaged_mail } else { :unknown }
+  }
+
   stat
 }
 
@@ -86,7 +94,7 @@ fn Mailbox.kept_in_inbox(self) -> Set<(Text, Text)> {
   for path, file in @files {
     if file.role is :inbox
         and not layout.has_trashed_flag(path)
-        and @contents[file.stat] is some(message) {
+        and @contents[file.stat] is :mail(message) {
       kept.add((message.id, message.address))
     }
   }
@@ -97,7 +105,7 @@ fn Mailbox.kept_in_inbox(self) -> Set<(Text, Text)> {
 pub fn Mailbox.copies(self) -> List<Message> {
   kept = @kept_in_inbox()
   @files.filter_map((path, file) => {
-    message = try @contents[file.stat]
+    :mail(message) = @contents[file.stat] else return none
     if message.author is :office and layout.has_draft_flag(path) { return none }
 
     // Some programs move a message by copying it, and flagging the original as trashed.
@@ -113,12 +121,11 @@ pub fn Mailbox.warnings(self) -> List<Text> {
   for _, e in @unreadable { warnings.add(e.unquoted()) }
   for path, file in @files {
     match @contents[file.stat] {
-      some(message) => if file.role is :sent and message.author is :tenant {
+      :mail(message) => if file.role is :sent and message.author is :tenant {
         warnings.add("there's sent mail from {message.address}, which isn't an office address")
       }
-      none => if layout.is_in_maildir(path) or path.ends_with(".eml") {
-        warnings.add("{path} has no sender, or its header is incomplete")
-      }
+      :unknown if not layout.is_named_as_mail(path) => {}
+      :damaged_mail | :unknown => warnings.add("{path} has no sender, or its header is incomplete")
     }
   }
 

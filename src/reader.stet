@@ -51,6 +51,14 @@ pub fn read_message(bytes: [u8], people: People, urgent: Urgency, local: Zone) -
   }
 }
 
+// Whether the bytes begin like a message, even one that can't be read.
+pub fn looks_like_mail(bytes: [u8]) -> Bool {
+  headers = Headers.parse(bytes)
+  ["from", "message-id", "received", "return-path", "subject", "to"].any(
+    field => headers.get(field) is not none
+  )
+}
+
 // A message with no ID gets one from the parts that all of its copies share.
 fn message_id(message: mime.Part) -> Text {
   value = message.headers.get_text("message-id") else ""
