@@ -48,6 +48,20 @@ test "the Date counts if no server has stamped the message" {
   expect from_ann(each("Subject: x", "Date: soon", "Date: 1 Jan 1970 00:00 +0000")).at is none
 }
 
+test "downloading a message doesn't start its clock, though fetchmail hands it to a local server" {
+  lines = """
+    Received: from localhost by pc (Postfix) with ESMTP; 6 Jan 2027 11:00 +0000
+    Received: from pop.oak.example by pc with POP3 (fetchmail-6.4.37); 6 Jan 2027 11:00 +0000
+    Received: from home.example by mx.oak.example with ESMTPS; 4 Jan 2027 09:00 +0000
+    """
+  expect from_ann(lines).at == hour(9)
+}
+
+test "a server isn't taken for getmail because of its name" {
+  line = "Received: from out.budgetmail.example by oak.example; 4 Jan 2027 09:00 +0000"
+  expect from_ann("{line}\nDate: 6 Jan 2027 08:00").at == hour(9)
+}
+
 test "a message with no ID is known by its contents" {
   id = from_ann("Subject: Tap").id
   expect from_ann("Subject: Tap\n{each("Status: RO", "Message-ID: <>")}").id == id
