@@ -62,6 +62,32 @@ test "a server isn't taken for getmail because of its name" {
   expect from_ann("{line}\nDate: 6 Jan 2027 08:00").at == hour(9)
 }
 
+table Download | line: Str {
+  fetchmail    | "from pop.oak.example [192.0.2.1]\n\tby pc with POP3 (fetchmail-6.4.37)"
+  getmail_5    | "from imap.oak.example (192.0.2.1:993) by pc with IMAP4-SSL"
+  getmail_6    | "from pop.oak.example (192.0.2.1:995) by pc with\n POP3-SSL getmail6 msgid:7"
+  mpop         | "from pop.oak.example by pc (mpop-1.4.18) with POP3 for <pat>"
+  by_apop      | "from oak.example by pc with APOP"
+}
+
+// Each download may be followed by any number of local servers.
+test "a message arrives at the office's server, whatever carries it on from there" (
+  downloads: List<(Download, u8)>,
+) {
+  host = each("home.example", "budgetmail.example", "getmail.example", "pop3.example", "imap")
+  var lines = """
+    Received: from {host} ({host}) by {host} with ESMTPS id 7; 4 Jan 2027 09:00 +0000
+    Received: from phone by home.example with ESMTPSA; 4 Jan 2027 07:00 +0000
+    Date: 4 Jan 2027 06:00 +0000
+    """
+  for (download, servers) in downloads {
+    local = "Received: by pc with LMTP; 6 Jan 2027 11:01 +0000\n".repeat(Int(servers) % 3)
+    lines = "{local}Received: {download.line}; 6 Jan 2027 11:00 +0000\n{lines}"
+  }
+
+  expect from_ann(lines).at == hour(9)
+}
+
 test "a message with no ID is known by its contents" {
   id = from_ann("Subject: Tap").id
   expect from_ann("Subject: Tap\n{each("Status: RO", "Message-ID: <>")}").id == id
