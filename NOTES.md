@@ -54,7 +54,7 @@
   so, but `Precedence: bulk` or `junk`, which mailing lists add, only counts if it's on every copy.
 - Moving a message back from a finished folder brings back its original clock. A copy that's left
   there with the trashed flag doesn't file it, if an inbox has one without. That flag does nothing else.
-- A message arrives at the time in its latest Received line, apart from fetchmail's and getmail's, or
+- A message arrives at the time in its latest Received line before any download by POP or IMAP, or
   else at its Date. File times are never used.
 - Reply headers outrank dates in deciding which message came first. One that's dated in the future
   answers or finishes only the messages that it names, until that date comes.

@@ -75,13 +75,21 @@ fn message_id(message: mime.Part) -> Text {
   codec.hex(hash.digest())
 }
 
-// The latest Received line is from the office's own server, which has a better clock than the
-// sender's. But a line from fetchmail or getmail only says when the mail was downloaded.
+const download_protocols: List<Text> = ["apop", "imap", "kpop", "pop2", "pop3", "rpop", "sdps"]
+
+// Whether this Received line was added by a program such as fetchmail or getmail.
+fn is_download(line: [u8]) -> Bool {
+  words = line.lower_ascii().words().list().join(" ")
+  download_protocols.any(protocol => words.contains(" with {protocol}"))
+}
+
+// The latest Received line, which comes first, is from the office's own server. That has a better
+// clock than the sender's. But a download, and whatever came after it, may have been days later.
 fn arrival(headers: Headers, local: Zone) -> Moment? {
-  for line in headers.get_all("received") {
-    (route, stamp) = line.cut_last(';')
-    if route.contains("(fetchmail") or route.contains("getmail") { continue }
-    if parse_date(stamp else continue, local) is some(at) { return at }
+  lines = headers.get_all("received")
+  start = if lines.find_last_where(line => is_download(line)) is some(last) { last + 1 } else { 0 }
+  for line in lines[start..] {
+    if parse_date(line.cut_last(';').1 else continue, local) is some(at) { return at }
   }
 
   parse_date(try headers.get("date"), local)
