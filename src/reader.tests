@@ -101,6 +101,15 @@ test "an urgent word counts in the subject, but not in what a reply quotes" {
   expect from_ann("In-Reply-To: <1@oak>", "> gas").urgent_words.is_empty()
 }
 
+test "an urgent word counts in a web form's HTML" {
+  expect from_ann(
+    "Content-Type: text/html",
+    "<dl><dt>Problem</dt><dd>Gas smell</dd></dl>",
+  ).urgent_words == ["gas"]
+  parts = "--b\n\nPlease use an HTML viewer.\n--b\nContent-Type: text/html\n\nI smell gas\n--b--"
+  expect from_ann("Content-Type: multipart/alternative; boundary=b", parts).urgent_words == ["gas"]
+}
+
 test "a header that's still being written isn't a message yet" {
   expect parse(
     each(
