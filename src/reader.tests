@@ -110,6 +110,50 @@ test "an urgent word counts in a web form's HTML" {
   expect from_ann("Content-Type: multipart/alternative; boundary=b", parts).urgent_words == ["gas"]
 }
 
+// Returns the urgent words of a reply that has this HTML, and perhaps a plain version.
+fn urgent_in_html(page: Str, plain: Str?) -> List<Text> {
+  reply = "In-Reply-To: <1@oak>"
+  text = plain else return from_ann("{reply}\nContent-Type: text/html", page).urgent_words
+  parts = "--b\n\n{text}\n--b\nContent-Type: text/html\n\n{page}\n--b--"
+  from_ann("{reply}\nContent-Type: multipart/alternative; boundary=b", parts).urgent_words
+}
+
+test "a word that a reader would see is found, and one that's quoted isn't" {
+  tag = each(
+    "address",
+    "article",
+    "button",
+    "caption",
+    "center",
+    "dd",
+    "div",
+    "dt",
+    "fieldset",
+    "figcaption",
+    "footer",
+    "h1",
+    "h5",
+    "h6",
+    "header",
+    "legend",
+    "li",
+    "option",
+    "p",
+    "pre",
+    "section",
+    "td",
+  )
+  plain: Str? = each(none, "", "Please use an HTML viewer.", "From: Office\nSent: Monday\n")
+  expect urgent_in_html("Problem<{tag}>gas</{tag}>Flat 4", plain) == ["gas"]
+  expect urgent_in_html("<{tag}>g<b>a</b><span>s</span></{tag}>", plain) == ["gas"]
+  expect urgent_in_html("<pre>&gt; Which flat?\n4B, by the gas meter</pre>", plain) == ["gas"]
+  expect urgent_in_html("<{tag}>Thanks</{tag}>", "gas") == ["gas"]
+
+  expect urgent_in_html("<blockquote><{tag}>Smell\ngas?</{tag}></blockquote>", plain).is_empty()
+  expect urgent_in_html("<blockquote><pre>Smell\ngas?</pre></blockquote>", "> gas?").is_empty()
+  expect urgent_in_html("<pre>Thanks\n&gt; Smell gas?</pre>", plain).is_empty()
+}
+
 test "a header that's still being written isn't a message yet" {
   expect parse(
     each(
