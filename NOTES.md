@@ -60,8 +60,8 @@
   answers or finishes only the messages that it names, until that date comes.
 - A request has no clock, and is listed first, if an unanswered message in it has no date or one
   before 1981, or if they're all dated over a day ahead.
-- Urgent words match whole words, ignoring case and accents, in a tenant's subject and text, but not
-  in attachments or in what a reply quotes. They apply until that message is finished.
+- Urgent words match whole words, ignoring case and accents, in a tenant's subject and in either
+  version of their text, but not in attachments or in what a reply quotes. They apply until that message is finished.
 - An urgent reminder's shorter deadline counts from the start of the wait, so it may be late at once.
 - Links aren't followed, and hidden files, Dovecot's indexes and tmp/ aren't read.
 - A file that isn't a whole message gets a warning if it begins like one, is in new/ or cur/, or ends

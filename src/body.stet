@@ -2,38 +2,47 @@
 import html
 import extra/mime
 
-// Returns plain text, in which each quoted line begins with >.
-pub fn text_of(message: mime.Part) -> Text {
-  message.body_parts("text/plain")
-    .map(part => {
-      text = part.text_lossy()
-      if part.headers.content_type() == "text/html" { without_tags(text) } else { text }
-    })
-    .join("\n")
+// Returns the plain version, and then the HTML one if that differs, since the first may be only a
+// stub. Both are plain text, in which each quoted line begins with >.
+pub fn versions_of(message: mime.Part) -> List<Text> {
+  var versions = ["text/plain", "text/html"].map(kind => {
+    message.body_parts(kind).map(part => text_of(part)).join("\n")
+  })
+
+  versions.dedup()
+  versions
 }
 
-fn starts_a_line(tag: Str) -> Bool {
-  tag is "blockquote" | "br" | "div" | "h1" | "h2" | "h3" | "h4" | "hr" | "li" | "p" | "pre" | "td"
-    | "th"
+fn text_of(part: mime.Part) -> Text {
+  text = part.text_lossy()
+  if part.headers.content_type() == "text/html" { without_tags(text) } else { text }
+}
+
+// These may come in the middle of a word. Any other tag is taken to start a line.
+fn is_inline(tag: Str) -> Bool {
+  tag is "a" | "abbr" | "b" | "big" | "code" | "del" | "em" | "font" | "i" | "img" | "ins" | "mark"
+    | "s" | "small" | "span" | "strike" | "strong" | "sub" | "sup" | "tt" | "u" | "wbr"
 }
 
 fn without_tags(page: Str) -> Text {
-  var text = "", quote_depth = 0, is_code = false
+  var text = "", quote_depth = 0, is_code = false, keeps_lines = false
   for token in html.tokenizer(page) {
     match token {
       :start(tag) => {
         is_code = tag.name is "style" | "script"
+        if tag.name == "pre" { keeps_lines = true }
         if tag.name == "blockquote" { quote_depth += 1 }
-        if starts_a_line(tag.name) { text.push('\n') }
+        if not is_inline(tag.name) { text.push('\n') }
       }
       :end(name) => {
         is_code = false
+        if name == "pre" { keeps_lines = false }
         if name == "blockquote" and quote_depth > 0 { quote_depth -= 1 }
-        if starts_a_line(name) { text.push('\n') }
+        if not is_inline(name) { text.push('\n') }
       }
       :text(words) => if not is_code {
         if quote_depth > 0 and text.ends_with("\n") { text.push('>') }
-        text.add(words.replace("\n", " "))
+        text.add(if keeps_lines and quote_depth == 0 { words } else { words.replace("\n", " ") })
       }
       :comment(_) => {}
     }

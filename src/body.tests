@@ -1,6 +1,6 @@
 fn own_words(message: Str) -> Text {
   (parsed, _) = mime.parse(message, mime.Limits {})
-  without_quotes(text_of(parsed))
+  versions_of(parsed).map(text => without_quotes(text)).join("")
 }
 
 test "the body is decoded, and quoted lines are left out" {

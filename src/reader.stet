@@ -33,9 +33,9 @@ pub fn read_message(bytes: [u8], people: People, urgent: Urgency, local: Zone) -
 
   // Another copy may show that what looks automatic is a tenant's.
   if sender.author is not :office {
-    text = body.text_of(parsed)
-    own_text = if is_reply { body.without_quotes(text) } else { text }
-    urgent_words = urgent.words_in("{subject}\n{own_text}")
+    own_texts =
+      body.versions_of(parsed).map(text => if is_reply { body.without_quotes(text) } else { text })
+    urgent_words = urgent.words_in("{subject}\n{own_texts.join("\n")}")
   }
 
   Message {
