@@ -131,6 +131,22 @@ test "a copy that has lost its reply headers isn't another request" with scenari
   })
 }
 
+test "a reminder joins its request, though the ID has no angle brackets" with scenarios {
+  with_office(() => {
+    write_file("mail/Inbox/cur/1", from_ann("tap", "08:00").replace("<tap>", "tap@home"))
+    write_file("mail/Inbox/cur/2", from_ann("reminder", "11:00", ["In-Reply-To: tap@home"]))
+    expect rows(run_list().stdout) == [tap_row]
+  })
+}
+
+test "a copy with no ID isn't another request because it gained a blank line" with scenarios {
+  with_office(() => {
+    request = from_ann("tap", "08:00").replace("Message-ID: <tap>\n", "")
+    write_copies(request, "{request}\n")
+    expect rows(run_list().stdout) == [tap_row]
+  })
+}
+
 const from_list = "Precedence: bulk"
 
 test "a mailing list's copy doesn't keep a conversation from reopening" with scenarios {
