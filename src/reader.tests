@@ -95,6 +95,27 @@ test "a message with no ID is known by its contents" {
   expect from_ann("Message-ID: bare@home").id == "bare@home"
 }
 
+fn any_spelling_of_id() -> Str {
+  each("<7@home>", "7@home", "\n  <7@home> (tap)", "=?utf-8?Q?=3C7=40home=3E?=")
+}
+
+test "a reply names its parent, however either of them spells the ID" {
+  parent = from_ann("Message-ID: {any_spelling_of_id()}")
+  reply = from_ann("{each("In-Reply-To", "References")}: {any_spelling_of_id()}")
+  expect reply.parents == [parent.id]
+}
+
+test "words in a reply header that aren't IDs join nothing" {
+  words = each("null", "<>", "Your message of Monday", "Message from pat@oak.example")
+  expect from_ann("In-Reply-To: {words}").parents.is_empty()
+}
+
+test "a message with no ID is the same whatever line endings it's stored with" {
+  stored = "From: ann@home.example\n\nThe tap\ndrips{each("", "\n", "\n\n")}"
+  expect parse(stored.replace("\n", each("\n", "\r\n")))?.id
+    == parse("From: ann@home.example\n\nThe tap\ndrips\n")?.id
+}
+
 test "an urgent word counts in the subject, but not in what a reply quotes" {
   expect from_ann("Subject: Gas").urgent_words == ["gas"]
   expect from_ann("Subject: Fwd", "> gas").urgent_words == ["gas"]
