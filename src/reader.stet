@@ -20,9 +20,7 @@ pub fn read_message(bytes: [u8], people: People, urgent: Urgency, local: Zone) -
   (parsed, _) = mime.parse(bytes, mime.Limits {})
   headers = parsed.headers
   id = message_id(parsed)
-  var parents = ["references", "in-reply-to"].flat_map(
-    field => mime.parse_message_ids(headers.get(field) else [])
-  )
+  var parents = ["references", "in-reply-to"].flat_map(field => ids_in(headers, field))
   parents.retain(parent => parent != id and not parent.is_empty())
   parents.dedup()
   is_reply = not parents.is_empty()
@@ -59,10 +57,22 @@ pub fn looks_like_mail(bytes: [u8]) -> Bool {
   )
 }
 
+// Some programs encode IDs, or leave out their angle brackets. But some put a sentence in
+// In-Reply-To, and an address in that mustn't join one conversation to another.
+fn ids_in(headers: Headers, field: Str) -> List<Text> {
+  value = headers.get_text(field) else ""
+  ids = mime.parse_message_ids(value)
+  if ids.is_empty() and value.words().all(word => word.has('@')) {
+    value.words().map(word => copy word)
+  } else {
+    ids
+  }
+}
+
 // A message with no ID gets one from the parts that all of its copies share.
 fn message_id(message: mime.Part) -> Text {
+  ids = ids_in(message.headers, "message-id")
   value = message.headers.get_text("message-id") else ""
-  ids = mime.parse_message_ids(value)
   given = ids.first() else value
   if not given.is_empty() and given != "<>" { return given }
 
@@ -71,7 +81,7 @@ fn message_id(message: mime.Part) -> Text {
     hash.add("{message.headers.get_text(field) else ""}\n")
   }
 
-  hash.add(message.body.replace("\r\n", "\n"))
+  hash.add(message.body.replace("\r\n", "\n").trim_end())
   codec.hex(hash.digest())
 }
 
