@@ -51,3 +51,8 @@ fn fit(list: Str, columns: Int, rows: Int) -> Text {
 
 expect fit("a\nb\nlong line\n", 5, 4) == "a\nb\nlong…\n"
 expect fit("a\nb\nc\nd\n", 80, 4) == "a\nb\n… 2 more lines\n"
+
+test "warnings don't push the requests off the screen" {
+  list = "1 waiting\n{"warning: x\n".repeat(30)}\nDUE\nGas\n"
+  expect fit(list, 80, 24).contains("Gas")
+}
