@@ -56,3 +56,17 @@ test "warnings don't push the requests off the screen" {
   list = "1 waiting\n{"warning: x\n".repeat(30)}\nDUE\nGas\n"
   expect fit(list, 80, 24).contains("Gas")
 }
+
+test "a screen shows that there are warnings, and keeps most of its rows for requests" (
+  warnings: u8,
+  requests: u8,
+  spare_rows: u8,
+) {
+  rows = 12 + Int(spare_rows) % 60
+  list = "summary\n{"warning: x\n".repeat(warnings)}\nDUE\n{"request\n".repeat(requests)}"
+  shown = fit(list, 80, rows)
+  expect shown.lines().size < rows
+  expect shown.count("request") >= min(Int(requests), rows / 3)
+  expect shown.contains("warning") == (warnings > 0)
+  if list.lines().size < rows { expect shown == list }
+}
