@@ -67,6 +67,7 @@
 - A file that isn't a whole message gets a warning if it begins like one, is in new/ or cur/, or ends
   in .eml. Any other is taken for the mail program's own.
 - A file that has gone still counts until the folders have been quiet for 100 ms.
+- If the list doesn't fit on the terminal, its warnings get at most a quarter of the rows.
 - `--out` can't be a link to a file that doesn't exist yet, since that may be in the mail folder.
 - `watch` rereads the folders each minute. If it can't save the list after the first time, it says
   so, leaves the old one and tries again.

@@ -39,14 +39,23 @@ fn for_stdout(list: Str) -> Text {
 fn fit(list: Str, columns: Int, rows: Int) -> Text {
   require rows > 2
 
-  var lines: List<Text> = list.lines().map(line => unicode.truncate(line, columns))
+  var lines: List<Text> = list.lines().map(line => copy line)
+  if lines.size >= rows { shorten_warnings(edit lines, max(rows / 4, 1)) }
   if lines.size >= rows {
     more = "… {lines.size - (rows - 2)} more lines"
     lines.truncate(rows - 2)
     lines.push(more)
   }
 
-  "{lines.join("\n")}\n"
+  "{lines.map(line => unicode.truncate(line, columns)).join("\n")}\n"
+}
+
+// The warnings come just below the summary, so too many would leave no room for the requests.
+fn shorten_warnings(edit lines: List<Text>, room: Int) {
+  count = lines[1..].find_where(line => not line.starts_with("warning:")) else (lines.size - 1)
+  if count <= room { return }
+  lines[room] = "… {count - room + 1} more warnings, which `waiting list` shows"
+  lines.remove_range(room + 1, count + 1)
 }
 
 expect fit("a\nb\nlong line\n", 5, 4) == "a\nb\nlong…\n"
