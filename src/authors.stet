@@ -62,6 +62,10 @@ pub proof fn no_tenant_is_ignored(mark: Mark, is_reply: Bool) {
   claim (author_of(:passed_on, mark, is_reply) is :tenant) == (mark is not :automatic_reply)
 }
 
+pub proof fn no_contractor_is_listed(mark: Mark, is_reply: Bool) {
+  claim author_of(:not_tenant, mark, is_reply) is :other
+}
+
 // Returns none if the message doesn't say who it's from.
 pub fn People.sender(self, headers: Headers, is_reply: Bool) -> Sender? {
   senders = mailboxes(headers, "from")

@@ -129,6 +129,20 @@ pub proof fn new_message_reopens(mail: [Message], latest: Message, now: Moment) 
   claim first_unanswered(mail + [latest], latest.address, now) is not none
 }
 
+// A wrong clock on other mail can't hide a message that replies to it. Nor can a date that hasn't
+// come yet, unless that mail names the message.
+pub proof fn a_fast_clock_hides_nothing(mail: [Message], request: Message, now: Moment) {
+  require mail.has(request) and request.author is :tenant and not request.is_filed
+  require every other in mail {
+    request.parents.has(other.id)
+      or (not other.parents.has(request.id)
+        and (other.age_order() <= request.age_order() or other.age_order() > now.micros()))
+  }
+
+  claim first_unanswered(mail, request.address, now) is some(first)
+    and first.age_order() <= request.age_order()
+}
+
 // Time that passed before the conversation was finished doesn't count against the new request.
 pub proof fn reopening_starts_a_new_wait(mail: [Message], latest: Message, now: Moment) {
   require mail.size < Size.max_items()

@@ -52,6 +52,13 @@ pub fn Urgency.allowance(self, found: [Text]) -> Allowance {
   claim result.time == @usual
     or any word in @words { found.has(word.text) and result.time == word.allowed }
 
+  // A shorter time comes with the word that explains it.
+  claim match result.word {
+    some(text) => found.has(text)
+      and any word in @words { word.text == text and word.allowed == result.time }
+    none => result.time == @usual
+  }
+
   var shortest = Allowance { time: @usual }
   for word in @words {
     if word.allowed < shortest.time and found.has(word.text) {
