@@ -110,6 +110,12 @@ test "words in a reply header that aren't IDs join nothing" {
   expect from_ann("In-Reply-To: {words}").parents.is_empty()
 }
 
+test "an address that's put in In-Reply-To by mistake joins nothing" {
+  address = each("ann@home.example", "Pat@oak.example", "ann@work.example")
+  fields = "To: pat@oak.example\nReply-To: ann@work.example\nIn-Reply-To: {address}"
+  expect from_ann(fields).parents.is_empty()
+}
+
 test "a message with no ID is the same whatever line endings it's stored with" {
   stored = "From: ann@home.example\n\nThe tap\ndrips{each("", "\n", "\n\n")}"
   expect parse(stored.replace("\n", each("\n", "\r\n")))?.id
