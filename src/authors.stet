@@ -21,7 +21,7 @@ fn mailboxes(headers: Headers, field: Str) -> List<Mailbox> {
   found.map(mailbox => Mailbox { name: mailbox.name, address: unicode.lower(mailbox.address) })
 }
 
-fn addresses(headers: Headers, fields: [Str]) -> List<Text> {
+pub fn addresses(headers: Headers, fields: [Str]) -> List<Text> {
   fields.flat_map(field => mailboxes(headers, field)).map(mailbox => mailbox.address)
 }
 

@@ -57,16 +57,16 @@ pub fn looks_like_mail(bytes: [u8]) -> Bool {
   )
 }
 
-// Some programs encode IDs, or leave out their angle brackets. But some put a sentence in
-// In-Reply-To, and an address in that mustn't join one conversation to another.
+// Some programs encode IDs, or leave out their angle brackets. But some put a sentence or an
+// address in In-Reply-To, and that mustn't join one conversation to another.
 fn ids_in(headers: Headers, field: Str) -> List<Text> {
   value = headers.get_text(field) else ""
   ids = mime.parse_message_ids(value)
-  if ids.is_empty() and value.words().all(word => word.has('@')) {
-    value.words().map(word => copy word)
-  } else {
-    ids
-  }
+  if not ids.is_empty() or value.is_empty() { return ids }
+
+  people = authors.addresses(headers, ["from", "reply-to", "to", "cc"])
+  words: List<Text> = value.words().map(word => copy word)
+  if words.all(word => word.has('@') and not people.has(word.lower_ascii())) { words } else { [] }
 }
 
 // A message with no ID gets one from the parts that all of its copies share.
