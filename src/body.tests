@@ -18,3 +18,8 @@ test "HTML loses its tags, styles and quotes" {
     "<style>.gas</style><p>no&#32;<b>h</b>eat<br>here<blockquote><p>a\n<i>leak</i></blockquote>Ann"
   expect own_words("Content-Type: text/html\n\n{page}") == "no heat\nhere\nAnn\n"
 }
+
+test "a portal's From and Date lines don't hide the tenant's words" {
+  expect own_words("Subject: x\n\nFrom: Ann Lee\nDate: 4 Jan\nMessage: I smell gas\n")
+    .contains("gas")
+}
