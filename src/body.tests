@@ -23,3 +23,12 @@ test "a portal's From and Date lines don't hide the tenant's words" {
   expect own_words("Subject: x\n\nFrom: Ann Lee\nDate: 4 Jan\nMessage: I smell gas\n")
     .contains("gas")
 }
+
+test "a form's labels hide nothing, and a mail program's header hides all below it" {
+  above = each("", "New message\n")
+  labels = each("From Date", "Date From", "From Date Flat", "From Date Subject", "From Flat Date")
+  header = each("From Sent To Subject", "From Date To Subject", "From Date Subject To")
+  (form, quote) = (labels.replace(" ", ": x\n"), header.replace(" ", ": x\n"))
+  expect own_words("Subject: x\n\n{above}{form}: x\n\nGas\n").contains("Gas")
+  expect not own_words("Subject: x\n\n{above}{quote}: x\n\nGas\n").contains("Gas")
+}
