@@ -51,17 +51,22 @@ fn without_tags(page: Str) -> Text {
   text
 }
 
+// Outlook doesn't mark what it quotes, but puts the earlier message's header above it. A form may
+// begin with From and Date too, but has no need to say whom it's to.
+fn starts_a_quoted_header(lines: [Str]) -> Bool {
+  [first, second, ..] = lines else return false
+  has_recipient = lines.first_items(4).any(line => line.starts_with("To:"))
+  first.starts_with("From:")
+    and (second.starts_with("Sent:") or (second.starts_with("Date:") and has_recipient))
+}
+
 // Leaves out what a reply quotes. That may be the office's own signature, which says whom to call
 // about a gas leak.
 pub fn without_quotes(text: Str) -> Text {
   lines = text.lines().map(line => line.trim()).filter(line => not line.is_empty())
   var own = ""
   for at, line in lines {
-    // Outlook doesn't mark what it quotes, but puts the earlier message's header above it.
-    if line.starts_with("From:") and lines.get(at + 1) is some(next) {
-      if next.starts_with("Sent:") or next.starts_with("Date:") { break }
-    }
-
+    if starts_a_quoted_header(lines[at..]) { break }
     if not line.starts_with(">") { own.add("{line}\n") }
   }
 
