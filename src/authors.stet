@@ -77,8 +77,7 @@ pub fn People.sender(self, headers: Headers, is_reply: Bool) -> Sender? {
 }
 
 // Returns the outside address at which incoming mail asks to be answered. A web form's mail is
-// incoming too, though it's from the office. It goes to the office, or back to whoever filled it
-// in.
+// incoming too, though it's from the office. It goes to the office, or back to its writer.
 fn People.reply_to(self, headers: Headers, from: Mailbox) -> Mailbox? {
   outside = try mailboxes(headers, "reply-to").first_where(mailbox => {
     address = mailbox.address
@@ -118,8 +117,7 @@ fn mark_in(headers: Headers, is_new_request: Bool) -> Mark {
   if has_field(headers, ["list-id", "list-post", "mailing-list"]) { :list_bulk } else { :bulk }
 }
 
-// Returns the first word of each field with this name in lower case, without parameters or
-// comments.
+// Returns the first word of each such field in lower case, without any parameters or comment.
 fn keywords(headers: Headers, field: Str) -> List<Text> {
   headers.get_all(field).map(value => value.utf8_lossy().cut(';').0.cut('(').0.trim().lower_ascii())
 }

@@ -66,7 +66,7 @@ test "warnings don't push the requests off the screen" {
   expect fit(list, 80, 24).contains("Gas")
 }
 
-test "a screen shows that there are warnings, and keeps most of its rows for requests" (
+test "a screen shows that there are warnings, and keeps room for requests" (
   warnings: u8,
   requests: u8,
   spare_rows: u8,
