@@ -42,15 +42,19 @@ It's a JSON file like [example/office.json](example/office.json), and is read on
 | `ignored_subfolders` | The names of subfolders to leave out | Drafts, Junk, Outbox, Spam, Trash |
 
 For Maildir++, write `"inbox": ["."], "sent": [".Sent"], "finished": [".Finished"]`. The folder `.`
-doesn't include the other folders in it. [NOTES.md](NOTES.md) has the finer rules.
+doesn't include the other folders in it. A subfolder is one such as `Inbox/Flat 4` or
+`.Finished.2026`. If your mail program keeps them elsewhere, as Thunderbird does in `Inbox.sbd`, list
+that folder too. [NOTES.md](NOTES.md) has the finer rules.
 
 ## What's proved, and what's tested
-The proofs start from mail that has been read, and stop at the rows, before they're printed. Most of
-the rules are stated in [src/promises.stet](src/promises.stet).
+The proofs start from mail that has been read, and stop at the rows, before they're printed. They
+show that a list is right, and not that the program never stops with an error. Most of the rules are
+stated in [src/promises.stet](src/promises.stet).
 
 **Who wrote a message.** Given the sender and the marks that were found in its header, mail that's
 marked as a program's is never taken for a person's in the office. What a portal passes on is the
-tenant's, with or without reply headers, unless it's marked as an automatic reply.
+tenant's, with or without reply headers, unless it's marked as an automatic reply. Mail from
+`not_tenants` is never a tenant's.
 
 **Copies.** Those with one Message-ID and sender make exactly one message, in exactly one
 conversation. It has their earliest known arrival, and all their reply headers, recipients and urgent
@@ -68,6 +72,8 @@ seems to have a different author.
   that after all their other mail. Filing all their mail always ends it.
 - If the newest message is the tenant's, isn't filed and has no reply, they're waiting, whatever was
   finished before. If they weren't waiting already, the wait starts at that message.
+- A wrong date on other mail doesn't hide a message that names it in its reply headers. Nor does mail
+  whose date is still to come, unless it names the message.
 
 **The list:**
 - Each wait has exactly one row, and there are no other rows. They're ranked by deadline.
@@ -76,7 +82,8 @@ seems to have a different author.
 - Given the times when the office is open, a row counts exactly those, and its deadline is when that
   count reaches the time allowed.
 - The time allowed is the shortest of the usual one and those of the urgent words that were found in
-  the tenant's unfinished mail, so an urgent word never makes a request due later.
+  the tenant's unfinished mail, so an urgent word never makes a request due later. A shorter time
+  comes with the word that set it.
 - However the mail is joined, a tenant is listed if no file arrived after their message, and it
   isn't filed and has no reply. No row is for a message that has a filed copy, or that no tenant
   wrote.
@@ -89,7 +96,8 @@ The rest is only tested:
 - Which messages belong in one conversation, and working out opening times from the calendar. Both
   are compared with simple models, and so is the whole list, with its answered and finished counts.
 - Which subject and name a row shows, the order of rows that are due together, and printing.
-- Following files. Generated renames, flags and copies have to leave the watcher's list as it was.
-  test/watch.py moves real files from several threads, and overflows inotify's queue.
+- Following files, and telling from their folders and flags which are filed or are drafts. Generated
+  renames, flags and copies have to leave the watcher's list as it was. test/watch.py moves real files
+  from several threads, and overflows inotify's queue.
 
 With 200,000 messages and 20,000 open requests, it took 6 s to start, 2 s to show a change, and 270 MB.
