@@ -164,6 +164,7 @@ test "a contractor who writes through a portal isn't listed" {
 test "nothing that a mailing list adds changes which tenant wrote" {
   list = each(
     "To: oak@lists.example\nList-Post: <mailto:oak@lists.example>",
+    "To: pat@oak.example\nList-Id: Oak <oak.lists.example>\nList-Post: <mailto:oak@lists.example>",
     "Cc: Oak@Lists.example\nList-Post: <https://lists.example>, <MAILTO:OAK@lists.example?subject=x>",
   )
   mark = each("Precedence: list", "Precedence: bulk", "Precedence: list\nPrecedence: junk")
@@ -186,5 +187,6 @@ test "a mailing list doesn't disguise an automatic reply or a contractor" {
 
 test "a portal's address for answers isn't a mailing list" {
   fields = "To: pat@oak.example\nList-Post: <mailto:7@portal.example>\nReply-To: 7@portal.example"
-  expect who(["From: form@portal.example", fields]) == "tenant 7@portal.example"
+  expect who(["From: form@portal.example\nList-Id: <oak.portal.example>", fields])
+    == "tenant 7@portal.example"
 }
