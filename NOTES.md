@@ -52,8 +52,9 @@
 - A tenant is known by their Reply-To address, or else by From, whatever its case. Mail isn't
   listed if either is in `not_tenants`.
 - A mailing list isn't a tenant, so an answer that goes only to the list ends no wait. Its Reply-To
-  is ignored if that address is also in List-Post and in To or Cc. Its `Precedence: bulk` doesn't
-  make a tenant's reply automatic if there's a List-Id, List-Post or Mailing-List field.
+  is ignored if that address is in List-Post, and To, Cc or List-Id names it too. Its
+  `Precedence: bulk` doesn't make a tenant's reply automatic if there's a List-Id, List-Post or
+  Mailing-List field.
 - A message is the office's if its From is an office address, whichever watched folder it's in. But
   one with an outside Reply-To is a tenant's request from a web form, if it has the office in To or
   Cc, or that Reply-To address in To. So list the staff's own outside Reply-To addresses in `office`.

@@ -93,11 +93,13 @@ fn People.reply_to(self, headers: Headers, from: Mailbox) -> Mailbox? {
 }
 
 // Whether this is the mailing list that the message was sent to. Some portals have a List-Post too,
-// but that's an address for answering one request, so nobody sent the message there.
+// but that's an address for answering one request, so it's neither a recipient nor the List-Id.
 fn is_its_list(headers: Headers, address: Text) -> Bool {
   links = unicode.lower(headers.get_text("list-post") else "")
+  list_id = unicode.lower(headers.get_text("list-id") else "")
   (links.contains("<mailto:{address}>") or links.contains("<mailto:{address}?"))
-    and addresses(headers, ["to", "cc"]).has(address)
+    and (addresses(headers, ["to", "cc"]).has(address)
+      or list_id.contains("<{address.replace("@", ".")}>"))
 }
 
 fn People.origin(self, from: Mailbox, reply_to: Mailbox) -> Origin {
