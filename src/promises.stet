@@ -40,7 +40,7 @@ pub proof fn stored_copies_change_nothing(
 
   // Both have the same messages, so neither wait is longer than the other.
   merging.same_copies_same_messages(a, b)
-  merging.same_copies_same_messages(b, a)
+  merging.same_copies_same_messages(b, a)  // The same holds the other way round.
   alike_mail_waits_as_long(distinct(a), distinct(b), tenant, now)
   alike_mail_waits_as_long(distinct(b), distinct(a), tenant, now)
 }
