@@ -1,67 +1,46 @@
 # Notes
 
 ## Open questions about the spec
-- **Which mail is a repair request?** No header says so, and a missed request costs more than a
-  spare line. So all mail from outside the office counts, apart from automatic replies and the
-  senders that the config calls `not_tenants`. A colleague's forward isn't listed, and nor is a web
-  form's mail from an office address with no Reply-To. Listing those would list all internal mail.
-- **Is a reply that a program sent a tenant's, or automatic?** Portals and some autoresponders use
-  the same marks: `Auto-Submitted: auto-generated`, `Precedence: bulk` or an empty Return-Path. Such
-  a reply is a tenant's if its Reply-To is an outside address other than its From, and is otherwise
-  automatic. So a portal that puts the tenant in From has its follow-ups ignored, with no warning.
-  A setting could count such replies as tenants', at the cost of rows for some out-of-office replies.
-- **What about an office autoresponder that leaves no known mark?** It looks like a person, so it ends
-  the wait. Replies that are sent within a minute could be ignored instead.
-- **Does any later mail to the tenant answer them?** In the same conversation it does, even a second
-  notice to the whole building, or an answer that bounced. If some message names two conversations,
-  an answer in either covers both. Counting only replies that name the tenant's message would be
-  safer, but would leave more rows to be filed by hand.
-- **What if only part of a conversation is filed as finished?** Filing a tenant's message finishes
-  it and their earlier ones. A later one that's still in the inbox counts as new, and its own
-  arrival starts the clock.
-- **What if a Message-ID misleads?** It's believed. So a sender who reuses one has their second
-  message taken for a copy, and it isn't listed if the first was answered or filed. Different Dates
-  could make them two messages, but then a copy whose Date was rewritten would be another request.
-- **How far should a wrong clock be worked around?** Reply headers only order a message against
-  those that it names. So if the office's clock is fast, its answer also covers what the tenant writes
-  before the answer's date, unless that names the answer. A reminder with no date stops the clock
-  being shown, and one to a request that's dated over a day ahead starts the clock itself.
-- **Should other programs' subfolders be watched?** `Inbox.sbd/Flat 4`, `Inbox.Flat 4`,
-  `Inbox/.Flat 4` and `.Inbox.directory/Flat 4` aren't, unless the config lists them. A request
-  that's moved to one leaves the list with no warning. Guessing would also take in `Inbox.old`.
-- **Should urgent words match inside other words?** They don't, so they're missed in languages that
-  are written without spaces. A phrase does match across punctuation, as in "No. Heating is fine".
-- **What about deleted mail?** It no longer counts, and nor does mail that's moved to a folder that
-  isn't watched. So deleting a request takes it off the list, deleting it but keeping its reminder
-  starts the clock at the reminder, and deleting an answer brings its request back.
+None. Where there's a choice, a missed request costs the office more than a spare row.
 
 ## Rules that must always hold
 1. Reading, flagging or duplicating a message never resets its clock or creates another request.
 2. A tenant's reminder doesn't restart the wait.
 3. A tenant stays on the list until a person in the office answers them or files their mail as
    finished. An automatic reply doesn't end the wait.
-4. A new tenant message reopens a finished conversation.
+4. A tenant's new message reopens their conversation, unless it has a mark that makes it automatic.
 5. Only office hours count, towards the wait and towards the deadline.
 6. The request that's due first is listed first, and an urgent word never makes one due later.
 7. The mail is never changed.
+8. Within a conversation, a notice never ends or restarts the wait of a tenant none of whose messages
+   it names.
+9. Moving a message between watched folders that have the same role never changes a row.
 
 ## Other rules
+- All mail from outside the office is a request, apart from automatic replies and `not_tenants`.
 - A request is one tenant's unanswered mail in one conversation. Only Message-ID, In-Reply-To and
   References join a conversation, and never the subject. So a reminder that's written as a new
   message has its own row, and a request with no Message-ID can only be filed.
 - A tenant is known by their Reply-To address, or else by From, whatever its case. Mail isn't
   listed if either is in `not_tenants`.
 - A mailing list isn't a tenant, so an answer that goes only to the list ends no wait. Its Reply-To
-  is ignored if that address is in List-Post, and To, Cc or List-Id names it too. Its
-  `Precedence: bulk` doesn't make a tenant's reply automatic if there's a List-Id, List-Post or
-  Mailing-List field.
+  is ignored if that address is in List-Post, and To, Cc or List-Id names it too.
 - A message is the office's if its From is an office address, whichever watched folder it's in. But
   one with an outside Reply-To is a tenant's request from a web form, if it has the office in To or
   Cc, or that Reply-To address in To. So list the staff's own outside Reply-To addresses in `office`.
 - An answer has the tenant in To, Cc or Bcc, and doesn't have Maildir's draft flag. It covers the
   tenant's earlier messages in that conversation. The replied flag doesn't count as an answer.
+- The office's message is a notice if its To, Cc and Bcc, over all its copies, have two or more
+  different addresses that are in neither `office` nor `not_tenants`. A notice answers only those of
+  its recipients' messages that its reply headers name. So if it names a request and not its
+  reminder, the tenant is waiting from the reminder.
 - Every message that a tenant writes needs an answer or filing, even "thank you".
 - Automatic replies include bounces and read receipts. A tenant's own doesn't reopen anything.
+- A reply from an outside address is a tenant's if its only marks are `Auto-Submitted: auto-generated`
+  or `Precedence: bulk` or `junk`, so some autoresponders get a row. Those marks make the office's
+  own mail automatic.
+- An empty Return-Path, or an Auto-Submitted such as `auto-notified`, makes a reply automatic, unless
+  its Reply-To is an outside address other than its From. `auto-replied` always does.
 - A subject such as "Automatic reply:" marks a message as automatic. One that a tenant might write,
   such as "Out of office:", only marks a reply or the office's mail.
 - Copies have the same Message-ID and sender, or with no ID the same From, Date, Subject and body.
@@ -79,15 +58,19 @@
   answers or finishes only the messages that it names, until that date comes.
 - A request has no clock, and is listed first, if an unanswered message in it has no date or one
   before 1981, or if they're all dated over a day ahead.
+- A reminder to a request that's dated over a day ahead starts the clock itself.
 - Urgent words match whole words, ignoring case and accents, in a tenant's subject and in either
   version of their text, but not in attachments or in what a reply quotes. They apply until that
-  message is finished.
+  message is finished. A phrase matches across punctuation, as in "No. Heating is fine".
 - A reply quotes its lines that begin with >, its HTML blockquotes, and everything below a header
   such as Outlook's.
 - An urgent reminder's shorter deadline counts from the start of the wait, so it may be late at once.
 - Days that are named twice in `office_hours` get both sets of times, so `"wed": []` doesn't close a
   day that `mon-fri` opens.
 - Any tenant's mail in a sent folder gets a warning, even if the office only redirected it.
+- For any watched folder `X`, the folders in `X.sbd` and `.X.directory` beside it are its subfolders,
+  at any depth, and neither has to exist. An ignored subfolder's own subfolders are left out too. A
+  folder that the config lists keeps the role that it gives.
 - Links aren't followed, and hidden files, Dovecot's indexes and tmp/ aren't read.
 - A file that isn't a whole message gets a warning if it begins like one, is in new/ or cur/, or ends
   in .eml. Any other is taken for the mail program's own.
