@@ -46,6 +46,24 @@ doesn't include the other folders in it. A subfolder is one such as `Inbox/Flat 
 `.Finished.2026`. If your mail program keeps them elsewhere, as Thunderbird does in `Inbox.sbd`, list
 that folder too. [NOTES.md](NOTES.md) has the finer rules.
 
+## What can still hide a request
+Each of these can keep a request off the list, or too far down it, with no warning.
+
+| Limit | What the office can do |
+|-|-|
+| A colleague's forward isn't a request. | Redirect the tenant's message, or move it to the inbox. |
+| Nor is a form's mail from an office address with no Reply-To. | Have the form put the tenant in Reply-To, and the office in To. |
+| Mail from `not_tenants`, or marked as an automatic reply, isn't listed. | Keep `not_tenants` narrow. Try a request and a follow-up through any portal. |
+| A message that reuses its sender's Message-ID is taken for a copy. | Have forms and portals give each message a new one. |
+| An office autoresponder with no known mark counts as a person. | Have it add `Auto-Submitted: auto-replied`. |
+| An answer counts even if it bounced. | Read the bounces, and reach the tenant another way. |
+| An answer covers all of a tenant's earlier mail in the conversation, and in any that got joined to it. | Read it all before you reply. Start a new message for a new matter. |
+| If the office's clock is fast, an answer can cover what a tenant writes just after it. | Keep the computers' clocks set. |
+| Deleted mail doesn't count. If only a reminder is left, the clock starts there. | File requests, and don't delete them. |
+| Nor does mail in a folder that isn't watched, such as Junk, `Inbox.old`, `Inbox.Flat 4` or `Inbox/.Flat 4`. | Look through Junk, and list the others in the config. |
+| Filing a message finishes that tenant's earlier ones in the conversation. | File it only when they're all dealt with. |
+| Urgent words match whole words only, so they're missed in languages written without spaces. | List each form, or use `leak*`. Read mail in those languages yourself. |
+
 ## What's proved, and what's tested
 The proofs start from mail that has been read, and stop at the rows, before they're printed. They
 show that a list is right, and not that the program never stops with an error. Most of the rules are
