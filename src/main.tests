@@ -315,6 +315,54 @@ test "a missing mail folder or a bad config is an error" with scenarios {
   })
 }
 
+const example_json: [u8] = embed "../example/office.json"
+
+// Runs a scene in the example's office, at noon on Tuesday, 5 January 2027.
+fn with_oak_house(scene: fn()) {
+  with_office(() => {
+    write_file("office.json", example_json)
+    move_clock(24h)
+    scene()
+  })
+}
+
+const ann = "ann@home.example"
+const bob = "bob@home.example"
+const desk = "desk@oakhouse.example"
+
+fn dripping_tap(fields: [Str] = []) -> Text {
+  letter(ann, desk, "tap", "10:00", fields).replace("Subject: tap", "Subject: Dripping tap")
+}
+
+const dripping_row = "Wed 06 Jan 10:00 9h00 ann@home.example Dripping tap"
+
+// Returns the exit code of `list`, and its warnings and rows.
+fn listed() -> (Int, List<Text>) {
+  result = run_list()
+  (result.exit_code, rows(result.stdout))
+}
+
+fn in_mbox(sender: Str, text: Str) -> Text { "From {sender} Mon Jan  4 10:00:00 2027\n{text}\n" }
+
+fn mbox_warning(path: Str) -> Text {
+  "warning: {path} holds several messages, and only the first is read"
+}
+
+test "an mbox gets a warning, and its first request is listed" with scenarios {
+  with_oak_house(() => {
+    second = in_mbox(bob, letter(bob, desk, "door", "11:00", []))
+    write_file("mail/Inbox/old.mbox", in_mbox(ann, dripping_tap()) + second)
+    expect listed() == (1, [mbox_warning("Inbox/old.mbox"), dripping_row])
+  })
+}
+
+test "one message is read in silence, though two of its lines begin with From" with scenarios {
+  with_oak_house(() => {
+    write_file("mail/Inbox/old.mbox", in_mbox(ann, "{dripping_tap()}\nFrom the kitchen, I think."))
+    expect listed() == (0, [dripping_row])
+  })
+}
+
 fn move_mail(from: Str, to: Str) {
   main_host().run_function(() => {
     io.Folder.open_to_edit("mail").rename(from, to, durable: false) catch e { panic("{e}") }
