@@ -363,6 +363,54 @@ test "one message is read in silence, though two of its lines begin with From" w
   })
 }
 
+// Paragraphs that a tenant might write, and that don't start another message.
+table Paragraph      | text: Str {
+  sentence           | "From the kitchen, I think."
+  two_lines          | "From the kitchen\nor else: the hall"
+  indented           | "From the kitchen\n Flat: 4"
+  not_directly_above | "From the kitchen\n\nFlat: 4"
+  not_after_a_blank  | "It drips\nFrom the kitchen\nFlat: 4"
+  escaped            | ">From the kitchen\nFlat: 4"
+  quoted_header      | "From: Bob\nFlat: 4"
+}
+
+type Paragraphs = List<Paragraph> where it.size <= 3
+type Bodies = List<Paragraphs> where 1 <= it.size <= 3
+
+test "a file is warned of just when it holds several messages, whatever they say" (bodies: Bodies)
+    with scenarios {
+  with_office(() => {
+    var mbox = ""
+    for number, paragraphs in bodies {
+      request = from_ann(if number == 0 { "tap" } else { "door" }, "08:00")
+      mbox.add(in_mbox(ann, request + paragraphs.map(each => "\n{each.text}\n").join("")))
+    }
+
+    path = each("Inbox/old", "Inbox/cur/1:2,S")
+    write_file("mail/{path}", mbox.replace("\n", each("\n", "\r\n")))
+    expect listed()
+      == if bodies.size == 1 { (0, [tap_row]) } else { (1, [mbox_warning(path), tap_row]) }
+  })
+}
+
+test "an mbox is warned of in any folder, even if its first message can't be read" with scenarios {
+  with_office(() => {
+    path = "{each("Inbox", "Sent", "Finished")}/old"
+    first = each("Status: RO\n\nHello\n", "Subject: tap\n\nHello\n", "Hello\n")
+    write_file("mail/{path}", in_mbox("-", first) + in_mbox("-", from_ann("door", "08:00")))
+    (exit_code, lines) = listed()
+    expect exit_code == 1 and lines.has(mbox_warning(path))
+  })
+}
+
+test "a message that only quotes an mbox isn't one" with scenarios {
+  with_office(() => {
+    quoted = in_mbox(ann, from_ann("door", "07:00")).repeat(2)
+    write_file("mail/Inbox/cur/1", "{from_ann("tap", "08:00")}\n{quoted}")
+    expect listed() == (0, [tap_row])
+  })
+}
+
 fn move_mail(from: Str, to: Str) {
   main_host().run_function(() => {
     io.Folder.open_to_edit("mail").rename(from, to, durable: false) catch e { panic("{e}") }
