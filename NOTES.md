@@ -74,6 +74,8 @@ None. Where there's a choice, a missed request costs the office more than a spar
 - Links aren't followed, and hidden files, Dovecot's indexes and tmp/ aren't read.
 - A file that isn't a whole message gets a warning if it begins like one, is in new/ or cur/, or ends
   in .eml. Any other is taken for the mail program's own.
+- An mbox is read as one message. It gets a warning if its first line begins with `From `, and another
+  such line comes after a blank line and directly above a header field.
 - A file that has gone still counts until the folders have been quiet for 100 ms.
 - If the list doesn't fit on the terminal, its warnings get at most a quarter of the rows.
 - `--out` can't be a link to a file that doesn't exist yet, since that may be in the mail folder.

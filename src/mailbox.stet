@@ -9,7 +9,9 @@ import ./reader
 
 type MailFile { role: Role, stat: io.Stat, is_gone: Bool = false }
 
-type Contents = mail(Message) | damaged_mail | unknown
+type Reading = mail(Message) | damaged_mail | unknown
+
+type Contents { reading: Reading, has_several_messages: Bool }
 
 // Paths are relative to `top`.
 pub type Mailbox {
@@ -79,11 +81,12 @@ fn Mailbox.read_contents(edit self, file: io.File) -> io.Stat {
   stat = file.stat()
   bytes = file.read_all()
   found = reader.read_message(bytes, @config.people, @config.urgency, @config.hours.zone)
-  @contents[stat] = match found {
+  reading: Reading = match found {
     some(message) => :mail(message)
     none => if reader.looks_like_mail(bytes) { :damaged_mail } else { :unknown }
   }
 
+  @contents[stat] = Contents { reading, has_several_messages: reader.holds_several_messages(bytes) }
   stat
 }
 
@@ -93,7 +96,7 @@ fn Mailbox.kept_in_inbox(self) -> Set<(Text, Text)> {
   for path, file in @files {
     if file.role is :inbox
         and not layout.has_trashed_flag(path)
-        and @contents[file.stat] is :mail(message) {
+        and @contents[file.stat].reading is :mail(message) {
       kept.add((message.id, message.address))
     }
   }
@@ -104,7 +107,7 @@ fn Mailbox.kept_in_inbox(self) -> Set<(Text, Text)> {
 pub fn Mailbox.copies(self) -> List<Message> {
   kept = @kept_in_inbox()
   @files.filter_map((path, file) => {
-    :mail(message) = @contents[file.stat] else return none
+    :mail(message) = @contents[file.stat].reading else return none
     if message.author is :office and layout.has_draft_flag(path) { return none }
 
     // Some programs move a message by copying it, and flagging the original as trashed.
@@ -119,7 +122,12 @@ pub fn Mailbox.warnings(self) -> List<Text> {
   for path in @missing_folders { warnings.add("there's no folder {path}") }
   for _, e in @unreadable { warnings.add(e.unquoted()) }
   for path, file in @files {
-    match @contents[file.stat] {
+    contents = @contents[file.stat]
+    if contents.has_several_messages {
+      warnings.add("{path} holds several messages, and only the first is read")
+    }
+
+    match contents.reading {
       :mail(message) => if file.role is :sent and message.author is :tenant {
         warnings.add("there's sent mail from {message.address}, which isn't an office address")
       }

@@ -57,6 +57,21 @@ pub fn looks_like_mail(bytes: [u8]) -> Bool {
   )
 }
 
+// Whether the bytes are an mbox with a second message. A tenant's paragraph may begin with "From "
+// too, so a header field has to follow.
+pub fn holds_several_messages(bytes: [u8]) -> Bool {
+  if not bytes.starts_with("From ") { return false }
+
+  var is_below_blank = false, is_below_separator = false
+  for line in bytes.split('\n') {
+    if is_below_separator and not Headers.parse(line).fields().is_empty() { return true }
+    is_below_separator = is_below_blank and line.starts_with("From ")
+    is_below_blank = line.trim().is_empty()
+  }
+
+  false
+}
+
 // Some programs encode IDs, or leave out their angle brackets. But some put a sentence or an
 // address in In-Reply-To, and that mustn't join one conversation to another.
 fn ids_in(headers: Headers, field: Str) -> List<Text> {
