@@ -411,6 +411,14 @@ test "a message that only quotes an mbox isn't one" with scenarios {
   })
 }
 
+test "an urgent word counts in a multipart whose boundary never appears" with scenarios {
+  with_oak_house(() => {
+    request = dripping_tap([`Content-Type: multipart/alternative; boundary="b"`])
+    write_file("mail/Inbox/cur/1", request.replace("Hello", "I smell gas"))
+    expect listed() == (0, ["Mon 04 Jan 10:30 LATE 9h00 gas ann@home.example Dripping tap"])
+  })
+}
+
 fn move_mail(from: Str, to: Str) {
   main_host().run_function(() => {
     io.Folder.open_to_edit("mail").rename(from, to, durable: false) catch e { panic("{e}") }
