@@ -137,6 +137,38 @@ test "an urgent word counts in a web form's HTML" {
   expect from_ann("Content-Type: multipart/alternative; boundary=b", parts).urgent_words == ["gas"]
 }
 
+type Multipart = alternative | mixed | related | signed
+
+// Each layer may have a plain stub before the part that it wraps.
+type Layers = List<(Multipart, Bool)> where it.size <= 3
+
+// Returns the urgent words of a reply that has this part inside these layers.
+fn urgent_inside(layers: Layers, innermost: Str) -> List<Text> {
+  var part: Text = innermost
+  for depth, (kind, has_stub) in layers {
+    stub: Text = if has_stub { "--{depth}\n\nSee below.\n" } else { "" }
+    header = "Content-Type: multipart/{kind.name}; boundary={depth}"
+    part = "{header}\n\n{stub}--{depth}\n{part}\n--{depth}--"
+  }
+
+  parse("From: ann@home.example\nIn-Reply-To: <1@oak>\n{part}\n")?.urgent_words
+    else panic("it's a message")
+}
+
+test "a body that can't be split into parts is searched as plain text, at any depth" (
+  layers: Layers,
+  kind: Multipart,
+) {
+  header = "Content-Type: multipart/{kind.name}{each("; boundary=b", `; boundary=""`, "")}"
+  text = each("I smell gas", "gas\n--b--", "--other\n\ngas\n--other--")
+  expect urgent_inside(layers, "{header}\n\n{text}") == ["gas"]
+  expect urgent_inside(layers, "{header}\nContent-Transfer-Encoding: base64\n\nR2FzIQ==") == ["gas"]
+
+  expect urgent_inside(layers, "{header}\n\nThanks\n> Smell gas?").is_empty()
+  expect urgent_inside(layers, "Content-Type: message/rfc822\n\n{header}\n\n{text}").is_empty()
+  expect urgent_inside(layers, "Content-Type: application/pdf\n\n{text}").is_empty()
+}
+
 // Returns the urgent words of a reply that has this HTML, and perhaps a plain version.
 fn urgent_in_html(page: Str, plain: Str?) -> List<Text> {
   reply = "In-Reply-To: <1@oak>"
