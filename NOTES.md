@@ -62,6 +62,7 @@ None. Where there's a choice, a missed request costs the office more than a spar
 - Urgent words match whole words, ignoring case and accents, in a tenant's subject and in either
   version of their text, but not in attachments or in what a reply quotes. They apply until that
   message is finished. A phrase matches across punctuation, as in "No. Heating is fine".
+- A multipart whose boundary never appears is searched as plain text.
 - A reply quotes its lines that begin with >, its HTML blockquotes, and everything below a header
   such as Outlook's.
 - An urgent reminder's shorter deadline counts from the start of the wait, so it may be late at once.

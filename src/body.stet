@@ -3,11 +3,17 @@ import html
 import extra/mime
 
 // Returns the plain version, and then the HTML one if that differs, since the first may be only a
-// stub. Both are plain text, in which each quoted line begins with >.
+// stub. All are plain text, in which each quoted line begins with >.
 pub fn versions_of(message: mime.Part) -> List<Text> {
   var versions = ["text/plain", "text/html"].map(kind => {
     message.body_parts(kind).map(part => text_of(part)).join("\n")
   })
+
+  // A multipart is only among the attachments if it couldn't be split, as when its boundary never
+  // appears. Then its whole body is one more version.
+  for part in message.attachments() {
+    if part.headers.content_type().starts_with("multipart/") { versions.push(part.text_lossy()) }
+  }
 
   versions.dedup()
   versions
