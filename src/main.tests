@@ -419,6 +419,21 @@ test "an urgent word counts in a multipart whose boundary never appears" with sc
   })
 }
 
+const sent_warning =
+  "warning: there's sent mail from ann@home.example, which isn't an office address"
+
+test "a request that the office redirected is only a copy, and gets no warning" with scenarios {
+  with_oak_house(() => {
+    write_file("mail/Inbox/cur/1", dripping_tap())
+    write_file("mail/Sent/cur/2", dripping_tap())
+    expect listed() == (1, [sent_warning, dripping_row])
+
+    redirected = dripping_tap(["Resent-From: {desk}", "Resent-To: joe@pipes.example"])
+    write_file("mail/Sent/cur/2", redirected)
+    expect listed() == (0, [dripping_row])
+  })
+}
+
 fn move_mail(from: Str, to: Str) {
   main_host().run_function(() => {
     io.Folder.open_to_edit("mail").rename(from, to, durable: false) catch e { panic("{e}") }
