@@ -434,6 +434,35 @@ test "a request that the office redirected is only a copy, and gets no warning" 
   })
 }
 
+table Resending  | fields: Str                               | is_by_office: Bool {
+  plain          | "Resent-From: desk@oakhouse.example"      | true
+  with_a_name    | "RESENT-FROM: Pat <Pat@Oakhouse.example>" | true
+  back_to_ann    | "Resent-From: desk@oakhouse.example\nResent-To: ann@home.example" | true
+  twice          | "Resent-From: joe@pipes.example\nResent-From: desk@oakhouse.example" | true
+  by_the_plumber | "Resent-From: joe@pipes.example\nResent-To: desk@oakhouse.example" | false
+  by_a_namesake  | "Resent-From: desk@red-oakhouse.example"  | false
+  by_nobody      | "Resent-To: joe@pipes.example"            | false
+}
+
+type Resendings = List<Resending> where it.size <= 3
+
+test "a tenant's sent mail is warned of just when the office didn't redirect that file" (
+  in_inbox: Resending,
+  in_sent: Resendings,
+) with scenarios {
+  with_oak_house(() => {
+    write_file("mail/Inbox/cur/1", dripping_tap([in_inbox.fields]))
+    for number, resending in in_sent {
+      text = dripping_tap([resending.fields, "Resent-Date: 4 Jan 2027 11:00 +0000"])
+      write_file("mail/Sent/cur/{number}", text)
+    }
+
+    is_explained = in_sent.all(resending => resending.is_by_office)
+    expect listed()
+      == if is_explained { (0, [dripping_row]) } else { (1, [sent_warning, dripping_row]) }
+  })
+}
+
 fn move_mail(from: Str, to: Str) {
   main_host().run_function(() => {
     io.Folder.open_to_edit("mail").rename(from, to, durable: false) catch e { panic("{e}") }
