@@ -68,7 +68,8 @@ None. Where there's a choice, a missed request costs the office more than a spar
 - An urgent reminder's shorter deadline counts from the start of the wait, so it may be late at once.
 - Days that are named twice in `office_hours` get both sets of times, so `"wed": []` doesn't close a
   day that `mon-fri` opens.
-- Any tenant's mail in a sent folder gets a warning, even if the office only redirected it.
+- Any tenant's mail in a sent folder gets a warning, unless that file has a Resent-From that's an
+  office address. Such a file is still a copy, and answers nothing.
 - For any watched folder `X`, the folders in `X.sbd` and `.X.directory` beside it are its subfolders,
   at any depth, and neither has to exist. An ignored subfolder's own subfolders are left out too. A
   folder that the config lists keeps the role that it gives.

@@ -27,6 +27,10 @@ pub fn addresses(headers: Headers, fields: [Str]) -> List<Text> {
 
 pub fn recipients(headers: Headers) -> List<Text> { addresses(headers, ["to", "cc", "bcc"]) }
 
+pub fn People.is_redirected(self, headers: Headers) -> Bool {
+  addresses(headers, ["resent-from"]).any(address => is_among(@office, address))
+}
+
 type Origin =
   | office
   | outside    // a tenant's own address

@@ -128,7 +128,9 @@ pub fn Mailbox.warnings(self) -> List<Text> {
     }
 
     match contents.reading {
-      :mail(message) => if file.role is :sent and message.author is :tenant {
+      :mail(message) => if file.role is :sent
+          and message.author is :tenant
+          and not message.is_redirected {
         warnings.add("there's sent mail from {message.address}, which isn't an office address")
       }
       :unknown if not layout.is_named_as_mail(path) => {}

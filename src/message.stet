@@ -21,7 +21,8 @@ pub data Message {
   subject: Text = "",
   at: Moment?,
   urgent_words: List<Text> = [],
-  is_filed: Bool = false,  // it's in a finished folder
+  is_redirected: Bool = false,  // its Resent-From is the office's
+  is_filed: Bool = false,       // it's in a finished folder
 }
 
 // Whether this was written after `other`. Clocks can be wrong, so the reply headers are asked

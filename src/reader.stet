@@ -46,6 +46,7 @@ pub fn read_message(bytes: [u8], people: People, urgent: Urgency, local: Zone) -
     subject,
     at: arrival(headers, local),
     urgent_words,
+    is_redirected: people.is_redirected(headers),
   }
 }
 
