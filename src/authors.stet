@@ -40,20 +40,20 @@ type Origin =
 // What a header says about whether a person wrote the message.
 type Mark =
   | unmarked
-  | bulk       // an autoresponder sent it, or it has been through a mailing list
-  | list_bulk  // the same, but it has certainly been through a list
-  | generated  // a program sent it, though a person may have written the words
+  | bulk          // an autoresponder or a portal sent it, or it has been through a mailing list
+  | generated     // a program sent it, though a person may have written the words
+  | notification  // the same, but it has an empty Return-Path or an unusual Auto-Submitted
   | automatic_reply
 
 table author_of(origin: Origin, mark: Mark, is_reply: Bool) -> Author {
-  :not_tenant | _                       | _     => :other
-  _           | :automatic_reply        | _     => :other
-  :passed_on  | _                       | _     => :tenant
-  :outside    | :unmarked or :list_bulk | _     => :tenant
-  :outside    | _                       | false => :tenant
-  :office     | :unmarked               | _     => :office
-  _           | :bulk or :list_bulk     | _     => :bulk
-  _           | :generated              | _     => :other
+  :not_tenant | _                           | _    => :other
+  _           | :automatic_reply            | _    => :other
+  :passed_on  | _                           | _    => :tenant
+  :outside    | :notification               | true => :other
+  :outside    | _                           | _    => :tenant
+  :office     | :unmarked                   | _    => :office
+  :office     | :bulk                       | _    => :bulk
+  :office     | :generated or :notification | _    => :other
 }
 
 pub proof fn no_program_answers(origin: Origin, mark: Mark, is_reply: Bool) {
@@ -62,8 +62,13 @@ pub proof fn no_program_answers(origin: Origin, mark: Mark, is_reply: Bool) {
 
 // A portal marks a tenant's follow-up just as it marked their request.
 pub proof fn no_tenant_is_ignored(mark: Mark, is_reply: Bool) {
-  claim if mark is :unmarked | :list_bulk { author_of(:outside, mark, is_reply) is :tenant }
+  claim if mark is :unmarked | :bulk | :generated { author_of(:outside, mark, is_reply) is :tenant }
   claim (author_of(:passed_on, mark, is_reply) is :tenant) == (mark is not :automatic_reply)
+}
+
+pub proof fn no_automatic_reply_is_listed(origin: Origin, is_reply: Bool) {
+  claim author_of(origin, :automatic_reply, is_reply) is :other
+  claim author_of(:outside, :notification, true) is :other
 }
 
 pub proof fn no_contractor_is_listed(mark: Mark, is_reply: Bool) {
@@ -118,9 +123,10 @@ fn People.origin(self, from: Mailbox, reply_to: Mailbox) -> Origin {
 fn mark_in(headers: Headers, is_new_request: Bool) -> Mark {
   if is_automatic_reply(headers) { return :automatic_reply }
   if has_subject(headers, doubtful_subjects) and not is_new_request { return :automatic_reply }
-  if is_from_a_program(headers) { return :generated }
-  if not keywords(headers, "precedence").any(kind => kind is "bulk" | "junk") { return :unmarked }
-  if has_field(headers, ["list-id", "list-post", "mailing-list"]) { :list_bulk } else { :bulk }
+  if is_notification(headers) { return :notification }
+  if keywords(headers, "auto-submitted").has("auto-generated") { return :generated }
+  is_bulk = keywords(headers, "precedence").any(kind => kind is "bulk" | "junk")
+  if is_bulk { :bulk } else { :unmarked }
 }
 
 // Returns the first word of each such field in lower case, without any parameters or comment.
@@ -132,8 +138,8 @@ fn has_field(headers: Headers, fields: [Str]) -> Bool {
   fields.any(field => headers.get(field) is not none)
 }
 
-fn is_from_a_program(headers: Headers) -> Bool {
-  keywords(headers, "auto-submitted").any(kind => kind != "no")
+fn is_notification(headers: Headers) -> Bool {
+  keywords(headers, "auto-submitted").any(kind => kind is not "no" | "auto-generated")
     or keywords(headers, "return-path").first() == "<>"
 }
 

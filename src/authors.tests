@@ -18,7 +18,7 @@ test "the sender's address says which side a message is from" {
 test "an automatic reply is from neither side" {
   mark = each(
     "Auto-Submitted: Auto-Replied (vacation)",
-    "Auto-Submitted: auto-generated",
+    "Auto-Submitted: auto-notified",
     "Precedence: auto_reply",
     "Return-Path: <>",
     "X-Autoreply: yes",
@@ -55,7 +55,12 @@ test "no autoresponder's mark is missed, in any case and beside any other field"
   )
   from = each(from_ann, from_office)
   fields = if each(false, true) { "{other}\n{spelled}" } else { "{spelled}\n{other}" }
-  expect who([from, fields], is_reply: true).cut(' ').0 is "other" | "bulk"
+  author = copy who([from, fields], is_reply: true).cut(' ').0
+  if from == from_ann and mark is "Auto-Submitted: auto-generated" | "Precedence: bulk" {
+    expect author == "tenant"  // A portal marks her follow-up the same way.
+  } else {
+    expect author is "other" | "bulk"
+  }
 
   // The other field doesn't mark anything by itself.
   expect who([from, other], is_reply: true).cut(' ').0 is "tenant" | "office"
@@ -66,13 +71,37 @@ test "a mail server's bounce is nobody's request, with or without reply headers"
   expect who(["From: {from}"], is_reply: each(false, true)).starts_with("other")
 }
 
-test "a bulk reply is from neither side, unless another copy says so" {
+test "the office's bulk reply is from neither side, unless another copy says so" {
   mark = each("Precedence: bulk", "Precedence: junk")
-  expect who([each(from_ann, from_office), mark], is_reply: true).starts_with("bulk")
+  expect who([from_office, mark], is_reply: true).starts_with("bulk")
 }
 
 test "the office's automatic mail is never an answer" {
-  expect who([from_office, "Auto-Submitted: auto-generated"]) == "other pat@oak.example"
+  expect who([from_office, "Auto-Submitted: auto-generated"], is_reply: each(false, true))
+    == "other pat@oak.example"
+}
+
+test "a portal's marks leave a reply the tenant's, and hide no other mark" {
+  portal = each(
+    "Auto-Submitted: auto-generated",
+    "Precedence: bulk",
+    "Precedence: junk",
+    "Auto-Submitted: Auto-Generated (portal)\nPrecedence: bulk",
+  )
+  expect who([from_ann, portal, each("Subject: Re: Tap", "Reply-To: ann@home.example")], true)
+    == "tenant ann@home.example"
+  expect who(["From: joe@pipes.example", portal], true) == "other joe@pipes.example"
+
+  other = each(
+    "Return-Path: <>",
+    "Auto-Submitted: auto-notified",
+    "Auto-Submitted: auto-replied",
+    "Precedence: auto_reply",
+    "Subject: Out of office: Tap",
+    "X-Autoreply: yes",
+  )
+  expect who([from_ann, portal, other], true) == "other ann@home.example"
+  expect who([from_ann, other, portal], true) == "other ann@home.example"
 }
 
 test "a tenant's mail isn't mistaken for an automatic reply" {
@@ -152,7 +181,7 @@ test "what a portal passes on is the tenant's, with or without reply headers" {
 test "a Reply-To doesn't disguise an automatic reply" {
   expect who([through_portal, "Auto-Submitted: auto-replied"], is_reply: true)
     == "other ann@home.example"
-  expect who([from_ann, "Reply-To: ann@home.example\nAuto-Submitted: auto-generated"], true)
+  expect who([from_ann, "Reply-To: ann@home.example\nReturn-Path: <>"], true)
     == "other ann@home.example"
 }
 
@@ -180,7 +209,8 @@ test "nothing that a mailing list adds changes which tenant wrote" {
 test "a mailing list doesn't disguise an automatic reply or a contractor" {
   list = "To: oak@lists.example\nList-Post: <mailto:oak@lists.example>\nPrecedence: bulk"
   expect who([from_office, list], is_reply: true) == "bulk pat@oak.example"
-  expect who([from_ann, list, "Auto-Submitted: auto-generated"], true) == "other ann@home.example"
+  expect who([from_ann, list, "Auto-Submitted: auto-notified"], true) == "other ann@home.example"
+  expect who([from_ann, list, "Auto-Submitted: auto-generated"], true) == "tenant ann@home.example"
   expect who([from_ann, list.replace("oak@lists", "joe@pipes"), "Reply-To: joe@pipes.example"])
     == "other joe@pipes.example"
 }

@@ -463,6 +463,32 @@ test "a tenant's sent mail is warned of just when the office didn't redirect tha
   })
 }
 
+// Returns the summary's counts, from a list that has no warning.
+fn counts() -> Text {
+  result = run_list()
+  expect result.exit_code == 0
+  result.stdout.lines()[0].cut_text(": ").1 else panic("there's no summary")
+}
+
+const one_finished = "0 waiting (0 late), 0 answered, 1 finished"
+
+test "a portal's follow-up counts with no Reply-To, unless it has another mark" with scenarios {
+  with_oak_house(() => {
+    mark = each("Auto-Submitted: auto-generated", "Precedence: bulk")
+    reply = letter(ann, desk, "again", "09:00", [about_tap, mark])
+      .replace("4 Jan", "5 Jan")
+      .replace("Hello", "Now it leaks")
+    write_file("mail/Finished/cur/1", dripping_tap())
+    write_file("mail/Inbox/cur/2", reply)
+    expect listed() == (0, ["Tue 05 Jan 14:00 3h00 leak* ann@home.example again"])
+
+    write_file("mail/Inbox/cur/2", "Return-Path: <>\n{reply}")
+    expect counts() == one_finished
+    write_file("mail/Inbox/cur/2", reply.replace("Subject:", "Subject: Automatic reply:"))
+    expect counts() == one_finished
+  })
+}
+
 fn move_mail(from: Str, to: Str) {
   main_host().run_function(() => {
     io.Folder.open_to_edit("mail").rename(from, to, durable: false) catch e { panic("{e}") }

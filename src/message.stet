@@ -6,7 +6,7 @@ pub table Author | weight: Int {
   tenant         | 3
   other          | 2  // an automatic reply, or someone such as a contractor
   office         | 1  // a person in the office, and not its autoresponder
-  bulk           | 0  // an automatic reply, or else a mailing list's copy of a person's
+  bulk           | 0  // the office's automatic reply, or else a mailing list's copy of its mail
 }
 
 // Only `is_filed` depends on where the message is stored. The rest comes from its bytes, and never
