@@ -25,7 +25,14 @@ pub fn addresses(headers: Headers, fields: [Str]) -> List<Text> {
   fields.flat_map(field => mailboxes(headers, field)).map(mailbox => mailbox.address)
 }
 
-pub fn recipients(headers: Headers) -> List<Text> { addresses(headers, ["to", "cc", "bcc"]) }
+// Returns the recipients who may be tenants.
+pub fn People.recipients(self, headers: Headers) -> List<Text> {
+  addresses(headers, ["to", "cc", "bcc"]).filter(address => {
+    not address.is_empty()
+      and not is_among(@office, address)
+      and not is_among(@not_tenants, address)
+  })
+}
 
 pub fn People.is_redirected(self, headers: Headers) -> Bool {
   addresses(headers, ["resent-from"]).any(address => is_among(@office, address))

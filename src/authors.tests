@@ -220,3 +220,10 @@ test "a portal's address for answers isn't a mailing list" {
   expect who(["From: form@portal.example\nList-Id: <oak.portal.example>", fields])
     == "tenant 7@portal.example"
 }
+
+test "colleagues, contractors and empty addresses aren't among the recipients" {
+  people = People { office: ["@oak.example"], not_tenants: ["joe@pipes.example"] }
+  others = each("Pat@Oak.example, Joe <JOE@pipes.example>", "undisclosed-recipients:;", "All <>")
+  fields = "{each("To", "Cc", "Bcc")}: {others}\n{each("To", "Cc", "Bcc")}: Ann@Home.example\n\n"
+  expect people.recipients(Headers.parse(fields)) == ["ann@home.example"]
+}

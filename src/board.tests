@@ -118,12 +118,20 @@ table Word | hours: Int {
 }
 
 // How a second copy differs from the first.
-type Difference = nothing | header_only | undated | unthreaded | through_a_list | arrives_now
+type Difference =
+  | nothing
+  | header_only
+  | undated
+  | unthreaded
+  | no_bcc
+  | through_a_list
+  | arrives_now
 
 type Event =
   | writes(Word?)
   | is_answered
   | gets_automatic_reply
+  | gets_notice
   | latest_is_filed
   | is_duplicated(Difference)
 
@@ -132,7 +140,7 @@ type Diary = List<(Topic, Tenant, Event)> where it.size <= 36
 // What the clerk notes about one tenant in one conversation.
 data Card {
   latest: Message? = none,
-  waiting_since: Int? = none,
+  unanswered: List<Int> = [],  // the hour of each message, which is also its ID
   word: Word? = none,
   is_finished: Bool = false,
 }
@@ -141,7 +149,7 @@ fn is_open(at: Int) -> Bool { 9 <= at % 24 < 17 }
 
 // Returns the card's row, by stepping through the hours.
 fn Card.row(self) -> (Moment, Moment, Duration, Text)? {
-  since = try @waiting_since
+  since = try @unanswered.first()
   var due = since, left = @word?.hours else 16, waited = 0h
   while left > 0 {
     if is_open(due) { left -= 1 }
@@ -161,6 +169,7 @@ fn second_copy(message: Message, difference: Difference, at: Int) -> Message {
     :header_only => Message { ..message, urgent_words: [] }
     :undated => Message { ..message, at: none }
     :unthreaded => Message { ..message, parents: [] }
+    :no_bcc => Message { ..message, recipients: message.recipients.first_items(1) }
     :through_a_list => Message { ..message, author: :bulk, recipients: [] }
     :arrives_now => Message { ..message, at: hour(at) }
   }
@@ -186,17 +195,22 @@ test "matches a clerk's cards for several conversations, with urgent words and u
           if card.word is not some(:gas) { card.word = found }
         }
 
-        card = Card { latest: request, waiting_since: card.waiting_since else at, word: card.word }
+        card = Card { latest: request, unanswered: card.unanswered + [at], word: card.word }
         last_on[topic] = request
         copies.push(request)
       }
       :is_answered => {
-        card.waiting_since = none
+        card.unanswered.clear()
         last_on[topic] = reply
         copies.push(reply)
       }
       :gets_automatic_reply => {
         last_on[topic] = Message { ..reply, author: :other }
+        copies.push(last_on[topic])
+      }
+      :gets_notice => {
+        card.unanswered.retain(written => not parents.has("{written}"))
+        last_on[topic] = Message { ..reply, recipients: [tenant.name, "cy"] }
         copies.push(last_on[topic])
       }
       :latest_is_filed => if card.latest is some(latest) {
@@ -221,7 +235,7 @@ test "matches a clerk's cards for several conversations, with urgent words and u
   expect board.finished_count == cards.count((_, card) => card.is_finished)
   expect board.answered.map(message => message.at)
     == cards
-      .filter_map((_, card) => if card.waiting_since is none { card.latest } else { none })
+      .filter_map((_, card) => if card.unanswered.is_empty() { card.latest } else { none })
       .sorted_by(message => message.age_order())
       .map(message => message.at)
 }

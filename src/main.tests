@@ -489,6 +489,48 @@ test "a portal's follow-up counts with no Reply-To, unless it has another mark" 
   })
 }
 
+const to_the_building = "Bcc: ann@home.example, bob@home.example"
+const about_water = "References: <water>"
+const leak_row = "Mon 04 Jan 15:00 LATE 9h00 leak* ann@home.example leak"
+const how_long_row = "Wed 06 Jan 11:00 8h00 bob@home.example how-long"
+
+fn write_replies_to_a_notice() {
+  write_file("mail/Sent/cur/1", letter(desk, desk, "water", "09:00", [to_the_building]))
+  write_file("mail/Inbox/cur/2", letter(ann, desk, "leak", "10:00", [about_water]))
+  write_file("mail/Inbox/cur/3", letter(bob, desk, "how-long", "11:00", [about_water]))
+}
+
+test "a notice to the building answers only the tenant whose reply it names" with scenarios {
+  with_oak_house(() => {
+    write_replies_to_a_notice()
+    notice = letter(desk, desk, "back-on", "12:00", [to_the_building, about_water])
+    write_file("mail/Sent/cur/4", notice)
+    expect listed() == (0, [leak_row, how_long_row])
+
+    write_file("mail/Sent/cur/4", notice.replace("<water>", "<water> <how-long>"))
+    expect listed() == (0, [leak_row]) and counts() == "1 waiting (1 late), 1 answered, 0 finished"
+  })
+}
+
+test "mail to one tenant, a contractor and a colleague isn't a notice" with scenarios {
+  with_oak_house(() => {
+    write_replies_to_a_notice()
+    copied = "Cc: {ann}, joe@pipes.example, boss@oakhouse.example"
+    write_file("mail/Sent/cur/4", letter(desk, ann, "answer", "12:00", [copied, about_water]))
+    expect listed() == (0, [how_long_row])
+    expect counts() == "1 waiting (0 late), 1 answered, 0 finished"
+  })
+}
+
+test "a notice is known by the recipients of all its copies" with scenarios {
+  with_oak_house(() => {
+    write_replies_to_a_notice()
+    notice = letter(desk, ann, "back-on", "12:00", [about_water])
+    write_copies(notice, notice.replace(ann, bob))
+    expect listed() == (0, [leak_row, how_long_row])
+  })
+}
+
 fn move_mail(from: Str, to: Str) {
   main_host().run_function(() => {
     io.Folder.open_to_edit("mail").rename(from, to, durable: false) catch e { panic("{e}") }

@@ -17,7 +17,7 @@ pub data Message {
   author: Author,
   address: Text,  // where an answer to it would go
   name: Text = "",
-  recipients: List<Text> = [],
+  recipients: List<Text> = [],  // those who may be tenants
   subject: Text = "",
   at: Moment?,
   urgent_words: List<Text> = [],
@@ -31,6 +31,16 @@ pub fn Message.follows(self, other: Message, now: Moment) -> Bool {
   if other.parents.has(@id) { return false }
   if @parents.has(other.id) { return true }
   @at is some(later) and other.at is some(earlier) and earlier < later <= now
+}
+
+// Whether it went to two or more different people, as a notice to the building does.
+pub fn Message.is_notice(self) -> Bool {
+  claim result == any one in @recipients {
+    any another in @recipients { one != another }
+  }
+
+  first = @recipients.first() else return false
+  @recipients.any(address => address != first)
 }
 
 // Orders messages by age. One with no date may be of any age, so it counts as the oldest.

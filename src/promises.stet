@@ -45,6 +45,10 @@ pub proof fn stored_copies_change_nothing(
   alike_mail_waits_as_long(distinct(b), distinct(a), tenant, now)
 }
 
+proof fn alike_notices(a: Message, b: Message) {
+  claim if is_alike(a, b) { a.is_notice() == b.is_notice() }
+}
+
 proof fn alike_mail_waits_as_long(a: [Message], b: [Message], tenant: Str, now: Moment) {
   require every message in a {
     any other in b { is_alike(message, other) }
@@ -56,6 +60,14 @@ proof fn alike_mail_waits_as_long(a: [Message], b: [Message], tenant: Str, now: 
 
   claim if first_unanswered(a, tenant, now) is some(one) {
     first_unanswered(b, tenant, now) is some(other) and other.age_order() <= one.age_order()
+  }
+
+  prove every message in a {
+    every other in b {
+      if is_alike(other, message) { other.is_notice() == message.is_notice() }
+    }
+  } by {
+    alike_notices(other, message)
   }
 
   if first_unanswered(a, tenant, now) is some(one)
@@ -118,6 +130,40 @@ pub proof fn only_an_answer_counts(mail: [Message], reply: Message, tenant: Text
   )
 }
 
+spec fn is_to_several(message: Message) -> Bool {
+  any one in message.recipients {
+    any another in message.recipients { one != another }
+  }
+}
+
+// That's so whatever its date, and whoever else's mail it names.
+pub proof fn a_notice_keeps_the_wait(mail: [Message], notice: Message, tenant: Str, now: Moment) {
+  require mail.size < Size.max_items()
+  require notice.author is :office and is_to_several(notice)
+  require every message in mail {
+    message.address != tenant or not notice.parents.has(message.id)
+  }
+
+  claim is_same_wait(
+    first_unanswered(mail, tenant, now),
+    first_unanswered(mail + [notice], tenant, now),
+  )
+}
+
+// Naming one of a tenant's messages doesn't make it answer another.
+pub proof fn a_notice_answers_only_what_it_names(
+  mail: [Message],
+  notice: Message,
+  request: Message,
+  now: Moment,
+) {
+  require mail.size < Size.max_items()
+  require notice.author is :office and is_to_several(notice) and not notice.parents.has(request.id)
+
+  claim turns.is_waiting(mail + [notice], request, request.address, now)
+    == turns.is_waiting(mail, request, request.address, now)
+}
+
 // Whatever has been answered or filed, a tenant who writes again is waiting.
 pub proof fn new_message_reopens(mail: [Message], latest: Message, now: Moment) {
   require mail.size < Size.max_items()
@@ -166,6 +212,9 @@ spec fn has_last_word(last: Message, mail: [Message], tenant: Str, now: Moment) 
 pub proof fn an_answer_ends_the_wait(mail: [Message], answer: Message, tenant: Text, now: Moment) {
   require mail.has(answer) and answer.author is :office and answer.recipients.has(tenant)
   require has_last_word(answer, mail, tenant, now)
+  require not is_to_several(answer) or every request in mail {
+    if request.author is :tenant and request.address == tenant { answer.parents.has(request.id) }
+  }
 
   claim first_unanswered(mail, tenant, now) is none
 }

@@ -42,7 +42,7 @@ pub fn read_message(bytes: [u8], people: People, urgent: Urgency, local: Zone) -
     author: sender.author,
     address: sender.mailbox.address,
     name: sender.mailbox.name,
-    recipients: authors.recipients(headers),
+    recipients: people.recipients(headers),
     subject,
     at: arrival(headers, local),
     urgent_words,

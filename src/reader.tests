@@ -33,7 +33,7 @@ test "reads a whole message, with either line ending" {
     author: :tenant,
     address: "zoe@home.example",
     name: "Zoë",
-    recipients: ["repairs@oak.example", "bob@home.example"],
+    recipients: ["bob@home.example"],
     subject: "Re: Cooker",
     at: hour(9),
     urgent_words: ["gas"],

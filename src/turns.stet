@@ -9,7 +9,10 @@ fn is_from(message: Message, tenant: Str) -> Bool {
 }
 
 fn answers(reply: Message, request: Message, now: Moment) -> Bool {
-  reply.author is :office and reply.recipients.has(request.address) and reply.follows(request, now)
+  reply.author is :office
+    and reply.recipients.has(request.address)
+    and reply.follows(request, now)
+    and (reply.parents.has(request.id) or not reply.is_notice())
 }
 
 fn finishes(filed: Message, request: Message, now: Moment) -> Bool {

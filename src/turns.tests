@@ -41,6 +41,18 @@ test "each tenant who replies to a notice has their own turn" {
   expect turn_of("cy", mail) == "finished"
 }
 
+fn notice(parents: List<Text>) -> Message {
+  Message { ..to_tenant("notice", "ann", 12, parents), recipients: ["ann", "ann", "bob"] }
+}
+
+test "a notice answers only those of its recipients' messages that it names" {
+  expect turn_of("ann", [request(), reminder(), notice([])]) == "waiting since request"
+  expect turn_of("ann", [request(), reminder(), notice(["reminder"])]) == "waiting since request"
+  expect turn_of("ann", [request(), reminder(), notice(["request"])]) == "waiting since reminder"
+  expect turn_of("ann", [request(), reminder(), notice(["request", "reminder"])]) == "answered"
+  expect turn_of("cy", [from_tenant("c", "cy", 9), notice(["c"])]) == "waiting since c"
+}
+
 test "filing finishes a conversation, and a new message reopens it" {
   expect turn_of("ann", [filed(request())]) == "finished"
   expect turn_of("ann", [request(), filed(reminder())]) == "finished"
