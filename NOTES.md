@@ -73,7 +73,9 @@ None. Where there's a choice, a missed request costs the office more than a spar
 - For any watched folder `X`, the folders in `X.sbd` and `.X.directory` beside it are its subfolders,
   at any depth, and neither has to exist. An ignored subfolder's own subfolders are left out too. A
   folder that the config lists keeps the role that it gives.
-- Links aren't followed, and hidden files, Dovecot's indexes and tmp/ aren't read.
+- A file that's directly in `X.sbd` or `.X.directory` counts as one in `X`, so a subfolder that's kept
+  as an mbox gets its warning. A folder there that's called tmp is a subfolder like any other.
+- Links aren't followed, and hidden files, Dovecot's indexes and Maildir's tmp/ aren't read.
 - A file that isn't a whole message gets a warning if it begins like one, is in new/ or cur/, or ends
   in .eml. Any other is taken for the mail program's own.
 - An mbox is read as one message. It gets a warning if its first line begins with `From `, and another

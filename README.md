@@ -42,9 +42,9 @@ It's a JSON file like [example/office.json](example/office.json), and is read on
 | `ignored_subfolders` | The names of subfolders to leave out | Drafts, Junk, Outbox, Spam, Trash |
 
 For Maildir++, write `"inbox": ["."], "sent": [".Sent"], "finished": [".Finished"]`. The folder `.`
-doesn't include the other folders in it. A subfolder is one such as `Inbox/Flat 4` or
-`.Finished.2026`. If your mail program keeps them elsewhere, as Thunderbird does in `Inbox.sbd`, list
-that folder too. [NOTES.md](NOTES.md) has the finer rules.
+doesn't include the other folders in it. A subfolder is one such as `Inbox/Flat 4`,
+`.Finished.2026`, Thunderbird's `Inbox.sbd/Flat 4` or KMail's `.Inbox.directory/Flat 4`.
+[NOTES.md](NOTES.md) has the finer rules.
 
 ## What can still hide a request
 Each of these can keep a request off the list, or too far down it, with no warning.

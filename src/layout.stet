@@ -24,12 +24,27 @@ pub fn has_draft_flag(file: Str) -> Bool { flags_of(file).has('D') }
 
 pub fn has_trashed_flag(file: Str) -> Bool { flags_of(file).has('T') }
 
+// Thunderbird keeps the subfolders of X beside it in X.sbd, and KMail in .X.directory. Given such a
+// container's path, this returns X's.
+fn owner_of(container: Str) -> Text? {
+  name = split_path(container).1
+  owner = name.strip_suffix(".sbd") else try name.strip_prefix(".")?.strip_suffix(".directory")
+  if owner.is_empty() { none } else { "{container.trim_suffix(name)}{owner}" }
+}
+
 // A subfolder takes the role of the nearest watched folder above it. The top's subfolders don't,
 // since they're the account's other folders.
 fn Layout.role_of_folder(self, folder: Str) -> Role? {
   if @roles.get(folder) is some(role) { return role }
   (parent, name) = split_path(folder)
   if name is "new" | "cur" { return @role_of_folder(parent) }
+
+  if owner_of(folder) is some(owner) and not @ignores(name) {
+    if @role_of_folder(owner) is some(role) { return role }
+
+    // .Finished.directory may still be a subfolder of .Finished.
+    if not name.starts_with(".") { return none }
+  }
 
   // Maildir++ spells the subfolder Finished/2026 as .Finished.2026.
   if name.starts_with(".") {
@@ -41,9 +56,16 @@ fn Layout.role_of_folder(self, folder: Str) -> Role? {
 }
 
 fn Layout.role_of_subfolder(self, parent: Str, name: Str) -> Role? {
-  is_ignored = name == "tmp" or @ignored.any(each => each.equals_no_case_ascii(name))
-  if parent.is_empty() or is_ignored { none } else { @role_of_folder(parent) }
+  // A container isn't a Maildir, so a tmp in it is a folder like any other.
+  is_for_deliveries = name == "tmp" and owner_of(parent) is none
+  if parent.is_empty() or is_for_deliveries or @ignores(name) {
+    none
+  } else {
+    @role_of_folder(parent)
+  }
 }
+
+fn Layout.ignores(self, name: Str) -> Bool { @ignored.any(each => each.equals_no_case_ascii(name)) }
 
 pub fn Layout.role_of_file(self, file: Str) -> Role? {
   (folder, name) = split_path(file)

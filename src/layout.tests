@@ -22,4 +22,76 @@ test "in Maildir++, the inbox is the top folder" {
   expect layout.role_of_file(each(".Trash/cur/1", "Other/cur/1", ".Finished.Drafts/cur/1")) is none
 }
 
+type Nesting = plain | thunderbird | kmail
+
+table Subfolder | title: Str {
+  flat          | "Flat 4"
+  dotted        | "St. Ann's"
+  done          | "Done"
+  drafts        | "DRAFTS"
+}
+
+// The config lists each folder that's called Done.
+test "a subfolder has the same role however each level of it is stored" (
+  levels: List<(Nesting, Subfolder)>,
+) {
+  var beside: Text = each("", "work/"), name: Text = "Inbox", role: Role? = :inbox
+  var layout = layout_of([("{beside}Inbox", :inbox)])
+  for (nesting, subfolder) in levels {
+    beside += match nesting {
+      :plain => "{name}/"
+      :thunderbird => "{name}.sbd/"
+      :kmail => ".{name}.directory/"
+    }
+
+    name = subfolder.title
+    if subfolder is :drafts { role = none }
+    if subfolder is :done {
+      layout.roles["{beside}{name}"] = :finished
+      role = :finished
+    }
+  }
+
+  file = "{beside}{name}/{each("cur/1", "1.eml")}"
+  expect layout.role_of_file(file) == role
+  expect layout.role_of_file("{beside}{name}/tmp/1") is none
+
+  // A scan has to enter every folder on the way.
+  for at, byte in file.bytes {
+    if byte == '/' and role is not none { expect layout.includes(file[..at], is_folder: true) }
+  }
+}
+
+test "a folder that only looks like a subfolder isn't watched" {
+  folder = each(
+    "Inbox.old",
+    "Inbox.Flat 4",
+    "Inbox/.Flat 4",
+    "Inbox.old.sbd/4",
+    "Inbox.directory/4",
+    ".Inbox.sbd/4",
+    ".sbd/4",
+    "..directory/4",
+  )
+  expect layout_of([("", :sent), ("Inbox", :inbox)]).role_of_file("{folder}/cur/1") is none
+}
+
+test "a container that the config lists or ignores is as the config says" {
+  var layout = layout_of([("Inbox", :inbox), ("Inbox.sbd", :finished)])
+  layout.ignored.push("Oak.sbd")
+  expect layout.role_of_file("Inbox.sbd/{each("4", "Elm.sbd/4")}/cur/1") == :finished
+  expect layout.role_of_file("Inbox/Oak.sbd/4/cur/1") is none
+}
+
+test "no mail is lost to a name that means something elsewhere" {
+  file = each(
+    "Inbox.sbd/tmp/cur/1",
+    "Inbox.sbd/new/cur/1",
+    "Inbox.sbd/Flat 4",
+    "Inbox/Oak.sbd/1.eml",
+    ".Repairs.directory/cur/1",
+  )
+  expect layout_of([("Inbox", :inbox), (".Repairs", :inbox)]).role_of_file(file) == :inbox
+}
+
 expect has_draft_flag("Sent/cur/1:2,DS") and not has_draft_flag("Sent/cur/D:2,S")

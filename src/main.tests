@@ -285,6 +285,7 @@ test "a mail program's own files get no warning" with scenarios {
     write_file("mail/Inbox/dovecot-uidlist", "3 V1 N2\n1 :1799049600.M1P2.oak\n")
     write_file("mail/Inbox/dovecot.index.cache", from_ann("tap", "08:00"))
     write_file("mail/Inbox/courierimapuiddb", "1 1799049600 2\n1 1799049600.M1P2.oak\n")
+    write_file("mail/Inbox.sbd/Flat 4.msf", `// <!-- <mdb:mork:z v="1.4"/> -->`)
     write_file("mail/Inbox/syncstate", "MaxPulledUid: 2\n\n1 1 S\n")
     result = run_list()
     expect result.exit_code == 0 and rows(result.stdout).is_empty()
@@ -531,6 +532,35 @@ test "a notice is known by the recipients of all its copies" with scenarios {
   })
 }
 
+test "Thunderbird's and KMail's subfolders have their folder's role" with scenarios {
+  with_oak_house(() => {
+    folder = each("Inbox.sbd/Flat 4", "Inbox.sbd/Oak.sbd/Flat 4", ".Inbox.directory/Flat 4")
+    write_file("mail/{folder}/cur/1", dripping_tap())
+    expect listed() == (0, [dripping_row])
+
+    remove_file("mail/{folder}/cur/1")
+    write_file("mail/Finished.sbd/2027/cur/1", dripping_tap())
+    expect counts() == one_finished
+  })
+}
+
+test "an ignored subfolder is left out, with its own subfolders" with scenarios {
+  with_oak_house(() => {
+    folder = each("Inbox.sbd/Trash", "Inbox.sbd/Trash.sbd/Old", "Inbox.old")
+    write_file("mail/{folder}/cur/1", dripping_tap())
+    expect counts() == "0 waiting (0 late), 0 answered, 0 finished"
+  })
+}
+
+test "a subfolder that the config lists keeps that role" with scenarios {
+  with_oak_house(() => {
+    setting = `"finished": ["Finished", "Inbox.sbd/Done"], "office":`
+    write_file("office.json", example_json.replace(`"office":`, setting))
+    write_file("mail/Inbox.sbd/Done/cur/1", dripping_tap())
+    expect counts() == one_finished
+  })
+}
+
 fn move_mail(from: Str, to: Str) {
   main_host().run_function(() => {
     io.Folder.open_to_edit("mail").rename(from, to, durable: false) catch e { panic("{e}") }
@@ -605,10 +635,17 @@ test "the watcher follows a request through its whole life" with scenarios {
   })
 }
 
+// X stands for the folder that it's a subfolder of.
+table Subfolder | path: Str {
+  plain         | "X/Flat 4"
+  thunderbird   | "X.sbd/Oak.sbd/Flat 4"
+  kmail         | ".X.directory/Flat 4"
+}
+
 type Handling =
   | is_read
   | is_flagged
-  | is_moved_to_a_subfolder
+  | is_moved_to(Subfolder)
   | is_copied
   | has_its_header_copied
   | is_delivered_again
@@ -619,13 +656,13 @@ type Handlings = List<(u8, Handling)> where it.size <= 12
 // Returns what a mail program leaves for a file that it has handled: a subfolder, flags and a text.
 fn handled(text: Str, handling: Handling) -> (Text, Text, Text) {
   match handling {
-    :is_read => ("cur", ":2,S", text)
-    :is_flagged => ("cur", ":2,FRST", text)
-    :is_moved_to_a_subfolder => ("Flat 4/cur", ":2,", text)
-    :is_copied => ("new", "", text)
-    :has_its_header_copied => ("new", "", "{text.cut_text("\n\n").0}\n\n")
-    :is_delivered_again => ("new", "", "Received: by oak.example; 4 Jan 2027 11:59 +0000\n{text}")
-    :gains_a_status_line => ("cur", ":2,S", "Status: RO\n{text}")
+    :is_read => ("X/cur", ":2,S", text)
+    :is_flagged => ("X/cur", ":2,FRST", text)
+    :is_moved_to(subfolder) => ("{subfolder.path}/cur", ":2,", text)
+    :is_copied => ("X/new", "", text)
+    :has_its_header_copied => ("X/new", "", "{text.cut_text("\n\n").0}\n\n")
+    :is_delivered_again => ("X/new", "", "Received: by oak.example; 4 Jan 2027 11:59 +0000\n{text}")
+    :gains_a_status_line => ("X/cur", ":2,S", "Status: RO\n{text}")
   }
 }
 
@@ -642,7 +679,6 @@ test "no way of reading, flagging or copying the mail changes the list" (handlin
       ("Finished/cur/bell", from_ann("bell", "09:00")),
     ]
     for (path, text) in files { write_file("mail/{path}", text) }
-    for folder in ["Inbox", "Sent", "Finished"] { write_file("mail/{folder}/Flat 4/cur/.keep", "") }
     _ = start_watching()
 
     wanted: List<Text> = ["Mon 04 Jan 11:30 LATE 1h30 gas ann@home.example cooker", tap_row]
@@ -650,8 +686,12 @@ test "no way of reading, flagging or copying the mail changes the list" (handlin
       chosen = Int(choice) % files.size
       (path, text) = copy files[chosen]
       (subfolder, flags, new_text) = handled(text, handling)
-      new_path = "{path.cut('/').0}/{subfolder}/{step}{flags}"
-      if handling is :is_read | :is_flagged | :is_moved_to_a_subfolder {
+      top = ["Inbox", "Sent", "Finished"].first_where(name => path.contains(name))
+        else panic("it's in one of them")
+      folder = subfolder.replace("X", top)
+      write_file("mail/{folder}/.keep", "")
+      new_path = "{folder}/{step}{flags}"
+      if handling is :is_read | :is_flagged | :is_moved_to(_) {
         move_mail(path, new_path)
         files[chosen].0 = new_path
       } else {

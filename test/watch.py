@@ -82,6 +82,15 @@ try:
     os.rename("mail/Inbox/Flat 4", "mail/Finished/Flat 4")
     expect("a", "b", "c", "d")
 
+    # Thunderbird's and KMail's subfolders appear while it's watching, and are filed whole too.
+    for container in ["{}.sbd", ".{}.directory"]:
+        inbox, finished = (f"mail/{container.format(name)}" for name in ["Inbox", "Finished"])
+        os.makedirs(f"{inbox}/Flat 5/cur")
+        deliver(f"{inbox}/Flat 5/cur/1", inbox)
+        expect("a", "b", "c", "d", inbox)
+        os.rename(inbox, finished)
+        expect("a", "b", "c", "d")
+
     # The kernel's queue overflows while the watcher is stopped, so it never hears of this move.
     watcher.send_signal(signal.SIGSTOP)
     for _ in range(10_000):
