@@ -29,7 +29,8 @@ None. Where there's a choice, a missed request costs the office more than a spar
   one with an outside Reply-To is a tenant's request from a web form, if it has the office in To or
   Cc, or that Reply-To address in To. So list the staff's own outside Reply-To addresses in `office`.
 - An answer has the tenant in To, Cc or Bcc, and doesn't have Maildir's draft flag. It covers the
-  tenant's earlier messages in that conversation. The replied flag doesn't count as an answer.
+  tenant's earlier messages in that conversation, unless it's a notice. The replied flag doesn't count
+  as an answer, and deleting an answer brings its request back.
 - The office's message is a notice if its To, Cc and Bcc, over all its copies, have two or more
   different addresses that are in neither `office` nor `not_tenants`. A notice answers only those of
   its recipients' messages that its reply headers name. So if it names a request and not its
@@ -40,7 +41,7 @@ None. Where there's a choice, a missed request costs the office more than a spar
   or `Precedence: bulk` or `junk`, so some autoresponders get a row. Those marks make the office's
   own mail automatic.
 - An empty Return-Path, or an Auto-Submitted such as `auto-notified`, makes a reply automatic, unless
-  its Reply-To is an outside address other than its From. `auto-replied` always does.
+  a portal passed it on with the tenant in Reply-To. `auto-replied` always does.
 - A subject such as "Automatic reply:" marks a message as automatic. One that a tenant might write,
   such as "Out of office:", only marks a reply or the office's mail.
 - Copies have the same Message-ID and sender, or with no ID the same From, Date, Subject and body.

@@ -18,13 +18,17 @@ On the evening of 7 January 2027, that printed:
     Sat 09 Jan 12:00          5h00            Cy Novak <cy@home.example>  Stair light
 
 A request leaves the list when you reply to the tenant, or file their latest message as finished.
+Mail to two or more people outside `office` and `not_tenants` is a notice, and only answers the
+messages that its reply headers name.
+
 `watch` keeps the list current, on the screen or in a file, until you stop it:
 
     tmp/waiting watch example/mail --config example/office.json
     tmp/waiting watch example/mail --config example/office.json --out tmp/list.txt
 
 `--all` adds the conversations where it's the tenant's turn. Mail that can't be read gets a warning
-at the top of the list, and `list` then exits with 1. Both commands exit with 2 if they can't go on.
+at the top of the list, as does an mbox that holds several messages, and `list` then exits with 1.
+Both commands exit with 2 if they can't go on.
 
 ## The config
 It's a JSON file like [example/office.json](example/office.json), and is read once, at the start.
@@ -58,10 +62,12 @@ Each of these can keep a request off the list, or too far down it, with no warni
 | An office autoresponder with no known mark counts as a person. | Have it add `Auto-Submitted: auto-replied`. |
 | An answer counts even if it bounced. | Read the bounces, and reach the tenant another way. |
 | An answer covers all of a tenant's earlier mail in the conversation, and in any that got joined to it. | Read it all before you reply. Start a new message for a new matter. |
+| A notice that's sent to each tenant separately counts as an answer. | Send it to them all at once, or as a new message and not a reply. |
 | If the office's clock is fast, an answer can cover what a tenant writes just after it. | Keep the computers' clocks set. |
 | Deleted mail doesn't count. If only a reminder is left, the clock starts there. | File requests, and don't delete them. |
 | Nor does mail in a folder that isn't watched, such as Junk, `Inbox.old`, `Inbox.Flat 4` or `Inbox/.Flat 4`. | Look through Junk, and list the others in the config. |
-| Filing a message finishes that tenant's earlier ones in the conversation. | File it only when they're all dealt with. |
+| Links aren't followed, and files that are hidden or named like Dovecot's indexes aren't read. | Keep mail in real folders, under the names that the mail program gave it. |
+| Filing a message finishes that tenant's earlier ones in the conversation, even if it's an autoresponder's that was taken for theirs. | File it only when they're all dealt with. |
 | Urgent words match whole words only, so they're missed in languages written without spaces. | List each form, or use `leak*`. Read mail in those languages yourself. |
 
 ## What's proved, and what's tested
@@ -71,8 +77,9 @@ stated in [src/promises.stet](src/promises.stet).
 
 **Who wrote a message.** Given the sender and the marks that were found in its header, mail that's
 marked as a program's is never taken for a person's in the office. What a portal passes on is the
-tenant's, with or without reply headers, unless it's marked as an automatic reply. Mail from
-`not_tenants` is never a tenant's.
+tenant's, with or without reply headers, unless it's marked as an automatic reply. So is mail from an
+outside address that's only marked as auto-generated or bulk. A copy that's from `not_tenants`, or
+is marked as an automatic reply, is never taken for a tenant's.
 
 **Copies.** Those with one Message-ID and sender make exactly one message, in exactly one
 conversation. It has their earliest known arrival, and all their reply headers, recipients and urgent
@@ -86,8 +93,10 @@ seems to have a different author.
   it leaves the start as it was.
 - It isn't changed by a message that's been recognized as automatic, by the office's mail to someone
   else, or by another tenant's.
+- A notice neither ends nor restarts it, if it names none of the tenant's messages. Whatever its
+  date, a notice answers no message that it doesn't name.
 - An answer ends it, and so does filing the tenant's latest message, if reply headers or dates put
-  that after all their other mail. Filing all their mail always ends it.
+  that after all their other mail. A notice has to name it all. Filing all their mail always ends it.
 - If the newest message is the tenant's, isn't filed and has no reply, they're waiting, whatever was
   finished before. If they weren't waiting already, the wait starts at that message.
 - A wrong date on other mail doesn't hide a message that names it in its reply headers. Nor does mail
@@ -110,12 +119,14 @@ The compiler checks that no file is written but the list. `watch` checks, when i
 `--out` is outside the mail folder.
 
 The rest is only tested:
-- Reading mail and the config, and finding senders, marks and urgent words.
+- Reading mail and the config, and finding senders, marks and urgent words. So is leaving the office
+  and `not_tenants` out of the recipients that make a notice.
+- The warnings.
 - Which messages belong in one conversation, and working out opening times from the calendar. Both
   are compared with simple models, and so is the whole list, with its answered and finished counts.
 - Which subject and name a row shows, the order of rows that are due together, and printing.
-- Following files, and telling from their folders and flags which are filed or are drafts. Generated
-  renames, flags and copies have to leave the watcher's list as it was. test/watch.py moves real files
-  from several threads, and overflows inotify's queue.
+- Following files, and telling from their folders and flags which are watched, filed or drafts.
+  Generated renames, flags, copies and moves to subfolders have to leave the watcher's list as it
+  was. test/watch.py moves real files from several threads, and overflows inotify's queue.
 
 With 200,000 messages and 20,000 open requests, it took 6 s to start, 2 s to show a change, and 270 MB.
