@@ -1,7 +1,14 @@
 # Notes
 
 ## Open questions about the spec
-None. Where there's a choice, a missed request costs the office more than a spare row.
+Where there's a choice, a missed request costs the office more than a spare row.
+
+- Rule 11 takes a duplicate to be a copy that says nothing new. Is that what's meant? A copy with an
+  earlier arrival, the only date, the only promise, another recipient or an automatic reply's mark
+  corrects the message, as it does for a wait, and its follow-up is worked out from that.
+- Two flags have a meaning of their own, which outranks rule 11. The draft flag takes an answer back,
+  so the tenant is waiting again. Trashing the inbox's copy files a message that has a trashed copy
+  in a finished folder.
 
 ## Rules that must always hold
 1. Reading, flagging or duplicating a message never resets its clock or creates another request.
@@ -15,6 +22,10 @@ None. Where there's a choice, a missed request costs the office more than a spar
 8. Within a conversation, a notice never ends or restarts the wait of a tenant none of whose messages
    it names.
 9. Moving a message between watched folders that have the same role never changes a row.
+10. With follow-ups on, an answered repair has exactly one follow-up until it's filed, and the waiting
+    table is as it would be without them.
+11. Within a conversation, reading, flagging or duplicating mail, an unanswered reminder or an
+    automatic reply never removes a follow-up or makes it due later.
 
 ## Other rules
 - All mail from outside the office is a request, apart from automatic replies and `not_tenants`.
@@ -46,8 +57,8 @@ None. Where there's a choice, a missed request costs the office more than a spar
   such as "Out of office:", only marks a reply or the office's mail.
 - Copies have the same Message-ID and sender, or with no ID the same From, Date, Subject and body.
   The earliest known arrival counts, and the message is filed if any copy is in a finished folder. It
-  has the reply headers, recipients and urgent words of all its copies, and the subject and name
-  that sort last.
+  has the reply headers, recipients, urgent words and follow-up words of all its copies, their
+  earliest promise, and the subject and name that sort last.
 - If any copy looks like a tenant's, the message is. The office's is automatic if any copy is marked
   so, but `Precedence: bulk` or `junk`, which mailing lists add, only counts if it's on every copy.
 - Moving a message back from a finished folder brings back its original clock. A copy that's left
@@ -67,6 +78,23 @@ None. Where there's a choice, a missed request costs the office more than a spar
 - A reply quotes its lines that begin with >, its HTML blockquotes, and everything below a header
   such as Outlook's.
 - An urgent reminder's shorter deadline counts from the start of the wait, so it may be late at once.
+- A follow-up's answers are those that answer any of the tenant's unfinished mail in the conversation.
+  So filing a request also ends the promises of the answers that came before the tenant wrote again.
+- A follow-up's answers are put in order by their arrival alone, whatever their reply headers say. One
+  with no date, or dated over a day ahead, starts no clock, and neither makes nor ends a promise.
+- Follow-up words are found as urgent words are. A word with all of `follow_up_hours` isn't shown in
+  WHY, and a shorter one is, even with no clock. Even an empty `follow_up_words` needs
+  `follow_up_hours`.
+- A promise is a whole line in either version of an answer's text, and not in its subject, its
+  attachments or what it quotes, even if it has no reply headers. Any Unicode space counts as a
+  space. A run of them inside the line only counts as one where HTML would show one.
+- A promised date that doesn't exist, or is over 90 days after the answer's earliest arrival, is
+  ignored. Of the rest, in one answer or in several that arrived together, the earliest counts.
+- The promised day is the last open day on or before that date. The follow-up is due at its last
+  closing time, or when the promise was made if that's later. The promise stands until a later answer
+  makes another, or arrives on or after that day in the office's time zone.
+- A follow-up's earliest message is chosen by date, as a wait's is: one with no date is the oldest,
+  and one that's dated ahead is the newest. Rows that are due together go in that order.
 - Days that are named twice in `office_hours` get both sets of times, so `"wed": []` doesn't close a
   day that `mon-fri` opens.
 - Any tenant's mail in a sent folder gets a warning, unless that file has a Resent-From that's an
