@@ -8,7 +8,13 @@ import ./layout { Layout, Role }
 import ./office_hours { OfficeHours, Shift, Week }
 import ./urgency { Urgency }
 
-pub data Config { layout: Layout, people: People, hours: OfficeHours, urgency: Urgency }
+pub data Config {
+  layout: Layout,
+  people: People,
+  hours: OfficeHours,
+  urgency: Urgency,
+  follow_up: Urgency?,  // the time allowed between answers, if follow-ups are on
+}
 
 pub data Invalid { reason: Text }
 
@@ -33,6 +39,8 @@ data File is Json {
   holidays: List<Date> = [],
   deadline_hours: Hours,
   urgent_words: Map<Text, Hours> = Map(),
+  follow_up_hours: Hours? = none,
+  follow_up_words: Map<Text, Hours>? = none,
 }
 
 type Day = mon | tue | wed | thu | fri | sat | sun
@@ -49,7 +57,8 @@ pub fn parse(bytes: [u8], find_zone: fn(Text?) -> Zone?) -> Config {
       not_tenants: file.not_tenants.map(address => unicode.lower(address)),
     },
     hours: OfficeHours { zone: local, week: file.week(), holidays: Set.of(file.holidays) },
-    urgency: file.urgency(),
+    urgency: urgency_of(:urgent, file.deadline_hours, file.urgent_words),
+    follow_up: file.follow_up(),
   }
 }
 
@@ -99,17 +108,31 @@ fn duration(hours: Hours) -> Duration {
   Duration.from_seconds((hours * 3600.0).round().to_int() else panic("Hours has a range"))
 }
 
-fn File.urgency(self) -> Urgency {
-  var urgent = Urgency.new(duration(@deadline_hours))
-  for word, hours in @urgent_words {
-    if hours > @deadline_hours {
-      fail Invalid { reason: "the urgent word {word} has more than deadline_hours" }
+// What an error calls each kind of word, and the setting that it shortens.
+table WordKind | label: Str  | any_word: Str      | setting: Str {
+  urgent       | "urgent"    | "an urgent word"   | "deadline_hours"
+  follow_up    | "follow-up" | "a follow-up word" | "follow_up_hours"
+}
+
+fn urgency_of(kind: WordKind, usual: Hours, words: Map<Text, Hours>) -> Urgency {
+  var urgent = Urgency.new(duration(usual))
+  for word, hours in words {
+    if hours > usual {
+      fail Invalid { reason: "the {kind.label} word {word} has more than {kind.setting}" }
     }
 
     urgent.add(word, duration(hours)) catch _ {
-      fail Invalid { reason: "an urgent word needs a letter or a digit" }
+      fail Invalid { reason: "{kind.any_word} needs a letter or a digit" }
     }
   }
 
   urgent
+}
+
+fn File.follow_up(self) -> Urgency? {
+  if @follow_up_hours is none and @follow_up_words is not none {
+    fail Invalid { reason: "follow_up_words needs follow_up_hours" }
+  }
+
+  urgency_of(:follow_up, try @follow_up_hours, @follow_up_words else Map())
 }

@@ -43,3 +43,26 @@ test "each mistake is named" {
   expect refusal("urgent_words", `{"gas": 17}`).contains("more than deadline_hours")
   expect refusal("urgent_words", `{"*": 1}`).contains("needs a letter")
 }
+
+fn with_words(words: Str) -> Text { "21, \"follow_up_words\": {words}" }
+
+test "follow-ups are off without their hours, which may be more than the deadline's" {
+  expect parse_with("deadline_hours", "16").follow_up is none
+  expect parse_with("follow_up_hours", "1000").follow_up?.usual == 1000h
+
+  config = parse_with("follow_up_hours", with_words(`{"leak*": 7, "mould": 21}`))
+  follow_up = config.follow_up else panic("they're on")
+  expect follow_up.allowance(follow_up.words_in("Mould, and it leaks")).time == 7h
+  expect config.urgency.words_in("It leaks").is_empty()
+}
+
+test "each mistake in the follow-up settings is named" {
+  expect refusal("follow_up_words", each(`{"mould": 14}`, `{}`))
+    == "follow_up_words needs follow_up_hours"
+  expect refusal("follow_up_hours", each("0", "0.009", "1000.5", with_words(`{"mould": 0}`)))
+    .contains("must be from 0.01 to 1000 hours")
+  expect refusal("follow_up_hours", with_words(`{"mould": 22}`))
+    == "the follow-up word mould has more than follow_up_hours"
+  expect refusal("follow_up_hours", with_words(`{"*": 1}`))
+    == "a follow-up word needs a letter or a digit"
+}

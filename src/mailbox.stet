@@ -80,7 +80,9 @@ fn Mailbox.load(edit self, folder: io.Folder, path: Str) {
 fn Mailbox.read_contents(edit self, file: io.File) -> io.Stat {
   stat = file.stat()
   bytes = file.read_all()
-  found = reader.read_message(bytes, @config.people, @config.urgency, @config.hours.zone)
+  found = reader.read_message(
+    bytes, @config.people, @config.urgency, @config.follow_up, @config.hours.zone,
+  )
   reading: Reading = match found {
     some(message) => :mail(message)
     none => if reader.looks_like_mail(bytes) { :damaged_mail } else { :unknown }

@@ -75,6 +75,7 @@ fn merged(a: Message, b: Message) -> Message {
     subject: max(a.subject, b.subject),
     at: first_arrival(a.at, b.at),
     urgent_words: union(a.urgent_words, b.urgent_words),
+    follow_up_words: union(a.follow_up_words, b.follow_up_words),
     is_redirected: a.is_redirected or b.is_redirected,
     // Many programs move a message by copying it and deleting the original later.
     is_filed: a.is_filed or b.is_filed,

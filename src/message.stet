@@ -21,6 +21,7 @@ pub data Message {
   subject: Text = "",
   at: Moment?,
   urgent_words: List<Text> = [],
+  follow_up_words: List<Text> = [],
   is_redirected: Bool = false,  // its Resent-From is the office's
   is_filed: Bool = false,       // it's in a finished folder
 }

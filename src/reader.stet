@@ -13,7 +13,13 @@ const earliest_date = Moment.from_seconds(347_155_200)
 
 // Returns none unless the bytes start with a whole header that has a sender. Half of a header won't
 // do, since the other half may say that this is an automatic reply.
-pub fn read_message(bytes: [u8], people: People, urgent: Urgency, local: Zone) -> Message? {
+pub fn read_message(
+  bytes: [u8],
+  people: People,
+  urgent: Urgency,
+  follow_up: Urgency?,
+  local: Zone,
+) -> Message? {
   if not bytes.contains("\n\n") and not bytes.contains("\n\r\n") { return none }
 
   // A tenant with a faulty mail program is still waiting, so this uses whatever can be read.
@@ -27,13 +33,15 @@ pub fn read_message(bytes: [u8], people: People, urgent: Urgency, local: Zone) -
 
   sender = try people.sender(headers, is_reply)
   subject = headers.get_text("subject") else ""
-  var urgent_words = List<Text>()
+  var urgent_words = List<Text>(), follow_up_words = List<Text>()
 
   // Another copy may show that what looks automatic is a tenant's.
   if sender.author is not :office {
     own_texts =
       body.versions_of(parsed).map(text => if is_reply { body.without_quotes(text) } else { text })
-    urgent_words = urgent.words_in("{subject}\n{own_texts.join("\n")}")
+    searched = "{subject}\n{own_texts.join("\n")}"
+    urgent_words = urgent.words_in(searched)
+    if follow_up is some(allowed) { follow_up_words = allowed.words_in(searched) }
   }
 
   Message {
@@ -46,6 +54,7 @@ pub fn read_message(bytes: [u8], people: People, urgent: Urgency, local: Zone) -
     subject,
     at: arrival(headers, local),
     urgent_words,
+    follow_up_words,
     is_redirected: people.is_redirected(headers),
   }
 }

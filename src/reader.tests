@@ -3,7 +3,9 @@ import ./samples { hour }
 fn parse(bytes: [u8]) -> Message? {
   var urgent = Urgency.new(16h)
   urgent.add("gas", 1h)
-  read_message(bytes, People { office: ["@oak.example"] }, urgent, Zone.new_utc())
+  var follow_up = Urgency.new(21h)
+  follow_up.add("mould*", 14h)
+  read_message(bytes, People { office: ["@oak.example"] }, urgent, follow_up, Zone.new_utc())
 }
 
 fn from_ann(fields: Str, text: Str = "Hello") -> Message {
@@ -126,6 +128,13 @@ test "an urgent word counts in the subject, but not in what a reply quotes" {
   expect from_ann("Subject: Gas").urgent_words == ["gas"]
   expect from_ann("Subject: Fwd", "> gas").urgent_words == ["gas"]
   expect from_ann("In-Reply-To: <1@oak>", "> gas").urgent_words.is_empty()
+}
+
+test "a follow-up word is found as an urgent word is, and is kept apart" {
+  message = from_ann("Subject: MOULDY wall", "And gas")
+  expect message.follow_up_words == ["mould*"] and message.urgent_words == ["gas"]
+  expect from_ann("Content-Type: text/html", "<p>Mould</p>").follow_up_words == ["mould*"]
+  expect from_ann("In-Reply-To: <1@oak>", "> mould").follow_up_words.is_empty()
 }
 
 test "an urgent word counts in a web form's HTML" {
