@@ -1,14 +1,10 @@
 // Puts a clock on each open request, and ranks them.
 import ./conversations { are_apart }
-import ./message { Message }
-import ./office_hours { OfficeHours, Timetable }
+import ./follow_ups { FollowUp, Terms, follow_up }
+import ./message { Message, max_skew }
+import ./office_hours { OfficeHours, Timetable, Wait }
 import ./turns { first_unanswered }
 import ./urgency { Urgency }
-
-// How far ahead a sender's clock or time zone may be before their date is disbelieved.
-const max_skew = 24h
-
-pub data Wait { since: Moment, waited: Duration, due: Moment }
 
 // `wait` is none if the first unanswered message has no believable date.
 pub data Request { first: Message, wait: Wait?, urgent_word: Text? }
@@ -18,16 +14,12 @@ pub data Board {
   requests: List<Request>,
   answered: List<Message>,  // the latest message of each tenant whose turn it is
   finished_count: Int,
+  follow_ups: List<FollowUp>? = none,  // none if they're off
 }
 
-// A request with no deadline may be long overdue, so it goes first.
-fn Request.due_order(self) -> Int {
-  if @wait is some(wait) { wait.due.micros() } else { Int.min_value() }
-}
-
-fn believable_date(message: Message, now: Moment) -> Moment? {
-  at = try message.at
-  if at <= now + max_skew { at } else { none }
+// A row with no deadline may be long overdue, so it goes first.
+fn due_order(clock: Wait?) -> Int {
+  if clock is some(wait) { wait.due.micros() } else { Int.min_value() }
 }
 
 // Whether this is the row of a tenant who's waiting in this conversation, with that wait's clock.
@@ -67,6 +59,7 @@ pub fn Board.of(
   take copies: List<Message>,
   hours: OfficeHours,
   urgent: Urgency,
+  follow_up_time: Urgency?,
   now: Moment,
 ) -> Board {
   spec all = conversations.join(old copies)
@@ -88,14 +81,22 @@ pub fn Board.of(
   }
 
   timetable = timetable_for(copies, hours, urgent, now)
-  var board = unranked(conversations.join(copies), timetable, urgent, now)
+  follow_up_terms = follow_up_time.map(allowed => Terms {
+    timetable: timetable_for(copies, hours, allowed, now),
+    allowed,
+    now,
+  })
+
+  joined = conversations.join(copies)
+  var board = unranked(joined, timetable, urgent, now)
+  if follow_up_terms is some(terms) { board.follow_ups = ranked_follow_ups(joined, terms) }
 
   // Ties are broken by what the messages say, so that renaming a file can't reorder the list.
   board.answered.sort_by(message => (message.age_order(), message.id[..], message.address[..]))
   board.requests.sort_by(
     request => (request.first.age_order(), request.first.id[..], request.first.address[..])
   )
-  board.requests.sort_by(request => request.due_order())
+  board.requests.sort_by(request => due_order(request.wait))
   board
 }
 
@@ -172,13 +173,24 @@ fn row_of(
   claim result.first == first and is_row_of(result, mail, timetable, urgent, now)
 
   allowance = urgent.allowance(turns.urgent_words(mail, first.address, now))
-  wait = believable_date(first, now).map(since => Wait {
+  wait = first.believable_date(now).map(since => Wait {
     since,
     waited: timetable.waited(since, now),
     due: timetable.deadline(since, allowance.time),
   })
 
   Request { first, wait, urgent_word: allowance.word }
+}
+
+fn ranked_follow_ups(all: [List<Message>], terms: Terms) -> List<FollowUp> {
+  var rows = List<FollowUp>()
+  for mail in all {
+    rows.append(tenants_in(mail).filter_map(tenant => follow_up(mail, tenant, terms)))
+  }
+
+  rows.sort_by(row => (row.first.age_order(), row.first.id[..], row.first.address[..]))
+  rows.sort_by(row => due_order(row.wait))
+  rows
 }
 
 fn tenants_in(mail: [Message]) -> List<Text> {

@@ -10,7 +10,7 @@ fn board_of(copies: List<Message>) -> Board {
   var urgent = Urgency.new(16h)
   urgent.add("leak", 4h)
   urgent.add("gas", 1h)
-  Board.of(copies, hours, urgent, hour(36))
+  Board.of(copies, hours, urgent, follow_up_time: none, now: hour(36))
 }
 
 fn about_gas(message: Message) -> Message { Message { ..message, urgent_words: ["gas"] } }

@@ -1,4 +1,4 @@
-import ./board { Wait }
+import ./office_hours { Wait }
 import ./samples { from_tenant, hour }
 
 test "shows each kind of row" {

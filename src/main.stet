@@ -45,7 +45,8 @@ fn read_config(file: cli.File) -> Config { config.parse(io.read(file.path()), fi
 
 fn current_list(watcher: Watcher, shows_answered: Bool) -> Text {
   office = watcher.mail.config
-  ranked = Board.of(watcher.mail.copies(), office.hours, office.urgency, Clock.now())
+  ranked =
+    Board.of(watcher.mail.copies(), office.hours, office.urgency, office.follow_up, Clock.now())
   listing.render(ranked, office.hours.zone, shows_answered, watcher.warnings())
 }
 

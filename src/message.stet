@@ -44,6 +44,14 @@ pub fn Message.is_notice(self) -> Bool {
   @recipients.any(address => address != first)
 }
 
+// How far ahead a sender's clock or time zone may be before their date is disbelieved.
+pub const max_skew = 24h
+
+pub fn Message.believable_date(self, now: Moment) -> Moment? {
+  at = try @at
+  if at <= now + max_skew { at } else { none }
+}
+
 // Orders messages by age. One with no date may be of any age, so it counts as the oldest.
 pub fn Message.age_order(self) -> Int {
   if @at is some(at) { at.micros() } else { Int.min_value() }

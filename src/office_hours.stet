@@ -40,6 +40,9 @@ fn OfficeHours.seconds_at(self, date: Date, minute: Minute) -> Int {
   moment.seconds()
 }
 
+// A clock that runs in office hours.
+pub data Wait { since: Moment, waited: Duration, due: Moment }
+
 // The office's opening times over some period, worked out once for all the requests in a list.
 pub type Timetable { open: Spans }
 

@@ -263,18 +263,19 @@ pub proof fn newest_message_is_listed(
   latest: Message,
   hours: OfficeHours,
   urgent: Urgency,
+  follow_up_time: Urgency?,
   now: Moment,
 ) {
   require copies.has(latest) and latest.author is :tenant and latest.at is not none
   require is_newest(latest, copies)
 
-  claim if Board.of(copies, hours, urgent, now) returns board {
+  claim if Board.of(copies, hours, urgent, follow_up_time, now) returns board {
     any row in board.requests {
       row.first.address == latest.address and row.first.age_order() <= latest.age_order()
     }
   }
 
-  if Board.of(copies, hours, urgent, now) returns _ {
+  if Board.of(copies, hours, urgent, follow_up_time, now) returns _ {
     prove conversations.join(copies) returns _
     all = conversations.join(copies)
     prove any mail in all {
@@ -298,16 +299,17 @@ pub proof fn only_open_mail_is_listed(
   copies: List<Message>,
   hours: OfficeHours,
   urgent: Urgency,
+  follow_up_time: Urgency?,
   now: Moment,
 ) {
-  claim if Board.of(copies, hours, urgent, now) returns board {
+  claim if Board.of(copies, hours, urgent, follow_up_time, now) returns board {
     every row in board.requests {
       (any stored in copies { is_copy(stored, row.first) and stored.author is :tenant })
         and (every stored in copies { not (is_copy(stored, row.first) and stored.is_filed) })
     }
   }
 
-  if Board.of(copies, hours, urgent, now) returns board {
+  if Board.of(copies, hours, urgent, follow_up_time, now) returns board {
     prove conversations.join(copies) returns _
     prove every row in board.requests {
       any mail in conversations.join(copies) {

@@ -63,6 +63,11 @@ pub fn urgent_words(mail: [Message], tenant: Str, now: Moment) -> List<Text> {
   unfinished(mail, tenant, now).flat_map(message => message.urgent_words)
 }
 
+// Returns the office's messages that answer any of these.
+pub fn answers_to(requests: [Message], mail: [Message], now: Moment) -> List<Message> {
+  mail.filter(reply => requests.any(request => answers(reply, request, now)))
+}
+
 pub fn whose_turn(mail: [Message], tenant: Str, now: Moment) -> Turn {
   claim match result {
     :office(first) => first_unanswered(mail, tenant, now) == first
