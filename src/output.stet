@@ -50,16 +50,23 @@ fn fit(list: Str, columns: Int, rows: Int) -> Text {
   "{lines.map(line => unicode.truncate(line, columns)).join("\n")}\n"
 }
 
-// The warnings come just below the summary, so too many would leave no room for the requests.
+// The warnings come just below the summary, so too many would leave no room for the requests. A
+// second line of summary comes out of their `room`.
 fn shorten_warnings(edit lines: List<Text>, room: Int) {
-  count = lines[1..].find_where(line => not line.starts_with("warning:")) else (lines.size - 1)
-  if count <= room { return }
-  lines[room] = "… {count - room + 1} more warnings, which `waiting list` shows"
-  lines.remove_range(room + 1, count + 1)
+  first = lines.find_where(line => line.starts_with("warning:")) else return
+  count =
+    lines[first..].find_where(line => not line.starts_with("warning:")) else (lines.size - first)
+  (last, end) = (max(room, first), first + count)
+  if end <= last + 1 { return }
+  lines[last] = "… {end - last} more warnings, which `waiting list` shows"
+  lines.remove_range(last + 1, end)
 }
 
 expect fit("a\nb\nlong line\n", 5, 4) == "a\nb\nlong…\n"
 expect fit("a\nb\nc\nd\n", 80, 4) == "a\nb\n… 2 more lines\n"
+
+expect fit("a\nb\n{"warning: x\n".repeat(20)}\nDUE\n", 80, 12)
+  == "a\nb\nwarning: x\n… 19 more warnings, which `waiting list` shows\n\nDUE\n"
 
 test "warnings don't push the requests off the screen" {
   list = "1 waiting\n{"warning: x\n".repeat(30)}\nDUE\nGas\n"
@@ -72,9 +79,10 @@ test "a screen shows that there are warnings, and keeps room for requests" (
   spare_rows: u8,
 ) {
   rows = 12 + Int(spare_rows) % 60
-  list = "summary\n{"warning: x\n".repeat(warnings)}\nDUE\n{"request\n".repeat(requests)}"
+  summary = each("summary\n", "summary\n0 to follow up\n")
+  list = "{summary}{"warning: x\n".repeat(warnings)}\nDUE\n{"request\n".repeat(requests)}"
   shown = fit(list, 80, rows)
-  expect shown.lines().size < rows
+  expect shown.lines().size < rows and shown.starts_with(summary)
   expect shown.count("request") >= min(Int(requests), rows / 3)
   expect shown.contains("warning") == (warnings > 0)
   if list.lines().size < rows { expect shown == list }
