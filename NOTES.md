@@ -86,8 +86,8 @@ Where there's a choice, a missed request costs the office more than a spare row.
   WHY, and a shorter one is, even with no clock. Even an empty `follow_up_words` needs
   `follow_up_hours`.
 - A promise is a whole line in either version of an answer's text, and not in its subject, its
-  attachments or what it quotes, even if it has no reply headers. Any Unicode space counts as a
-  space. A run of them inside the line only counts as one where HTML would show one.
+  attachments or what it quotes, even if it has no reply headers. A no-break space counts as a
+  space. Several spaces inside the line only count as one where HTML would show one.
 - A promised date that doesn't exist, or is over 90 days after the answer's earliest arrival, is
   ignored. Of the rest, in one answer or in several that arrived together, the earliest counts.
 - The promised day is the last open day on or before that date. The follow-up is due at its last

@@ -1,25 +1,30 @@
-// Gets the words of a message's body, to search them for urgent ones.
+// Gets the words of a message's body, to search them for urgent ones or for a promise.
 import html
 import extra/mime
 
 // Returns the plain version, and then the HTML one if that differs, since the first may be only a
-// stub. All are plain text, in which each quoted line begins with >.
-pub fn versions_of(message: mime.Part) -> List<Text> {
+// stub. All are plain text, in which each quoted line begins with >. A mail program may show
+// a text file among the paragraphs, and `skips_files` leaves that out.
+pub fn versions_of(message: mime.Part, skips_files: Bool = false) -> List<Text> {
   var versions = ["text/plain", "text/html"].map(kind => {
-    message.body_parts(kind).map(part => text_of(part)).join("\n")
+    message.body_parts(kind).filter_map(part => text_of(part, skips_files)).join("\n")
   })
 
   // A multipart is only among the attachments if it couldn't be split, as when its boundary never
   // appears. Then its whole body is one more version.
   for part in message.attachments() {
-    if part.headers.content_type().starts_with("multipart/") { versions.push(part.text_lossy()) }
+    if part.headers.content_type().starts_with("multipart/")
+        and text_of(part, skips_files) is some(text) {
+      versions.push(text)
+    }
   }
 
   versions.dedup()
   versions
 }
 
-fn text_of(part: mime.Part) -> Text {
+fn text_of(part: mime.Part, skips_files: Bool) -> Text? {
+  if skips_files and part.headers.file_name() is not none { return none }
   text = part.text_lossy()
   if part.headers.content_type() == "text/html" { without_tags(text) } else { text }
 }
@@ -28,6 +33,16 @@ fn text_of(part: mime.Part) -> Text {
 fn is_inline(tag: Str) -> Bool {
   tag is "a" | "abbr" | "b" | "big" | "code" | "del" | "em" | "font" | "i" | "img" | "ins" | "mark"
     | "s" | "small" | "span" | "strike" | "strong" | "sub" | "sup" | "tt" | "u" | "wbr"
+}
+
+const html_spaces = ascii_set(" \t\r\n")
+
+// HTML shows a run of spaces and line breaks as one space, even if there's a tag in it.
+fn add_flowed(edit text: Text, words: Str) {
+  for at, word in words.split_in(html_spaces) {
+    if at > 0 and not text.ends_with(" ") { text.push(' ') }
+    text.add(word)
+  }
 }
 
 fn without_tags(page: Str) -> Text {
@@ -48,7 +63,11 @@ fn without_tags(page: Str) -> Text {
       }
       :text(words) => if not is_code {
         if quote_depth > 0 and text.ends_with("\n") { text.push('>') }
-        text.add(if keeps_lines and quote_depth == 0 { words } else { words.replace("\n", " ") })
+        if keeps_lines and quote_depth == 0 {
+          text.add(words)
+        } else {
+          add_flowed(edit text, words)
+        }
       }
       :comment(_) => {}
     }

@@ -53,7 +53,7 @@ fn union(a: [Text], b: [Text]) -> List<Text> {
   both
 }
 
-fn first_arrival(a: Moment?, b: Moment?) -> Moment? {
+fn earliest<T: Ordered + Copy>(a: T?, b: T?) -> T? {
   if a is some(one) and b is some(another) { min(one, another) } else { a else b }
 }
 
@@ -73,9 +73,10 @@ fn merged(a: Message, b: Message) -> Message {
     name: max(a.name, b.name),
     recipients: union(a.recipients, b.recipients),
     subject: max(a.subject, b.subject),
-    at: first_arrival(a.at, b.at),
+    at: earliest(a.at, b.at),
     urgent_words: union(a.urgent_words, b.urgent_words),
     follow_up_words: union(a.follow_up_words, b.follow_up_words),
+    next_update: earliest(a.next_update, b.next_update),
     is_redirected: a.is_redirected or b.is_redirected,
     // Many programs move a message by copying it and deleting the original later.
     is_filed: a.is_filed or b.is_filed,

@@ -1,4 +1,5 @@
 // What the rules need to know about one mail message.
+import time { Date }
 
 // If a message's copies disagree about who wrote it, the heaviest one is believed. That's the one
 // that keeps the tenant waiting, unless it's only been marked as a mailing list marks all its mail.
@@ -22,6 +23,7 @@ pub data Message {
   at: Moment?,
   urgent_words: List<Text> = [],
   follow_up_words: List<Text> = [],
+  next_update: Date? = none,    // the earliest date that it promises, however far off
   is_redirected: Bool = false,  // its Resent-From is the office's
   is_filed: Bool = false,       // it's in a finished folder
 }

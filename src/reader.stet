@@ -1,6 +1,8 @@
 // Turns the bytes of a mail file into a Message.
 import codec
 import sha256
+import time { Date }
+import unicode
 import zone { Zone }
 import extra/mime { Headers }
 import ./authors { People }
@@ -44,6 +46,8 @@ pub fn read_message(
     if follow_up is some(allowed) { follow_up_words = allowed.words_in(searched) }
   }
 
+  // Likewise, a mailing list's copy may be the only whole one of an answer.
+  may_promise = follow_up is not none and sender.author is :office | :bulk
   Message {
     id,
     parents,
@@ -55,8 +59,21 @@ pub fn read_message(
     at: arrival(headers, local),
     urgent_words,
     follow_up_words,
+    next_update: if may_promise { next_update(parsed) } else { none },
     is_redirected: people.is_redirected(headers),
   }
+}
+
+// Quotes are left out even with no reply headers, since a copy may have lost those.
+fn next_update(message: mime.Part) -> Date? {
+  own_texts = body.versions_of(message, skips_files: true).map(text => body.without_quotes(text))
+  own_texts.flat_map(text => text.lines().filter_map(line => promised_date(line))).min()
+}
+
+// HTML editors often write a space as a no-break one.
+fn promised_date(line: Str) -> Date? {
+  plain = unicode.trim(line).lower_ascii().replace("\u{a0}", " ")
+  Date.parse(try plain.strip_prefix("next update: "))
 }
 
 // Whether the bytes begin like a message, even one that can't be read.

@@ -222,6 +222,73 @@ test "a word that a reader would see is found, and one that's quoted isn't" {
   expect urgent_in_html("<pre>Thanks\n&gt; Smell gas?</pre>", plain).is_empty()
 }
 
+// Returns the date that the office's message promises, or "".
+fn promised(text: Str, fields: Str = "Subject: Tap") -> Text {
+  message = parse("From: pat@oak.example\n{fields}\n\n{text}\n") else panic("it's a message")
+  message.next_update.map(date => "{date}") else ""
+}
+
+const promise = "Next update: 2027-01-20"
+const is_html = "Content-Type: text/html"
+
+test "a promise is a whole line, whatever its case and the spaces around it" {
+  line =
+    each(promise, " \tNEXT UPDATE: 2027-01-20  \r", "\u{a0}next update:\u{a0}2027-01-20\u{2003}")
+  expect promised("Dear Ann\n{line}\nPat") == "2027-01-20"
+  expect promised(
+    each(
+      "{promise} or so",
+      "{promise}.",
+      "Our {promise}",
+      "Next update:\n2027-01-20",
+      "Next update:2027-01-20",
+      "Next update:  2027-01-20",
+      "Next update: 2027-1-20",
+    )
+  ) == ""
+}
+
+test "the earliest date that exists counts, in either version" {
+  expect promised("Next update: 2027-01-21\nNext update: 2027-01-00\n{promise}") == "2027-01-20"
+  (plain, page) = each(("20", "21"), ("21", "20"), ("32", "20"))
+  parts =
+    "--b\n\nNext update: 2027-01-{plain}\n--b\n{is_html}\n\nNext update: 2027-01-{page}\n--b--"
+  expect promised(parts, "Content-Type: multipart/alternative; boundary=b") == "2027-01-20"
+}
+
+test "a promise in HTML is read as it's shown" {
+  page = each(
+    "<p>Next\r\n    update: <b>\r\n 2027-01-20</b>\r\n</p>",
+    "Dear Ann<br>Next update:&nbsp;<b>2027-01-20</b>&nbsp;<br>Pat",
+    "<pre>Dear Ann\n{promise}\nPat</pre>",
+  )
+  expect promised(page, is_html) == "2027-01-20"
+  expect promised("<p>Dear Ann\n{promise}\nPat</p>", is_html) == ""
+}
+
+test "a subject, a quote or an attachment promises nothing" {
+  expect promised("Hello", "Subject: {promise}") == ""
+  fields = each("In-Reply-To: <1@home>", "Subject: Tap")
+  expect promised(each("> {promise}", "From: Pat\nSent: Monday\n\n{promise}"), fields) == ""
+  quote = each(promise, " <p>\n{promise}</p>", "<pre>Dear Ann\n{promise}\n</pre>")
+  expect promised("Yes<blockquote>{quote}</blockquote>", "{fields}\n{is_html}") == ""
+
+  attached = each(
+    "Content-Disposition: attachment",
+    "Content-Disposition: inline; filename=job.txt",
+    "Content-Type: text/plain; name=job.txt",
+    "Content-Type: message/rfc822\n\nFrom: joe@pipes.example",
+  )
+  parts = "--b\n\nNext update: 2027-01-21\n--b\n{attached}\n\n{promise}\n--b--"
+  expect promised(parts, "Content-Type: multipart/mixed; boundary=b") == "2027-01-21"
+}
+
+test "only a person in the office makes a promise, perhaps through a mailing list" {
+  expect promised(promise, "Precedence: bulk") == "2027-01-20"
+  expect promised(promise, "Auto-Submitted: auto-replied") == ""
+  expect from_ann("Subject: Tap", promise).next_update is none
+}
+
 test "a header that's still being written isn't a message yet" {
   expect parse(
     each(
