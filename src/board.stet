@@ -82,6 +82,7 @@ pub fn Board.of(
 
   timetable = timetable_for(copies, hours, urgent, now)
   follow_up_terms = follow_up_time.map(allowed => Terms {
+    hours,
     timetable: timetable_for(copies, hours, allowed, now),
     allowed,
     now,

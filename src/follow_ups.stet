@@ -1,18 +1,22 @@
 // Keeps a clock on a repair that has been answered, until it's filed.
 import ./message { Message }
-import ./office_hours { Timetable, Wait }
+import ./next_update { latest_promise }
+import ./office_hours { OfficeHours, Timetable, Wait }
 import ./turns
 import ./urgency { Urgency }
+
+// What set the due time. A word is the follow-up word that shortened it.
+pub type Reason = usual | word(Text) | promised
 
 pub data FollowUp {
   first: Message,       // the tenant's earliest unfinished message
   open_for: Duration?,  // none if that has no believable date
   wait: Wait?,          // since the latest answer, or none if no answer has a believable date
-  word: Text?,          // the follow-up word that shortened the time
+  reason: Reason,
 }
 
 // All that a follow-up depends on, apart from the mail.
-pub data Terms { timetable: Timetable, allowed: Urgency, now: Moment }
+pub data Terms { hours: OfficeHours, timetable: Timetable, allowed: Urgency, now: Moment }
 
 // Returns none if nothing answers the tenant's unfinished mail in this conversation.
 pub fn follow_up(mail: [Message], tenant: Str, terms: Terms) -> FollowUp? {
@@ -22,13 +26,18 @@ pub fn follow_up(mail: [Message], tenant: Str, terms: Terms) -> FollowUp? {
   answers = turns.answers_to(requests, mail, now)
   if answers.is_empty() { return none }
 
-  allowance = terms.allowed.allowance(requests.flat_map(request => request.follow_up_words))
-  wait = answers.filter_map(answer => answer.believable_date(now)).max().map(since => Wait {
-    since,
-    waited: terms.timetable.waited(since, now),
-    due: terms.timetable.deadline(since, allowance.time),
-  })
-
   open_for = first.believable_date(now).map(since => terms.timetable.waited(since, now))
-  FollowUp { first, open_for, wait, word: allowance.word }
+  allowance = terms.allowed.allowance(requests.flat_map(request => request.follow_up_words))
+  reason: Reason = if allowance.word is some(word) { :word(word) } else { :usual }
+  since = answers.filter_map(answer => answer.believable_date(now)).max()
+    else return FollowUp { first, open_for, wait: none, reason }
+
+  waited = terms.timetable.waited(since, now)
+  if latest_promise(answers, terms.hours, now) is some(promise)
+      and promise.due(since, terms.hours) is some(due) {
+    return FollowUp { first, open_for, wait: Wait { since, waited, due }, reason: :promised }
+  }
+
+  due = terms.timetable.deadline(since, allowance.time)
+  FollowUp { first, open_for, wait: Wait { since, waited, due }, reason }
 }

@@ -35,7 +35,7 @@ test "an answered request has one follow-up, from its latest answer, until it's 
     first: request(),
     open_for: 34h,
     wait: Wait { since: hour(35), waited: 25h, due: hour(83) },
-    word: none,
+    reason: :usual,
   }
 
   expect rows_of([filed(request()), answer(11)]).is_empty()
@@ -52,17 +52,18 @@ test "the shortest time in the tenant's unfinished mail is allowed" {
   reply = to_tenant("c", "ann", 11, ["tap", "b"])
   expect only_row([first, later, reply]).wait?.due == hour(13)
   expect only_row([filed(first), later, reply]).wait?.due == hour(35)
-  expect only_row([filed(first), later, reply]).word == "mould"
+  expect only_row([filed(first), later, reply]).reason == :word("mould")
 
   neighbor = Message { ..first, address: "bob" }
-  expect only_row([Message { ..request(), urgent_words: ["leak"] }, neighbor, reply]).word is none
+  expect only_row([Message { ..request(), urgent_words: ["leak"] }, neighbor, reply]).reason
+    is :usual
 }
 
 test "an answer with no believable date starts no clock" {
   doubtful = each(undated(answer(12)), answer(108 + 25))
   expect only_row([request(), answer(11), doubtful]).wait?.since == hour(11)
   expect only_row([about("leak", request()), doubtful]).wait is none
-  expect only_row([about("leak", request()), doubtful]).word == "leak"
+  expect only_row([about("leak", request()), doubtful]).reason == :word("leak")
 }
 
 test "the longest time fits after an answer that's dated a day ahead" {

@@ -2,7 +2,7 @@
 import unicode
 import zone { Zone }
 import ./board { Board, Request }
-import ./follow_ups { FollowUp }
+import ./follow_ups { FollowUp, Reason }
 import ./message { Message }
 import ./office_hours { Wait }
 
@@ -47,10 +47,18 @@ fn request_row(request: Request, now: Moment, local: Zone) -> List<Text> {
     + [request.urgent_word else "", tenant(request.first), subject(request.first)]
 }
 
+fn why(reason: Reason) -> Text {
+  match reason {
+    :usual => ""
+    :word(word) => word
+    :promised => "promised"
+  }
+}
+
 fn follow_up_row(follow_up: FollowUp, now: Moment, local: Zone) -> List<Text> {
   clock_cells(follow_up.wait, now, local) + [
     follow_up.open_for.map(time => hours_and_minutes(time)) else "?",
-    follow_up.word else "",
+    why(follow_up.reason),
     tenant(follow_up.first),
     subject(follow_up.first),
   ]

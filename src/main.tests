@@ -951,3 +951,94 @@ test "follow-ups add a line above the warnings and a table, and change nothing e
         .replace("TENANT'S TURN", "{table_text}\n\nTENANT'S TURN")
   })
 }
+
+fn write_first_answer(lines: Str) {
+  write_file("mail/Sent/cur/first", "{first_answer()}{lines}\n")
+}
+
+const for_the_20th = "Next update: 2027-01-20"
+const promised_the_20th = "Wed 20 Jan 17:00 26h00 27h00 promised"
+
+test "a promise replaces the time allowed, whatever the words" with scenarios {
+  with_answered_tap(() => {
+    write_first_answer(for_the_20th)
+    expect follow_up_rows() == tap_follow_up(promised_the_20th)
+    write_file("mail/Inbox/cur/tap", dripping_tap().replace("Hello", "It leaks"))
+    expect follow_up_rows() == tap_follow_up(promised_the_20th)
+
+    page = "Content-Type: text/html\n{first_answer()}<p>NEXT UPDATE: <b>2027-01-20</b></p>\n"
+    write_file("mail/Sent/cur/first", page)
+    expect follow_up_rows() == tap_follow_up(promised_the_20th)
+  })
+}
+
+test "a promise is due when we last close by its date, but not before it was made" with scenarios {
+  with_answered_tap(() => {
+    (lines, due) = each(
+      ("{for_the_20th}\nNext update: 2027-01-10", "Sat 09 Jan 12:00"),
+      ("Next update: 2027-04-04", "Sat 03 Apr 12:00"),
+      ("Next update: 2026-01-20", "Mon 04 Jan 11:00 LATE"),
+    )
+    write_first_answer(lines)
+    expect follow_up_rows() == tap_follow_up("{due} 26h00 27h00 promised")
+  })
+}
+
+test "a quoted, impossible, distant or vague date promises nothing, and nor does a tenant's"
+    with scenarios {
+  with_answered_tap(() => {
+    write_first_answer(
+      each(
+        "> {for_the_20th}",
+        "Next update: 2027-02-30",
+        "Next update: 2027-04-05",
+        "{for_the_20th} or so",
+      )
+    )
+    expect follow_up_rows() == tap_follow_up(silent_since_monday)
+
+    write_first_answer("")
+    write_file("mail/Inbox/cur/tap", "{dripping_tap()}{for_the_20th}\n")
+    expect follow_up_rows() == tap_follow_up(silent_since_monday)
+  })
+}
+
+test "a promise stands until another is made, or an answer arrives on its day" with scenarios {
+  with_answered_tap(() => {
+    write_first_answer("Next update: 2027-01-06")
+    second = mail_on(5, "09:00", desk, ann, "second", [about_both])
+    write_file("mail/Sent/cur/2", second)
+    expect follow_up_rows() == tap_follow_up("Wed 06 Jan 17:00 LATE 21h00 27h00 promised")
+    write_file("mail/Sent/cur/2", "{second}Next update: 2027-01-12\n")
+    expect follow_up_rows() == tap_follow_up("Tue 12 Jan 17:00 21h00 27h00 promised")
+    write_file("mail/Sent/cur/2", second.replace("5 Jan", "6 Jan"))
+    expect follow_up_rows() == tap_follow_up("Fri 08 Jan 17:00 14h00 27h00")
+  })
+}
+
+test "a promise about a finished repair doesn't cover the next one" with scenarios {
+  with_answered_tap(() => {
+    write_first_answer(for_the_20th)
+    move_mail("Inbox/cur/tap", "Finished/cur/tap")
+    again = mail_on(6, "10:00", ann, desk, "again", [about_both])
+    write_file("mail/Inbox/cur/2", again.replace("Subject: again", "Subject: Dripping again"))
+    expect listed()
+      == (0, ["0 to follow up (0 late)", "Fri 08 Jan 10:00 13h00 ann@home.example Dripping again"])
+
+    write_file("mail/Sent/cur/3", mail_on(6, "14:00", desk, ann, "3", ["{about_both} <again>"]))
+    expect follow_up_rows() == ["Mon 11 Jan 11:00 10h00 13h00 ann@home.example Dripping again"]
+  })
+}
+
+test "an answer's copies promise their earliest date, within 90 days of the first" with scenarios {
+  with_answered_tap(() => {
+    answer = "{first_answer()}{for_the_20th}\n"
+    remove_file("mail/Sent/cur/first")
+    write_copies(answer, each(first_answer(), answer.replace("01-20", "01-21")))
+    expect follow_up_rows() == tap_follow_up(promised_the_20th)
+
+    distant = answer.replace("01-20", "04-05")
+    write_copies(distant, "Received: by oakhouse.example; 5 Jan 2027 09:00 +0000\n{distant}")
+    expect follow_up_rows() == tap_follow_up(silent_since_monday)
+  })
+}

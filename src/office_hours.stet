@@ -40,6 +40,30 @@ fn OfficeHours.seconds_at(self, date: Date, minute: Minute) -> Int {
   moment.seconds()
 }
 
+pub fn OfficeHours.date_of(self, at: Moment) -> Date { @zone.to_local(at).date }
+
+// Returns none if the office is closed all day, which it is if the clocks skip its only shift.
+fn OfficeHours.last_closing(self, date: Date) -> Moment? {
+  if @holidays.has(date) { return none }
+  closings = @week[date.weekday() - 1].filter_map(shift => {
+    closes = @seconds_at(date, shift.closes)
+    if @seconds_at(date, shift.opens) < closes { closes } else { none }
+  })
+
+  Moment.from_seconds(try closings.max())
+}
+
+pub data OpenDay { date: Date, closes: Moment }
+
+// Returns none if the office is closed on every day from `first` to `last`.
+pub fn OfficeHours.last_open_day(self, first: Date, last: Date) -> OpenDay? {
+  for _, date in reverse first.through(last) {
+    if @last_closing(date) is some(closes) { return OpenDay { date, closes } }
+  }
+
+  none
+}
+
 // A clock that runs in office hours.
 pub data Wait { since: Moment, waited: Duration, due: Moment }
 
