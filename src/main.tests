@@ -666,10 +666,38 @@ fn handled(text: Str, handling: Handling) -> (Text, Text, Text) {
   }
 }
 
+// Stores and watches these files, and expects the same rows after each handling.
+fn expect_steady_rows(take files: List<(Text, Text)>, handlings: Handlings, wanted: List<Text>) {
+  for (path, text) in files { write_file("mail/{path}", text) }
+  _ = start_watching()
+
+  for step, (choice, handling) in handlings {
+    chosen = Int(choice) % files.size
+    (path, text) = copy files[chosen]
+    (subfolder, flags, new_text) = handled(text, handling)
+    top = ["Inbox", "Sent", "Finished"].first_where(name => path.contains(name))
+      else panic("it's in one of them")
+    folder = subfolder.replace("X", top)
+    write_file("mail/{folder}/.keep", "")
+    new_path = "{folder}/{step}{flags}"
+    if handling is :is_read | :is_flagged | :is_moved_to(_) {
+      move_mail(path, new_path)
+      files[chosen].0 = new_path
+    } else {
+      write_file("mail/{new_path}", new_text)
+      files.push((new_path, new_text))
+    }
+
+    expect settled_rows() == wanted
+  }
+
+  expect rows(run_list().stdout) == wanted
+}
+
 test "no way of reading, flagging or copying the mail changes the list" (handlings: Handlings)
     with scenarios {
   with_office(() => {
-    var files: List<(Text, Text)> = [
+    files: List<(Text, Text)> = [
       ("Inbox/new/tap", from_ann("tap", "08:00")),
       ("Inbox/new/reminder", from_ann("reminder", "11:00", [about_tap])),
       ("Sent/cur/away", to_ann("away", "08:01", [about_tap, "Auto-Submitted: auto-replied"])),
@@ -678,31 +706,8 @@ test "no way of reading, flagging or copying the mail changes the list" (handlin
       ("Sent/cur/answer", to_ann("answer", "09:30", ["In-Reply-To: <door>"])),
       ("Finished/cur/bell", from_ann("bell", "09:00")),
     ]
-    for (path, text) in files { write_file("mail/{path}", text) }
-    _ = start_watching()
-
     wanted: List<Text> = ["Mon 04 Jan 11:30 LATE 1h30 gas ann@home.example cooker", tap_row]
-    for step, (choice, handling) in handlings {
-      chosen = Int(choice) % files.size
-      (path, text) = copy files[chosen]
-      (subfolder, flags, new_text) = handled(text, handling)
-      top = ["Inbox", "Sent", "Finished"].first_where(name => path.contains(name))
-        else panic("it's in one of them")
-      folder = subfolder.replace("X", top)
-      write_file("mail/{folder}/.keep", "")
-      new_path = "{folder}/{step}{flags}"
-      if handling is :is_read | :is_flagged | :is_moved_to(_) {
-        move_mail(path, new_path)
-        files[chosen].0 = new_path
-      } else {
-        write_file("mail/{new_path}", new_text)
-        files.push((new_path, new_text))
-      }
-
-      expect settled_rows() == wanted
-    }
-
-    expect rows(run_list().stdout) == wanted
+    expect_steady_rows(files, handlings, wanted)
   })
 }
 
@@ -1040,5 +1045,49 @@ test "an answer's copies promise their earliest date, within 90 days of the firs
     distant = answer.replace("01-20", "04-05")
     write_copies(distant, "Received: by oakhouse.example; 5 Jan 2027 09:00 +0000\n{distant}")
     expect follow_up_rows() == tap_follow_up(silent_since_monday)
+  })
+}
+
+test "no way of reading, flagging or copying the mail changes a follow-up" (handlings: Handlings)
+    with scenarios {
+  with_oak_house(() => {
+    write_config(follow_up_settings)
+    files: List<(Text, Text)> = [
+      ("Inbox/new/tap", dripping_tap()),
+      ("Sent/cur/first", "{first_answer()}{for_the_20th}\n"),
+      ("Inbox/new/wall", letter(bob, desk, "wall", "09:00", []).replace("Hello", "It has mould")),
+      ("Sent/cur/soon", letter(desk, bob, "soon", "09:30", ["References: <wall>"])),
+      (
+        "Sent/cur/away",
+        letter(desk, bob, "away", "11:30", ["References: <wall>", "Auto-Submitted: auto-replied"]),
+      ),
+    ]
+    expect_steady_rows(files, handlings, [
+      "2 to follow up (0 late)",
+      follow_up_heading,
+      "Wed 06 Jan 09:30 9h30 10h00 mould bob@home.example wall",
+      "Wed 20 Jan 17:00 8h00 9h00 promised ann@home.example Dripping tap",
+    ])
+  })
+}
+
+test "the watcher chases a promise when its day ends, and until the repair is filed"
+    with scenarios {
+  with_answered_tap(() => {
+    _ = start_watching()
+    expect saved_rows()[2..] == tap_follow_up(silent_since_monday)
+    second = mail_on(7, "17:00", desk, ann, "second", [about_both])
+    write_file("mail/Sent/cur/2", "{second}Next update: 2027-01-08\n")
+    expect settled_rows()[2..] == tap_follow_up("Fri 08 Jan 17:00 0h00 27h00 promised")
+
+    move_clock(23h - 2m)
+    wait(1m)
+    expect saved_rows()[0] == "1 to follow up (0 late)"
+    wait(2m)
+    expect saved_rows()[0] == "1 to follow up (1 late)"
+    expect saved_rows()[2..] == tap_follow_up("Fri 08 Jan 17:00 LATE 7h00 34h00 promised")
+
+    move_mail("Inbox/cur/tap", "Finished/cur/tap")
+    expect settled_rows() == ["0 to follow up (0 late)"]
   })
 }
