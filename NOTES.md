@@ -87,7 +87,7 @@ Where there's a choice, a missed request costs the office more than a spare row.
   `follow_up_hours`.
 - A promise is a whole line in either version of an answer's text, and not in its subject, its
   attachments or what it quotes, even if it has no reply headers. A no-break space counts as a
-  space. Several spaces inside the line only count as one where HTML would show one.
+  space. Several spaces inside the line only count as one in HTML.
 - A promised date that doesn't exist, or is over 90 days after the answer's earliest arrival, is
   ignored. Of the rest, in one answer or in several that arrived together, the earliest counts.
 - The promised day is the last open day on or before that date. The follow-up is due at its last

@@ -3,46 +3,44 @@ import html
 import extra/mime
 
 // Returns the plain version, and then the HTML one if that differs, since the first may be only a
-// stub. All are plain text, in which each quoted line begins with >. A mail program may show
-// a text file among the paragraphs, and `skips_files` leaves that out.
-pub fn versions_of(message: mime.Part, skips_files: Bool = false) -> List<Text> {
+// stub. All are plain text, in which each quoted line begins with >.
+pub fn versions_of(message: mime.Part) -> List<Text> { versions_by(message, text_of) }
+
+// The same, for matching whole lines. It leaves out a text file that's shown among the paragraphs,
+// and has one space for each run of them in HTML.
+pub fn exact_versions_of(message: mime.Part) -> List<Text> { versions_by(message, exact_text_of) }
+
+fn versions_by(message: mime.Part, decode: fn(mime.Part) -> Text) -> List<Text> {
   var versions = ["text/plain", "text/html"].map(kind => {
-    message.body_parts(kind).filter_map(part => text_of(part, skips_files)).join("\n")
+    message.body_parts(kind).map(part => decode(part)).join("\n")
   })
 
   // A multipart is only among the attachments if it couldn't be split, as when its boundary never
   // appears. Then its whole body is one more version.
   for part in message.attachments() {
-    if part.headers.content_type().starts_with("multipart/")
-        and text_of(part, skips_files) is some(text) {
-      versions.push(text)
-    }
+    if part.headers.content_type().starts_with("multipart/") { versions.push(decode(part)) }
   }
 
   versions.dedup()
   versions
 }
 
-fn text_of(part: mime.Part, skips_files: Bool) -> Text? {
-  if skips_files and part.headers.file_name() is not none { return none }
+fn text_of(part: mime.Part) -> Text {
   text = part.text_lossy()
   if part.headers.content_type() == "text/html" { without_tags(text) } else { text }
+}
+
+fn exact_text_of(part: mime.Part) -> Text {
+  if part.headers.file_name() is not none { return "" }
+  text = text_of(part)
+  if part.headers.content_type() != "text/html" { return text }
+  text.lines().map(line => line.words().list().join(" ")).join("\n")
 }
 
 // These may come in the middle of a word. Any other tag is taken to start a line.
 fn is_inline(tag: Str) -> Bool {
   tag is "a" | "abbr" | "b" | "big" | "code" | "del" | "em" | "font" | "i" | "img" | "ins" | "mark"
     | "s" | "small" | "span" | "strike" | "strong" | "sub" | "sup" | "tt" | "u" | "wbr"
-}
-
-const html_spaces = ascii_set(" \t\r\n")
-
-// HTML shows a run of spaces and line breaks as one space, even if there's a tag in it.
-fn add_flowed(edit text: Text, words: Str) {
-  for at, word in words.split_in(html_spaces) {
-    if at > 0 and not text.ends_with(" ") { text.push(' ') }
-    text.add(word)
-  }
 }
 
 fn without_tags(page: Str) -> Text {
@@ -63,11 +61,7 @@ fn without_tags(page: Str) -> Text {
       }
       :text(words) => if not is_code {
         if quote_depth > 0 and text.ends_with("\n") { text.push('>') }
-        if keeps_lines and quote_depth == 0 {
-          text.add(words)
-        } else {
-          add_flowed(edit text, words)
-        }
+        text.add(if keeps_lines and quote_depth == 0 { words } else { words.replace("\n", " ") })
       }
       :comment(_) => {}
     }

@@ -66,7 +66,7 @@ pub fn read_message(
 
 // Quotes are left out even with no reply headers, since a copy may have lost those.
 fn next_update(message: mime.Part) -> Date? {
-  own_texts = body.versions_of(message, skips_files: true).map(text => body.without_quotes(text))
+  own_texts = body.exact_versions_of(message).map(text => body.without_quotes(text))
   own_texts.flat_map(text => text.lines().filter_map(line => promised_date(line))).min()
 }
 

@@ -8,7 +8,8 @@ fn is_from(message: Message, tenant: Str) -> Bool {
   message.author is :tenant and message.address == tenant
 }
 
-fn answers(reply: Message, request: Message, now: Moment) -> Bool {
+// A notice's conversation may have thousands of tenants, and this runs for each pair of messages.
+inline fn answers(reply: Message, request: Message, now: Moment) -> Bool {
   reply.author is :office
     and reply.recipients.has(request.address)
     and reply.follows(request, now)
