@@ -3,7 +3,7 @@ import ./conversations { are_apart }
 import ./follow_ups { FollowUp, Terms, follow_up }
 import ./message { Message, max_skew }
 import ./office_hours { OfficeHours, Timetable, Wait }
-import ./turns { first_unanswered }
+import ./turns { first_unanswered, is_answered }
 import ./urgency { Urgency }
 
 // `wait` is none if the first unanswered message has no believable date.
@@ -55,6 +55,22 @@ spec fn lists_everyone(rows: [Request], mail: [Message], now: Moment) -> Bool {
   }
 }
 
+// Whether each tenant with an answer in a conversation has exactly one row, and there are no
+// others.
+spec fn follows_up(rows: [FollowUp], all: [List<Message>], terms: Terms) -> Bool {
+  (every mail in all {
+    every tenant: Text {
+      if is_answered(mail, tenant, terms.now) {
+        any row in rows { row.first.address == tenant and mail.has(row.first) }
+      }
+    }
+  })
+    and rows.all_distinct(row => (row.first.id, row.first.address))
+    and every row in rows {
+      any mail in all { follow_up(mail, row.first.address, terms) == row }
+    }
+}
+
 pub fn Board.of(
   take copies: List<Message>,
   hours: OfficeHours,
@@ -80,14 +96,15 @@ pub fn Board.of(
     }
   }
 
-  timetable = timetable_for(copies, hours, urgent, now)
-  follow_up_terms = follow_up_time.map(allowed => Terms {
-    hours,
-    timetable: timetable_for(copies, hours, allowed, now),
-    allowed,
-    now,
-  })
+  claim match follow_up_time {
+    some(allowed) => result.follow_ups is some(rows)
+      and follows_up(rows, all, terms_for(old copies, hours, allowed, now))
+      and are_ranked(rows)
+    none => result.follow_ups is none
+  }
 
+  timetable = timetable_for(copies, hours, urgent, now)
+  follow_up_terms = follow_up_time.map(allowed => terms_for(copies, hours, allowed, now))
   joined = conversations.join(copies)
   var board = unranked(joined, timetable, urgent, now)
   if follow_up_terms is some(terms) { board.follow_ups = ranked_follow_ups(joined, terms) }
@@ -108,6 +125,7 @@ fn timetable_for(copies: [Message], hours: OfficeHours, urgent: Urgency, now: Mo
 
 fn unranked(all: [List<Message>], timetable: Timetable, urgent: Urgency, now: Moment) -> Board {
   proved require are_apart(all)
+  claim result.follow_ups is none
   claim every mail in all { lists_everyone(result.requests, mail, now) }
   claim has_no_repeats(result.requests)
   claim every row in result.requests {
@@ -183,15 +201,50 @@ fn row_of(
   Request { first, wait, urgent_word: allowance.word }
 }
 
+fn terms_for(copies: [Message], hours: OfficeHours, allowed: Urgency, now: Moment) -> Terms {
+  Terms { hours, timetable: timetable_for(copies, hours, allowed, now), allowed, now }
+}
+
+spec fn are_ranked(rows: [FollowUp]) -> Bool {
+  every j in 0..rows.size {
+    every i in 0..j {
+      if rows[i].wait is some(above) { rows[j].wait is some(below) and above.due <= below.due }
+    }
+  }
+}
+
 fn ranked_follow_ups(all: [List<Message>], terms: Terms) -> List<FollowUp> {
+  proved require are_apart(all)
+  claim follows_up(result, all, terms) and are_ranked(result)
+
   var rows = List<FollowUp>()
-  for mail in all {
-    rows.append(tenants_in(mail).filter_map(tenant => follow_up(mail, tenant, terms)))
+  for done, mail in all {
+    invariant follows_up(rows, all[..done], terms)
+    invariant every row in rows {
+      any earlier in all[..done] { earlier.has(row.first) }
+    }
+
+    rows.append(follow_ups_in(mail, terms))
   }
 
   rows.sort_by(row => (row.first.age_order(), row.first.id[..], row.first.address[..]))
   rows.sort_by(row => due_order(row.wait))
   rows
+}
+
+fn follow_ups_in(mail: [Message], terms: Terms) -> List<FollowUp> {
+  claim every tenant: Text {
+    if is_answered(mail, tenant, terms.now) {
+      any row in result { row.first.address == tenant }
+    }
+  }
+
+  claim result.all_distinct(row => row.first.address)
+  claim every row in result {
+    mail.has(row.first) and follow_up(mail, row.first.address, terms) == row
+  }
+
+  tenants_in(mail).filter_map(tenant => follow_up(mail, tenant, terms))
 }
 
 fn tenants_in(mail: [Message]) -> List<Text> {

@@ -1,9 +1,9 @@
 // Keeps a clock on a repair that has been answered, until it's filed.
 import ./message { Message }
-import ./next_update { latest_promise }
+import ./next_update { promised_time }
 import ./office_hours { OfficeHours, Timetable, Wait }
-import ./turns
-import ./urgency { Urgency }
+import ./turns { is_answer, is_answered, is_unfinished }
+import ./urgency { Allowance, Urgency }
 
 // What set the due time. A word is the follow-up word that shortened it.
 pub type Reason = usual | word(Text) | promised
@@ -20,6 +20,57 @@ pub data Terms { hours: OfficeHours, timetable: Timetable, allowed: Urgency, now
 
 // Returns none if nothing answers the tenant's unfinished mail in this conversation.
 pub fn follow_up(mail: [Message], tenant: Str, terms: Terms) -> FollowUp? {
+  claim (result is not none) == is_answered(mail, tenant, terms.now)
+
+  // Its age is that of the earliest unfinished message, however many answers there have been.
+  claim if result is some(row) {
+    mail.has(row.first)
+      and is_unfinished(mail, row.first, tenant, terms.now)
+      and every request in mail {
+        if is_unfinished(mail, request, tenant, terms.now) {
+          row.first.age_order() <= request.age_order()
+        }
+      }
+  }
+
+  claim if result is some(row) {
+    match row.open_for {
+      some(time) => row.first.at is some(at)
+        and at <= terms.now + 24h
+        and terms.timetable.is_open_for(time, at, terms.now)
+      none => row.first.at is none or (row.first.at is some(at) and at > terms.now + 24h)
+    }
+  }
+
+  // Its clock starts at the latest answer that has a believable date.
+  claim if result is some(row) and row.wait is some(wait) {
+    wait.since <= terms.now + 24h
+      and terms.timetable.is_open_for(wait.waited, wait.since, terms.now)
+      and any reply in mail {
+        is_answer(mail, reply, tenant, terms.now) and reply.at == wait.since
+      }
+  }
+
+  claim every reply in mail {
+    if is_answer(mail, reply, tenant, terms.now)
+        and reply.at is some(at)
+        and at <= terms.now + 24h {
+      result is some(row) and row.wait is some(wait) and at <= wait.since
+    }
+  }
+
+  // A promise that stands sets its due time. Otherwise the shortest time allowed does.
+  spec open = turns.unfinished(mail, tenant, terms.now)
+  spec replies = turns.answers_to(open, mail, terms.now)
+  spec shortest = terms.allowed.allowance(words_in(open))
+  claim if result is some(row) and row.wait is some(wait) {
+    match promised_time(replies, wait.since, terms.hours, terms.now) {
+      some(due) => wait.due == due and row.reason is :promised
+      none => wait.due == terms.timetable.deadline(wait.since, shortest.time)
+        and row.reason == reason_for(shortest)
+    }
+  }
+
   now = terms.now
   requests = turns.unfinished(mail, tenant, now)
   first = try requests.min_by(request => (request.age_order(), request.id[..]))
@@ -27,17 +78,39 @@ pub fn follow_up(mail: [Message], tenant: Str, terms: Terms) -> FollowUp? {
   if answers.is_empty() { return none }
 
   open_for = first.believable_date(now).map(since => terms.timetable.waited(since, now))
-  allowance = terms.allowed.allowance(requests.flat_map(request => request.follow_up_words))
-  reason: Reason = if allowance.word is some(word) { :word(word) } else { :usual }
-  since = answers.filter_map(answer => answer.believable_date(now)).max()
-    else return FollowUp { first, open_for, wait: none, reason }
+  allowance = terms.allowed.allowance(words_in(requests))
+  reason = reason_for(allowance)
+  since = latest_arrival(answers, now) else return FollowUp { first, open_for, wait: none, reason }
 
   waited = terms.timetable.waited(since, now)
-  if latest_promise(answers, terms.hours, now) is some(promise)
-      and promise.due(since, terms.hours) is some(due) {
+  if promised_time(answers, since, terms.hours, now) is some(due) {
     return FollowUp { first, open_for, wait: Wait { since, waited, due }, reason: :promised }
   }
 
   due = terms.timetable.deadline(since, allowance.time)
   FollowUp { first, open_for, wait: Wait { since, waited, due }, reason }
+}
+
+pub fn words_in(requests: [Message]) -> List<Text> {
+  claim every word: Text {
+    result.has(word) == any request in requests { request.follow_up_words.has(word) }
+  }
+
+  requests.flat_map(request => request.follow_up_words)
+}
+
+fn reason_for(allowance: Allowance) -> Reason {
+  if allowance.word is some(word) { :word(word) } else { :usual }
+}
+
+fn latest_arrival(answers: [Message], now: Moment) -> Moment? {
+  claim if result is some(latest) {
+    latest <= now + 24h and any answer in answers { answer.at == latest }
+  }
+
+  claim every answer in answers {
+    if answer.at is some(at) and at <= now + 24h { result is some(latest) and at <= latest }
+  }
+
+  answers.filter_map(answer => answer.believable_date(now)).max()
 }

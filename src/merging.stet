@@ -42,6 +42,25 @@ pub spec fn is_made_of(message: Message, copies: [Message]) -> Bool {
   }
 }
 
+// Whether `message` has this copy's follow-up words, and promises a date no later than it does.
+pub spec fn covers_follow_up(message: Message, stored: Message) -> Bool {
+  (every word in stored.follow_up_words { message.follow_up_words.has(word) })
+    and if stored.next_update is some(date) {
+      message.next_update is some(kept) and kept.day_number() <= date.day_number()
+    }
+}
+
+spec fn follow_up_comes_from(message: Message, copies: [Message]) -> Bool {
+  (any stored in copies {
+    is_copy(stored, message) and stored.next_update == message.next_update
+  })
+    and every word in message.follow_up_words {
+      any stored in copies {
+        is_copy(stored, message) and stored.follow_up_words.has(word)
+      }
+    }
+}
+
 fn union(a: [Text], b: [Text]) -> List<Text> {
   claim every item in result { a.has(item) or b.has(item) }
   claim every item in a { result.has(item) }
@@ -93,6 +112,11 @@ pub fn distinct(take copies: List<Message>) -> List<Message> {
   }
 
   claim every message in result { is_made_of(message, old copies) }
+  claim every message in result {
+    follow_up_comes_from(message, old copies) and every stored in old copies {
+      if is_copy(stored, message) { covers_follow_up(message, stored) }
+    }
+  }
 
   var messages = List<Message>(), positions = Map<(Text, Text), Size>()
   for done, message in take copies {
@@ -106,6 +130,10 @@ pub fn distinct(take copies: List<Message>) -> List<Message> {
     }
 
     invariant every kept in messages { comes_from(kept, old copies) }
+    invariant every kept in messages { follow_up_comes_from(kept, old copies) }
+    invariant every stored in (old copies)[..done] {
+      any kept in messages { is_copy(stored, kept) and covers_follow_up(kept, stored) }
+    }
 
     position = positions.get_or_insert((message.id, message.address), messages.size)
     if position == messages.size {
@@ -156,4 +184,39 @@ pub proof fn same_copies_same_messages(a: List<Message>, b: List<Message>) {
   prove every message in distinct(a) {
     any other in distinct(b) { covers(message, other) and covers(other, message) }
   }
+}
+
+// Whether the copies in `b` have all the follow-up words and promises that those in `a` do.
+pub spec fn is_within_for_follow_ups(a: [Message], b: [Message]) -> Bool {
+  is_within(a, b) and every stored in a {
+    any other in b { is_copy(stored, other) and covers_follow_up(other, stored) }
+  }
+}
+
+pub spec fn is_alike_for_follow_ups(a: Message, b: Message) -> Bool {
+  is_alike(a, b)
+    and a.next_update == b.next_update
+    and every word: Text { a.follow_up_words.has(word) == b.follow_up_words.has(word) }
+}
+
+proof fn merging_keeps_follow_up_marks(a: List<Message>, b: List<Message>) {
+  require is_within_for_follow_ups(a, b)
+
+  claim every message in distinct(a) {
+    every other in distinct(b) {
+      if is_copy(message, other) { covers_follow_up(other, message) }
+    }
+  }
+}
+
+pub proof fn same_copies_same_follow_up_marks(a: List<Message>, b: List<Message>) {
+  require is_within_for_follow_ups(a, b) and is_within_for_follow_ups(b, a)
+
+  claim every message in distinct(a) {
+    any other in distinct(b) { is_alike_for_follow_ups(message, other) }
+  }
+
+  same_copies_same_messages(a, b)
+  merging_keeps_follow_up_marks(a, b)
+  merging_keeps_follow_up_marks(b, a)
 }

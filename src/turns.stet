@@ -24,6 +24,21 @@ fn is_finished(mail: [Message], request: Message, now: Moment) -> Bool {
   request.is_filed or mail.any(other => finishes(other, request, now))
 }
 
+pub spec fn is_unfinished(mail: [Message], request: Message, tenant: Str, now: Moment) -> Bool {
+  is_from(request, tenant) and not is_finished(mail, request, now)
+}
+
+// Whether this answers any of the tenant's unfinished mail.
+pub spec fn is_answer(mail: [Message], reply: Message, tenant: Str, now: Moment) -> Bool {
+  any request in mail {
+    is_unfinished(mail, request, tenant, now) and answers(reply, request, now)
+  }
+}
+
+pub spec fn is_answered(mail: [Message], tenant: Str, now: Moment) -> Bool {
+  any reply in mail { is_answer(mail, reply, tenant, now) }
+}
+
 pub fn is_waiting(mail: [Message], request: Message, tenant: Str, now: Moment) -> Bool {
   is_from(request, tenant)
     and not is_finished(mail, request, now)
@@ -48,6 +63,14 @@ pub fn first_unanswered(mail: [Message], tenant: Str, now: Moment) -> Message? {
 
 // Returns the tenant's messages that haven't been finished, whether or not they've been answered.
 pub fn unfinished(mail: [Message], tenant: Str, now: Moment) -> List<Message> {
+  claim every request in result {
+    mail.has(request) and is_unfinished(mail, request, tenant, now)
+  }
+
+  claim every request in mail {
+    if is_unfinished(mail, request, tenant, now) { result.has(request) }
+  }
+
   mail.filter(request => is_from(request, tenant) and not is_finished(mail, request, now))
 }
 
@@ -66,6 +89,16 @@ pub fn urgent_words(mail: [Message], tenant: Str, now: Moment) -> List<Text> {
 
 // Returns the office's messages that answer any of these.
 pub fn answers_to(requests: [Message], mail: [Message], now: Moment) -> List<Message> {
+  claim every reply in result {
+    mail.has(reply) and any request in requests { answers(reply, request, now) }
+  }
+
+  claim every reply in mail {
+    every request in requests {
+      if answers(reply, request, now) { result.has(reply) }
+    }
+  }
+
   mail.filter(reply => requests.any(request => answers(reply, request, now)))
 }
 
