@@ -153,10 +153,34 @@ pub spec fn is_within(a: [Message], b: [Message]) -> Bool {
   }
 }
 
+proof fn covering_copies_covers_them_merged(
+  message: Message,
+  other: Message,
+  a: [Message],
+  b: [Message],
+) {
+  require is_within(a, b) and comes_from(message, a) and is_made_of(other, b)
+
+  claim if is_copy(message, other) { covers(other, message) }
+}
+
 proof fn merging_keeps_within(a: List<Message>, b: List<Message>) {
   require is_within(a, b)
 
   claim is_within(distinct(a), distinct(b))
+
+  // Each message has a counterpart, which covers all the copies that it was made of.
+  prove every message in distinct(a) {
+    any other in distinct(b) { is_copy(message, other) }
+  }
+
+  prove every message in distinct(a) {
+    every other in distinct(b) {
+      if is_copy(message, other) { covers(other, message) }
+    }
+  } by {
+    covering_copies_covers_them_merged(message, other, a, b)
+  }
 }
 
 // Whether two messages differ in nothing but their subject, name, or the order of their lists.

@@ -314,7 +314,6 @@ pub proof fn only_open_mail_is_listed(
   }
 
   if Board.of(copies, hours, urgent, follow_up_time, now) returns board {
-    prove conversations.join(copies) returns _
     prove every row in board.requests {
       any mail in conversations.join(copies) {
         mail.has(row.first) and turns.is_waiting(mail, row.first, row.first.address, now)
@@ -378,8 +377,6 @@ proof fn less_time_is_no_later(
       new_due <= due
     }
   }
-
-  prove allowed.allowance(more_words).time <= allowed.allowance(some_words).time
 }
 
 // It's enough that the answers are the same, and that no word has been lost.
@@ -498,7 +495,7 @@ pub proof fn stored_copies_never_delay_a_follow_up(
   }
 
   merging.same_copies_same_follow_up_marks(a, b)
-  merging.same_copies_same_follow_up_marks(b, a)
+  merging.same_copies_same_follow_up_marks(b, a)  // The same holds the other way round.
   alike_mail_is_no_later(distinct(a), distinct(b), tenant, terms)
 }
 
