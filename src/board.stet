@@ -202,6 +202,8 @@ fn row_of(
 }
 
 fn terms_for(copies: [Message], hours: OfficeHours, allowed: Urgency, now: Moment) -> Terms {
+  claim identical(result.hours, hours) and result.allowed == allowed and result.now == now
+
   Terms { hours, timetable: timetable_for(copies, hours, allowed, now), allowed, now }
 }
 

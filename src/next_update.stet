@@ -63,6 +63,14 @@ pub fn promised_time(
   hours: OfficeHours,
   now: Moment,
 ) -> Moment? {
+  claim if result is some(due) {
+    latest_promise(answers, hours, now) is some(latest) and latest.made <= due
+  }
+
+  claim if latest_promise(answers, hours, now) is some(latest) and latest_answer <= latest.made {
+    result is not none
+  }
+
   promise = try latest_promise(answers, hours, now)
   promise.due(latest_answer, hours)
 }
