@@ -17,7 +17,7 @@ On the evening of 7 January 2027, that printed:
     Fri 08 Jan 10:20          0h40  no heat*  Bob Ito <bob@home.example>  Re: Boiler
     Sat 09 Jan 12:00          5h00            Cy Novak <cy@home.example>  Stair light
 
-A request leaves the list when you reply to the tenant, or file their latest message as finished.
+A request leaves that table when you reply to the tenant, or file their latest message as finished.
 Mail to two or more people outside `office` and `not_tenants` is a notice, and only answers the
 messages that its reply headers name.
 
@@ -30,6 +30,44 @@ messages that its reply headers name.
 at the top of the list, as does an mbox that holds several messages, and `list` then exits with 1.
 Both commands exit with 2 if they can't go on.
 
+## Following up on repairs
+"We'll look into it" ends a tenant's wait, but doesn't mend the tap. To keep a clock on each answered
+repair until it's filed, add to the config:
+
+    "follow_up_hours": 21,
+    "follow_up_words": {"leak*": 7, "mould": 14}
+
+A tenant may then go 21 office hours without another answer, or 7 if they've mentioned a leak. Both
+`list` and `watch` gain a second line, and a table below the waiting one:
+
+    Thu 07 Jan 2027 23:56 GMT: 0 waiting (0 late), 3 answered, 0 finished
+    3 to follow up (2 late)
+
+    FOLLOW UP               SILENT   OPEN  WHY       TENANT                      SUBJECT
+    Thu 07 Jan 09:30  LATE   20h30  21h00  mould     Bob Ito <bob@home.example>  Mould in the bathroom
+    Thu 07 Jan 11:00  LATE   26h00  27h00            Ann Lee <ann@home.example>  Dripping tap
+    Wed 20 Jan 17:00         13h00  14h00  promised  Cy Novak <cy@home.example>  Stair light
+
+`SILENT` is the office hours since your latest answer. `OPEN` counts from the tenant's earliest
+unfinished message, so holding replies can't hide a repair's age. For each row that's late:
+
+- **Write to the tenant,** which restarts `SILENT`. Writing only to the plumber doesn't.
+- **If there's a date, promise it,** on a line of its own in your reply:
+
+      The electrician is booked for the 20th.
+      Next update: 2027-01-20
+
+  The row then says `promised`, and is due at closing time on that day, whatever the words. If you're
+  closed then, it's due on the last open day before it. The promise stands until you make another, or
+  answer on or after that day. A date that's over 90 days ahead is ignored, and so is a line with
+  anything else on it, so look for `promised`.
+- **When the repair is done,** file the tenant's latest message as finished, and the row goes.
+
+A tenant who writes again is in both tables. `no valid date` means that none of your answers has a
+believable date, so answer again. When you first turn this on, every old answered request that was
+never filed gets a row. If `watch` runs out of screen, it cuts the follow-ups before the waiting rows,
+and the second line still counts them.
+
 ## The config
 It's a JSON file like [example/office.json](example/office.json), and is read once, at the start.
 
@@ -39,6 +77,8 @@ It's a JSON file like [example/office.json](example/office.json), and is read on
 | `office_hours` | Opening times, for days such as `sat` or `mon-fri` | required |
 | `deadline_hours` | The office hours allowed for an answer, from 0.01 to 1000 | required |
 | `urgent_words` | Words or phrases, each with fewer hours. `leak*` matches any ending. | none |
+| `follow_up_hours` | The office hours allowed between answers, from 0.01 to 1000 | no follow-ups |
+| `follow_up_words` | Like `urgent_words`, each with at most `follow_up_hours` | none |
 | `holidays` | Dates when the office is closed | none |
 | `time_zone` | A name such as `Europe/London` | the machine's |
 | `not_tenants` | Addresses or domains that are never listed, such as contractors' | none |
@@ -68,7 +108,9 @@ Each of these can keep a request off the list, or too far down it, with no warni
 | Nor does mail in a folder that isn't watched, such as Junk, `Inbox.old`, `Inbox.Flat 4` or `Inbox/.Flat 4`. | Look through Junk, and list the others in the config. |
 | Links aren't followed, and files that are hidden or named like Dovecot's indexes aren't read. | Keep mail in real folders, under the names that the mail program gave it. |
 | Filing a message finishes that tenant's earlier ones in the conversation, even if it's an autoresponder's that was taken for theirs. | File it only when they're all dealt with. |
-| Urgent words match whole words only, so they're missed in languages written without spaces. | List each form, or use `leak*`. Read mail in those languages yourself. |
+| Any answer restarts a follow-up's clock, even one that says nothing new. | Watch `OPEN`, and promise a date. |
+| A quoted `Next update:` line counts as yours if the quote has no `>`, blockquote or English header. | Trim such quotes from your reply. |
+| Urgent and follow-up words match whole words only, so they're missed in languages written without spaces. | List each form, or use `leak*`. Read mail in those languages yourself. |
 
 ## What's proved, and what's tested
 The proofs start from mail that has been read, and stop at the rows, before they're printed. They
@@ -115,18 +157,38 @@ seems to have a different author.
   isn't filed and has no reply. No row is for a message that has a filed copy, or that no tenant
   wrote.
 
+**Follow-ups,** given the words and promised dates that were read:
+- A tenant has exactly one in each conversation where their unfinished mail has an answer, and there
+  are no others. Until their mail is finished, they're waiting, or have a follow-up, or both.
+- Those with no clock go first, and the rest by due time.
+- Turning them on changes neither the waiting rows, nor the answered ones, nor the finished count.
+- The clock starts at the latest answer with a believable date, and there's none only if no answer
+  has one. The repair's age counts from the earliest unfinished message.
+- Unless a promise stands, it's due after the shortest of the usual time and those of the follow-up
+  words in the tenant's unfinished mail.
+- The only promise that can stand is the latest that an answer made for at most 90 days ahead, with
+  the earliest date of those made together. It's never due before it was made. Which day it falls on,
+  and whether a later answer has ended it, are only tested.
+- Within one conversation, it's never removed or made due later by an unanswered reminder, a message
+  that's been recognized as automatic, or the office's mail to someone else. Nor is it by the order of
+  the files, or by another copy, unless that's one of the exceptions under Copies, or adds a follow-up
+  word or an earlier promise. These compare two lists at one moment, with the same opening times.
+
 The compiler checks that no file is written but the list. `watch` checks, when it starts, that
 `--out` is outside the mail folder.
 
 The rest is only tested:
-- Reading mail and the config, and finding senders, marks and urgent words. So is leaving the office
-  and `not_tenants` out of the recipients that make a notice.
+- Reading mail and the config, and finding senders, marks, words and promises. So is leaving the
+  office and `not_tenants` out of the recipients that make a notice.
 - The warnings.
 - Which messages belong in one conversation, and working out opening times from the calendar. Both
-  are compared with simple models, and so is the whole list, with its answered and finished counts.
+  are compared with simple models, and so is the whole list, with its answered and finished counts
+  and its follow-ups.
 - Which subject and name a row shows, the order of rows that are due together, and printing.
 - Following files, and telling from their folders and flags which are watched, filed or drafts.
   Generated renames, flags, copies and moves to subfolders have to leave the watcher's list as it
   was. test/watch.py moves real files from several threads, and overflows inotify's queue.
 
-With 200,000 messages and 20,000 open requests, it took 6 s to start, 2 s to show a change, and 270 MB.
+With 200,000 messages and 20,000 open requests, it took 10 s to start, 3 s to show a change, and
+320 MB. With 20,000 follow-ups, half of them in one conversation, it took 12 s to start and 6 s to show
+a change.
