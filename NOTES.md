@@ -3,12 +3,10 @@
 ## Open questions about the spec
 Where there's a choice, a missed request costs the office more than a spare row.
 
-- Rule 11 takes a duplicate to be a copy that says nothing new. Is that what's meant? A copy with an
-  earlier arrival, the only date, the only promise, another recipient or an automatic reply's mark
-  corrects the message, as it does for a wait, and its follow-up is worked out from that.
-- Two flags have a meaning of their own, which outranks rule 11. The draft flag takes an answer back,
-  so the tenant is waiting again. Trashing the inbox's copy files a message that has a trashed copy
-  in a finished folder.
+- Should an emergency word ever give a request more time? The ticket has it due that many hours after
+  its wait began, but rule 6 says that an urgent word never makes a request due later, and that's kept.
+  So in the example's office, with 24 hours for `no water`, "A leak, and no water" on Monday at 09:00
+  is still due at 14:00, as the leak alone would be, and not on Tuesday. URGENT shows `no water`.
 
 ## Rules that must always hold
 1. Reading, flagging or duplicating a message never resets its clock or creates another request.
@@ -16,8 +14,10 @@ Where there's a choice, a missed request costs the office more than a spare row.
 3. A tenant stays on the list until a person in the office answers them or files their mail as
    finished. An automatic reply doesn't end the wait.
 4. A tenant's new message reopens their conversation, unless it has a mark that makes it automatic.
-5. Only office hours count, towards the wait and towards the deadline.
-6. The request that's due first is listed first, and an urgent word never makes one due later.
+5. Only office hours count, towards the wait and towards the deadline. An emergency word's deadline
+   is the one exception.
+6. The request that's due first is listed first, and an urgent word never makes one due later. Nor
+   does an emergency word.
 7. The mail is never changed.
 8. Within a conversation, a notice never ends or restarts the wait of a tenant none of whose messages
    it names.
@@ -26,6 +26,15 @@ Where there's a choice, a missed request costs the office more than a spare row.
     table is as it would be without them.
 11. Within a conversation, reading, flagging or duplicating mail, an unanswered reminder or an
     automatic reply never removes a follow-up or makes it due later.
+12. In rules 1 and 11, a duplicate is a copy that says nothing new. Any other copy corrects the
+    message, such as one with an earlier arrival, the only date, the only promise, another recipient
+    or an automatic reply's mark. The wait and the follow-up are worked out from that.
+13. The draft and trashed flags keep their own meanings, whatever rules 1 and 11 say of flagging. The
+    draft flag takes an answer back, so the tenant is waiting again. Trashing the inbox's copy files a
+    message that has a trashed copy in a finished folder.
+14. A waiting emergency that has a clock is late once its hours have passed, whether or not the office
+    has opened.
+15. A request with no emergency word has the same row as it would without `emergency_words`.
 
 ## Other rules
 - All mail from outside the office is a request, apart from automatic replies and `not_tenants`.
@@ -57,8 +66,8 @@ Where there's a choice, a missed request costs the office more than a spare row.
   such as "Out of office:", only marks a reply or the office's mail.
 - Copies have the same Message-ID and sender, or with no ID the same From, Date, Subject and body.
   The earliest known arrival counts, and the message is filed if any copy is in a finished folder. It
-  has the reply headers, recipients, urgent words and follow-up words of all its copies, their
-  earliest promise, and the subject and name that sort last.
+  has the reply headers, recipients, and urgent, emergency and follow-up words of all its copies,
+  their earliest promise, and the subject and name that sort last.
 - If any copy looks like a tenant's, the message is. The office's is automatic if any copy is marked
   so, but `Precedence: bulk` or `junk`, which mailing lists add, only counts if it's on every copy.
 - Moving a message back from a finished folder brings back its original clock. A copy that's left
@@ -78,6 +87,11 @@ Where there's a choice, a missed request costs the office more than a spare row.
 - A reply quotes its lines that begin with >, its HTML blockquotes, and everything below a header
   such as Outlook's.
 - An urgent reminder's shorter deadline counts from the start of the wait, so it may be late at once.
+- Emergency words are found as urgent words are, apply for as long, and count from the start of the
+  wait too. Of several, the shortest counts, and then the first in the config.
+- An emergency is due when its real hours have passed, or at its deadline in office hours if that's
+  earlier. URGENT shows the emergency word either way, and even with no clock.
+- A row is late after its due time, and not at that very moment.
 - A follow-up's answers are those that answer any of the tenant's unfinished mail in the conversation.
   So filing a request also ends the promises of the answers that came before the tenant wrote again.
 - A follow-up's answers are put in order by their arrival alone, whatever their reply headers say. One
