@@ -39,6 +39,7 @@ data File is Json {
   holidays: List<Date> = [],
   deadline_hours: Hours,
   urgent_words: Map<Text, Hours> = Map(),
+  emergency_words: Map<Text, Hours> = Map(),
   follow_up_hours: Hours? = none,
   follow_up_words: Map<Text, Hours>? = none,
 }
@@ -57,7 +58,7 @@ pub fn parse(bytes: [u8], find_zone: fn(Text?) -> Zone?) -> Config {
       not_tenants: file.not_tenants.map(address => unicode.lower(address)),
     },
     hours: OfficeHours { zone: local, week: file.week(), holidays: Set.of(file.holidays) },
-    urgency: urgency_of(:urgent, file.deadline_hours, file.urgent_words),
+    urgency: file.urgency(),
     follow_up: file.follow_up(),
   }
 }
@@ -123,6 +124,17 @@ fn urgency_of(kind: WordKind, usual: Hours, words: Map<Text, Hours>) -> Urgency 
 
     urgent.add(word, duration(hours)) catch _ {
       fail Invalid { reason: "{kind.any_word} needs a letter or a digit" }
+    }
+  }
+
+  urgent
+}
+
+fn File.urgency(self) -> Urgency {
+  var urgent = urgency_of(:urgent, @deadline_hours, @urgent_words)
+  for word, hours in @emergency_words {
+    urgent.add_emergency(word, duration(hours)) catch _ {
+      fail Invalid { reason: "an emergency word needs a letter or a digit" }
     }
   }
 

@@ -66,3 +66,18 @@ test "each mistake in the follow-up settings is named" {
   expect refusal("follow_up_hours", with_words(`{"*": 1}`))
     == "a follow-up word needs a letter or a digit"
 }
+
+test "the shortest emergency word counts, and then the first in the config" {
+  urgent = parse_with("emergency_words", `{"lift": 1000, "smoke": 0.01, "fire": 0.01}`).urgency
+  expect urgent.emergency(["lift"])?.allowed == 1000h
+  expect urgent.emergency(["lift", "fire"])?.allowed == 36s
+  expect urgent.emergency(["fire", "lift", "smoke"])?.text == "smoke"
+}
+
+test "each mistake in the emergency words is named" {
+  expect refusal("emergency_words", each(`{"gas": 0.009}`, `{"gas": -1}`, `{"gas": 1000.5}`))
+    .contains("must be from 0.01 to 1000 hours")
+  expect refusal("emergency_words", each(`{"*": 1}`, `{"": 1}`))
+    == "an emergency word needs a letter or a digit"
+  expect refusal("emergency_words", each(`["gas"]`, `{"gas": "1"}`)).contains("emergency_words")
+}

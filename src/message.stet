@@ -21,7 +21,7 @@ pub data Message {
   recipients: List<Text> = [],  // those who may be tenants
   subject: Text = "",
   at: Moment?,
-  urgent_words: List<Text> = [],
+  urgent_words: List<Text> = [],  // including emergency words
   follow_up_words: List<Text> = [],
   next_update: Date? = none,    // the earliest date that it promises, however far off
   is_redirected: Bool = false,  // its Resent-From is the office's

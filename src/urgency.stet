@@ -2,9 +2,13 @@
 import text_search
 import unicode
 
-pub type Urgency { pub readonly usual: Duration, words: List<UrgentWord> = [] }
+pub type Urgency {
+  pub readonly usual: Duration,
+  words: List<UrgentWord> = [],
+  pub readonly emergencies: List<UrgentWord> = [],  // the words whose time runs round the clock
+}
 
-type UrgentWord { text: Text, pattern: Text, allowed: Duration }
+pub type UrgentWord { pub readonly text: Text, pattern: Text, pub readonly allowed: Duration }
 
 // `word` is the urgent word that set the time, if one did.
 pub data Allowance { time: Duration, word: Text? = none }
@@ -13,12 +17,20 @@ pub data NotAWord {}
 
 pub fn Urgency.new(usual: Duration) -> Urgency { Urgency { usual } }
 
-// Adds a word or a phrase. One that ends in * matches any ending.
 pub fn Urgency.add(edit self, text: Str, allowed: Duration) {
+  @words.push(UrgentWord.new(text, allowed))
+}
+
+pub fn Urgency.add_emergency(edit self, text: Str, allowed: Duration) {
+  @emergencies.push(UrgentWord.new(text, allowed))
+}
+
+// `text` is a word or a phrase. One that ends in * matches any ending.
+fn UrgentWord.new(text: Str, allowed: Duration) -> UrgentWord {
   whole = spaced_words(text)
   if whole.is_blank() { fail NotAWord {} }
   pattern: Text = if text.ends_with("*") { whole.trim_end() } else { whole }
-  @words.push(UrgentWord { text, pattern, allowed })
+  UrgentWord { text, pattern, allowed }
 }
 
 // Returns the text's words without case or accents, with one space on each side of each. A search
@@ -37,11 +49,22 @@ fn spaced_words(text: Str) -> Text {
   spaced
 }
 
+// Returns the words of both kinds, since a word's text alone decides where it's found.
 pub fn Urgency.words_in(self, text: Str) -> List<Text> {
   spaced = spaced_words(text)
-  @words.filter(word => spaced.contains(word.pattern)).map(word => word.text)
+  found_in(spaced, @words) + found_in(spaced, @emergencies)
 }
 
+fn found_in(spaced: Str, words: [UrgentWord]) -> List<Text> {
+  words.filter(word => spaced.contains(word.pattern)).map(word => word.text)
+}
+
+// Returns the shortest of the emergency words that were found, and the first if there's a tie.
+pub fn Urgency.emergency(self, found: [Text]) -> UrgentWord? {
+  @emergencies.filter(word => found.has(word.text)).min_by(word => word.allowed)
+}
+
+// Returns the time allowed in office hours, in which emergency words play no part.
 pub fn Urgency.allowance(self, found: [Text]) -> Allowance {
   // An urgent word never makes a request due later, and the shortest time wins.
   claim result.time <= @usual

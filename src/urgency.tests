@@ -22,3 +22,15 @@ test "a word that would match everything is refused" {
   var urgency = sample()
   expect urgency.add(each("", "*", "!!"), 1h) fails NotAWord {}
 }
+
+test "an emergency word is found as an urgent word is, and leaves the office's time alone" {
+  var urgency = sample()
+  urgency.add_emergency("flood*", 2h)
+  urgency.add_emergency("gas", 30m)
+  expect urgency.words_in("The gasket FLOODED it") == ["flood*"]
+  expect urgency.allowance(["flood*"]) == Allowance { time: 16h }
+  expect urgency.emergency(urgency.words_in("It leaks")) is none
+
+  found = urgency.words_in("A flood, and gas")
+  expect urgency.emergency(found)?.allowed == 30m and urgency.allowance(found).time == 1h
+}
