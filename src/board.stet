@@ -31,14 +31,19 @@ spec fn is_row_of(
   now: Moment,
 ) -> Bool {
   tenant = row.first.address
-  allowance = urgent.allowance(turns.urgent_words(mail, tenant, now))
+  words = turns.urgent_words(mail, tenant, now)
+  (allowance, emergency) = (urgent.allowance(words), urgent.emergency(words))
   first_unanswered(mail, tenant, now) == row.first
-    and row.urgent_word == allowance.word
+    and row.urgent_word == (emergency?.text else allowance.word)
     and match row.wait {
       some(wait) => row.first.at == wait.since
         and wait.since <= now + 24h
         and timetable.is_open_for(wait.waited, wait.since, now)
-        and timetable.runs_out(wait.since, allowance.time, wait.due)
+        and match emergency {
+          none => timetable.runs_out(wait.since, allowance.time, wait.due)
+          some(word) => wait.due
+            == min(wait.since + word.allowed, timetable.deadline(wait.since, allowance.time))
+        }
       none => row.first.at is none or (row.first.at is some(at) and at > now + 24h)
     }
 }
@@ -191,14 +196,25 @@ fn row_of(
   proved require first_unanswered(mail, first.address, now) == first
   claim result.first == first and is_row_of(result, mail, timetable, urgent, now)
 
-  allowance = urgent.allowance(turns.urgent_words(mail, first.address, now))
+  words = turns.urgent_words(mail, first.address, now)
   wait = first.believable_date(now).map(since => Wait {
     since,
     waited: timetable.waited(since, now),
-    due: timetable.deadline(since, allowance.time),
+    due: deadline(since, words, timetable, urgent),
   })
 
-  Request { first, wait, urgent_word: allowance.word }
+  Request {
+    first,
+    wait,
+    urgent_word: urgent.emergency(words)?.text else urgent.allowance(words).word,
+  }
+}
+
+// An emergency word never gives the office more time than it would have had without that word.
+pub fn deadline(since: Moment, words: [Text], timetable: Timetable, urgent: Urgency) -> Moment {
+  in_office_hours = timetable.deadline(since, urgent.allowance(words).time)
+  emergency = urgent.emergency(words) else return in_office_hours
+  min(since + emergency.allowed, in_office_hours)
 }
 
 fn terms_for(copies: [Message], hours: OfficeHours, allowed: Urgency, now: Moment) -> Terms {

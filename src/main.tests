@@ -4,7 +4,7 @@ import server/scenarios {
   CommandResult, HostProcess, checkpoint, main_host, move_clock, read_file, remove_file,
   run_command, start_command, wait, write_file,
 }
-import ./samples { hour }
+import ./samples { hour, moment }
 
 const office_json = `{"office": ["@oak.example"], "time_zone": "UTC", "deadline_hours": 16, "office_hours": {"mon-fri": ["09:00-17:00"]}, "urgent_words": {"gas": 1}}`
 
@@ -1089,5 +1089,152 @@ test "the watcher chases a promise when its day ends, and until the repair is fi
 
     move_mail("Inbox/cur/tap", "Finished/cur/tap")
     expect settled_rows() == ["0 to follow up (0 late)"]
+  })
+}
+
+const emergency_setting = `"emergency_words": {"gas": 0.5, "flood*": 2, "no water": 24},`
+
+// Runs a scene at noon on Sunday, 10 January 2027, a day after the office closed.
+fn with_emergency_words(scene: fn()) {
+  with_oak_house(() => {
+    write_config(emergency_setting)
+    move_clock(120h)
+    scene()
+  })
+}
+
+fn titled(subject: Str, id: Str, text: Str) -> Text {
+  text.replace("Subject: {id}", "Subject: {subject}")
+}
+
+fn ann_reports(subject: Str, date: Str) {
+  request = titled(subject, "tap", letter(ann, desk, "tap", "10:00", []))
+  write_file("mail/Inbox/cur/ann", request.replace("4 Jan 2027 10:00", date))
+}
+
+fn ann_replies(subject: Str, time: Str, text: Str) {
+  reply = titled(subject, "again", mail_on(9, time, ann, desk, "again", [about_both]))
+  write_file("mail/Inbox/cur/again", reply.replace("Hello", text))
+}
+
+fn bob_reports_a_tap() {
+  write_file("mail/Inbox/cur/bob", titled("Dripping tap", "b", mail_on(7, "11:15", bob, desk, "b")))
+}
+
+const bobs_row = "Mon 11 Jan 09:15 13h45 bob@home.example Dripping tap"
+
+test "an emergency goes first and turns late while the office is closed" with scenarios {
+  with_emergency_words(() => {
+    bob_reports_a_tap()
+    ann_reports("Smell of gas", "9 Jan 2027 12:05")
+    expect run_list() == CommandResult {
+      stdout: """
+        Sun 10 Jan 2027 12:00 GMT: 2 waiting (1 late), 0 answered, 0 finished
+
+        DUE                     WAITED  URGENT  TENANT            SUBJECT
+        Sat 09 Jan 12:35  LATE    0h00  gas     ann@home.example  Smell of gas
+        Mon 11 Jan 09:15         13h45          bob@home.example  Dripping tap
+
+        """,
+    }
+
+    write_config(each("", `"emergency_words": {},`))
+    expect listed() == (0, [bobs_row, "Mon 11 Jan 09:30 0h00 gas {ann} Smell of gas"])
+  })
+}
+
+test "an emergency's hours run through nights and holidays, and WAITED's don't" with scenarios {
+  with_emergency_words(() => {
+    (date, cells) = each(
+      ("8 Jan 2027 16:00", "Sat 09 Jan 16:00 LATE 3h00"),
+      ("9 Jan 2027 15:00", "Sun 10 Jan 15:00 0h00"),
+      ("31 Dec 2026 16:00", "Fri 01 Jan 16:00 LATE 40h00"),
+    )
+    ann_reports("No water", date)
+    expect listed() == (0, ["{cells} no water {ann} No water"])
+  })
+}
+
+test "the shortest emergency word counts, and only as a whole word" with scenarios {
+  with_emergency_words(() => {
+    (subject, cells) = each(
+      ("A leak has flooded the hall, and there's no water", "Fri 08 Jan 18:30 LATE 2h30 flood*"),
+      ("Worn gasket", "Tue 12 Jan 14:30 2h30"),
+    )
+    ann_reports(subject, "8 Jan 2027 16:30")
+    expect listed() == (0, ["{cells} {ann} {subject}"])
+  })
+}
+
+test "a reminder's emergency counts from the start of the wait, unless it's quoted" with scenarios {
+  with_emergency_words(() => {
+    ann_reports("Dripping tap", "8 Jan 2027 16:00")
+    ann_replies("Re: Dripping tap", "20:00", "Now it's flooding")
+    expect listed() == (0, ["Fri 08 Jan 18:00 LATE 3h00 flood* {ann} Dripping tap"])
+    ann_replies("Re: Dripping tap", "20:00", "> Call us about any flood")
+    expect listed() == (0, ["Tue 12 Jan 14:00 3h00 {ann} Dripping tap"])
+  })
+}
+
+test "an emergency word applies until it's finished, but not to a follow-up" with scenarios {
+  with_emergency_words(() => {
+    write_config(emergency_setting + `"follow_up_hours": 21,`)
+    ann_reports("Smell of gas", "8 Jan 2027 18:00")
+    write_file("mail/Sent/cur/first", mail_on(8, "18:10", desk, ann, "first", [about_tap]))
+    (count, follow_up) =
+      ("1 to follow up (0 late)", "Wed 13 Jan 15:00 2h00 2h00 {ann} Smell of gas")
+    expect listed() == (0, [count, follow_up_heading, follow_up])
+
+    ann_replies("Nobody came", "19:00", "Nobody came")
+    waiting = "Sat 09 Jan 19:30 LATE 0h00 gas {ann} Nobody came"
+    expect listed() == (0, [count, waiting, follow_up_heading, follow_up])
+
+    move_mail("Inbox/cur/ann", "Finished/cur/ann")
+    expect listed() == (0, ["0 to follow up (0 late)", "Tue 12 Jan 17:00 0h00 {ann} Nobody came"])
+  })
+}
+
+test "an emergency's hours are real ones when the clocks change" with scenarios {
+  with_emergency_words(() => {
+    (date, now, due) = each(
+      ("27 Mar 2027 13:00", "2027-03-28T12:00:00+01:00", "Sun 28 Mar 14:00"),
+      ("30 Oct 2027 13:00", "2027-10-31T12:00:00Z", "Sun 31 Oct 13:00"),  // from 14:00 in London
+    )
+    move_clock(moment(now) - Moment.from_ms(checkpoint().at))
+    ann_reports("No water", date)
+    expect listed() == (0, ["{due} 0h00 no water {ann} No water"])
+  })
+}
+
+test "an emergency with no believable date has no clock, and shows its word" with scenarios {
+  with_emergency_words(() => {
+    bob_reports_a_tap()
+    date = each("", "Date: 1 Jan 1970 00:00 +0000\n", "Date: 31 Dec 9999 00:00 +0000\n")
+    write_file("mail/Inbox/cur/ann", "From: {ann}\nTo: {desk}\nSubject: No water\n{date}\nHello\n")
+    expect listed() == (0, ["no valid date ? no water {ann} No water", bobs_row])
+    expect counts() == "2 waiting (0 late), 0 answered, 0 finished"
+  })
+}
+
+test "an emergency word needs a letter, and from 0.01 to 1000 hours" with scenarios {
+  with_emergency_words(() => {
+    words = each(`{"gas": 0}`, `{"gas": 1001}`, `{"*": 1}`, `["gas"]`)
+    write_config("\"emergency_words\": {words},")
+    expect run_list().exit_code == 2
+    write_config(`"emergency_words": {"lift": 1000},`)
+    expect run_list().exit_code == 0
+  })
+}
+
+test "an emergency word never makes a request due later" with scenarios {
+  with_emergency_words(() => {
+    write_config(`"emergency_words": {"no water": 24, "lift": 1000, "gas": 2},`)
+    (subject, due, word) = each(
+      ("A leak, and no water", "Mon 04 Jan 14:00", "no water"),
+      ("The lift is stuck", "Tue 05 Jan 17:00", "lift"),
+      ("Smell of gas", "Mon 04 Jan 09:30", "gas"),
+    )
+    ann_reports(subject, "4 Jan 2027 09:00")
+    expect listed() == (0, ["{due} LATE 37h00 {word} {ann} {subject}"])
   })
 }

@@ -64,7 +64,7 @@ pub fn OfficeHours.last_open_day(self, first: Date, last: Date) -> OpenDay? {
   none
 }
 
-// A clock that runs in office hours.
+// A clock that runs in office hours. Only an emergency's `due` counts the other hours too.
 pub data Wait { since: Moment, waited: Duration, due: Moment }
 
 // The office's opening times over some period, worked out once for all the requests in a list.
