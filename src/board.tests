@@ -4,12 +4,13 @@ import ./office_hours { Shift }
 import ./samples { filed, from_tenant, hour, to_tenant }
 
 // The office is open from 9 to 17 every day, and it's noon on Tuesday.
-fn board_of(copies: List<Message>) -> Board {
+fn board_of(copies: List<Message>, emergencies: Emergencies = []) -> Board {
   shifts: List<Shift> = [Shift { opens: 9 * 60, closes: 17 * 60 }]
   hours = OfficeHours { zone: Zone.new_utc(), week: List.filled(7, shifts), holidays: Set() }
   var urgent = Urgency.new(16h)
   urgent.add("leak", 4h)
   urgent.add("gas", 1h)
+  for emergency in emergencies { urgent.add_emergency(emergency.name, 1h * emergency.hours) }
   Board.of(copies, hours, urgent, follow_up_time: none, now: hour(36))
 }
 
@@ -117,6 +118,17 @@ table Word | hours: Int {
   gas      | 1
 }
 
+table Emergency | hours: Int {
+  fire          | 2
+  flood         | 2
+  leak          | 6  // an urgent word too
+  no_water      | 24
+  lift          | 1000
+}
+
+// The emergency words in the config, in its order.
+type Emergencies = List<Emergency> where it.size <= 8
+
 // How a second copy differs from the first.
 type Difference =
   | nothing
@@ -128,7 +140,7 @@ type Difference =
   | arrives_now
 
 type Event =
-  | writes(Word?)
+  | writes(Word?, Emergency?)
   | is_answered
   | gets_automatic_reply
   | gets_notice
@@ -141,17 +153,26 @@ type Diary = List<(Topic, Tenant, Event)> where it.size <= 36
 data Card {
   latest: Message? = none,
   unanswered: List<Int> = [],  // the hour of each message, which is also its ID
-  word: Word? = none,
+  words: List<Text> = [],      // those in their unfinished mail
   is_finished: Bool = false,
 }
 
 fn is_open(at: Int) -> Bool { 9 <= at % 24 < 17 }
 
 // Returns the card's row, by stepping through the hours.
-fn Card.row(self) -> (Moment, Moment, Duration, Text)? {
+fn Card.row(self, emergencies: Emergencies) -> (Moment, Moment, Duration, Text)? {
   since = try @unanswered.first()
-  var due = since, left = @word?.hours else 16, waited = 0h
-  while left > 0 {
+  word = [Word.gas, Word.leak].first_where(each => @words.has(each.name))
+  var shown: Text = word?.name else "", real_hours: Int? = none
+  for emergency in emergencies {
+    if not @words.has(emergency.name) { continue }
+    if real_hours is some(shortest) and shortest <= emergency.hours { continue }
+    shown = emergency.name
+    real_hours = emergency.hours
+  }
+
+  var due = since, left = word?.hours else 16, waited = 0h
+  while left > 0 and due - since != real_hours {
     if is_open(due) { left -= 1 }
     due += 1
   }
@@ -160,7 +181,7 @@ fn Card.row(self) -> (Moment, Moment, Duration, Text)? {
     if is_open(at) { waited += 1h }
   }
 
-  (hour(due), hour(since), waited, @word?.name else "")
+  (hour(due), hour(since), waited, shown)
 }
 
 fn second_copy(message: Message, difference: Difference, at: Int) -> Message {
@@ -178,6 +199,7 @@ fn second_copy(message: Message, difference: Difference, at: Int) -> Message {
 // Something happens each hour, and each message replies only to the one before it on its topic.
 test "matches a clerk's cards for several conversations, with urgent words and uneven copies" (
   diary: Diary,
+  emergencies: Emergencies,
   seed: u64,
 ) {
   var copies = List<Message>()
@@ -188,14 +210,13 @@ test "matches a clerk's cards for several conversations, with urgent words and u
     parents: List<Text> = if last_on.get(topic) is some(last) { [last.id] } else { [] }
     reply = to_tenant("{at}", tenant.name, at, parents)
     match event {
-      :writes(word) => {
+      :writes(word, emergency) => {
         var request = from_tenant("{at}", tenant.name, at, parents)
-        if word is some(found) {
-          request.urgent_words.push(found.name)
-          if card.word is not some(:gas) { card.word = found }
-        }
+        if word is some(found) { request.urgent_words.push(found.name) }
+        if emergency is some(found) { request.urgent_words.push(found.name) }
 
-        card = Card { latest: request, unanswered: card.unanswered + [at], word: card.word }
+        words = card.words + request.urgent_words
+        card = Card { latest: request, unanswered: card.unanswered + [at], words }
         last_on[topic] = request
         copies.push(request)
       }
@@ -225,13 +246,13 @@ test "matches a clerk's cards for several conversations, with urgent words and u
 
   var rng = random.new(seed)
   rng.shuffle(edit copies)
-  board = board_of(copies)
+  board = board_of(copies, emergencies)
   rows = board.requests.map(request => {
     wait = request.wait else panic("every message has a dated copy")
     (wait.due, wait.since, wait.waited, copy (request.urgent_word else ""))
   })
 
-  expect rows == cards.filter_map((_, card) => card.row()).sorted()
+  expect rows == cards.filter_map((_, card) => card.row(emergencies)).sorted()
   expect board.finished_count == cards.count((_, card) => card.is_finished)
   expect board.answered.map(message => message.at)
     == cards

@@ -1238,3 +1238,34 @@ test "an emergency word never makes a request due later" with scenarios {
     expect listed() == (0, ["{due} LATE 37h00 {word} {ann} {subject}"])
   })
 }
+
+test "no way of reading, flagging or copying the mail changes an emergency" (handlings: Handlings)
+    with scenarios {
+  with_emergency_words(() => {
+    reminder = mail_on(2, "20:00", ann, desk, "again", [about_tap])
+    files: List<(Text, Text)> = [
+      ("Inbox/new/tap", mail_on(2, "15:00", ann, desk, "tap")),
+      ("Inbox/new/again", reminder.replace("Hello", "Now it's flooding")),
+      (
+        "Sent/cur/away",
+        mail_on(2, "20:01", desk, ann, "away", [about_tap, "Auto-Submitted: auto-replied"]),
+      ),
+    ]
+    expect_steady_rows(files, handlings, ["Sat 02 Jan 17:00 LATE 37h00 flood* {ann} tap"])
+  })
+}
+
+test "the watcher marks an emergency late on a Sunday, with no more mail arriving" with scenarios {
+  with_emergency_words(() => {
+    bob_reports_a_tap()
+    _ = start_watching()
+    ann_reports("Smell of gas", "10 Jan 2027 11:35")
+    wait(4m)
+    expect saved_rows() == ["Sun 10 Jan 12:05 0h00 gas {ann} Smell of gas", bobs_row]
+    wait(1m)
+    expect saved_rows() == ["Sun 10 Jan 12:05 LATE 0h00 gas {ann} Smell of gas", bobs_row]
+
+    write_file("mail/Sent/cur/first", mail_on(10, "12:05", desk, ann, "first", [about_tap]))
+    expect settled_rows() == [bobs_row]
+  })
+}

@@ -1,6 +1,6 @@
 #!/usr/bin/env python3
 # Lists ten years of mail: one conversation in ten is open, and many tenants reply to one notice.
-# Then the open ones are answered, and listed again with follow-ups on.
+# The open ones are listed again as emergencies. Then they're answered, and listed with follow-ups on.
 import json, os, subprocess, sys, time
 from email.utils import formatdate
 from pathlib import Path
@@ -42,6 +42,11 @@ summary = listing(CONFIG)[0]
 assert summary.endswith(
     f": {count // 5} waiting ({count // 5} late), 0 answered, {count * 9 // 10} finished"
 ), summary
+
+settings = {"emergency_words": {"drip*": 1000, "all night": 0.01}}
+Path("emergencies.json").write_text(json.dumps(json.loads(CONFIG.read_text()) | settings))
+lines = listing(Path("emergencies.json"))
+assert sum(" LATE " in line and " all night " in line for line in lines) == count // 5, lines[:5]
 
 for n in range(0, count, 10):
     tenant, at = f"tenant{n}@home.example", 1_400_000_060 + n * 315_000_000 // count
