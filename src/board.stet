@@ -39,6 +39,9 @@ spec fn is_row_of(
       some(wait) => row.first.at == wait.since
         and wait.since <= now + 24h
         and timetable.is_open_for(wait.waited, wait.since, now)
+        and (every word in urgent.emergencies {
+          if turns.reports(mail, tenant, word.text, now) { wait.due <= wait.since + word.allowed }
+        })
         and match emergency {
           none => timetable.runs_out(wait.since, allowance.time, wait.due)
           some(word) => wait.due
@@ -86,6 +89,8 @@ pub fn Board.of(
   spec all = conversations.join(old copies)
   spec calendar = timetable_for(old copies, hours, urgent, now)
 
+  claim result.now == now
+
   // Each wait has exactly one row, and there are no others.
   claim every mail in all { lists_everyone(result.requests, mail, now) }
   claim has_no_repeats(result.requests)
@@ -130,7 +135,7 @@ fn timetable_for(copies: [Message], hours: OfficeHours, urgent: Urgency, now: Mo
 
 fn unranked(all: [List<Message>], timetable: Timetable, urgent: Urgency, now: Moment) -> Board {
   proved require are_apart(all)
-  claim result.follow_ups is none
+  claim result.now == now and result.follow_ups is none
   claim every mail in all { lists_everyone(result.requests, mail, now) }
   claim has_no_repeats(result.requests)
   claim every row in result.requests {
@@ -186,7 +191,7 @@ fn of_conversation(mail: [Message], timetable: Timetable, urgent: Urgency, now: 
   Board { now, requests, answered, finished_count }
 }
 
-fn row_of(
+pub fn row_of(
   first: Message,
   mail: [Message],
   timetable: Timetable,

@@ -9,7 +9,7 @@ import ./office_hours { Wait }
 const subject_width = 60
 const name_width = 30
 
-fn is_overdue(clock: Wait?, now: Moment) -> Bool { clock is some(wait) and wait.due < now }
+pub fn is_overdue(clock: Wait?, now: Moment) -> Bool { clock is some(wait) and wait.due < now }
 
 fn hours_and_minutes(time: Duration) -> Text {
   minutes = time.seconds() / 60

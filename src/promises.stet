@@ -1,15 +1,16 @@
 // What must never happen to a tenant, stated without the helpers that decide whose turn it is.
-import ./board { Board }
+import ./board { Board, deadline, row_of }
 import ./conversations
 import ./follow_ups { FollowUp, Terms, follow_up }
+import ./listing { is_overdue }
 import ./merging {
   covers, distinct, is_alike, is_alike_for_follow_ups, is_copy, is_within, is_within_for_follow_ups,
 }
 import ./message { Message }
 import ./next_update { are_matched }
 import ./office_hours { OfficeHours, Timetable }
-import ./turns { first_unanswered, whose_turn }
-import ./urgency { Urgency }
+import ./turns { first_unanswered, reports, whose_turn }
+import ./urgency { Urgency, UrgentWord }
 
 // Either nobody is waiting in both cases, or both waits began at the same time.
 spec fn is_same_wait(before: Message?, after: Message?) -> Bool {
@@ -245,6 +246,74 @@ pub proof fn urgent_is_never_due_later(
 ) {
   claim if timetable.deadline(since, urgent.allowance(words).time) returns due {
     if timetable.deadline(since, urgent.usual) returns usual { due <= usual }
+  }
+}
+
+// A tenant never loses by saying more, whichever kind of word it is and however long its hours are.
+pub proof fn another_word_is_never_due_later(
+  timetable: Timetable,
+  urgent: Urgency,
+  some_words: [Text],
+  more_words: [Text],
+  since: Moment,
+) {
+  require every word in some_words { more_words.has(word) }
+
+  claim if deadline(since, some_words, timetable, urgent) returns due {
+    if deadline(since, more_words, timetable, urgent) returns new_due { new_due <= due }
+  }
+
+  less_time_is_no_later(timetable, urgent, some_words, more_words, since)
+}
+
+// That's so whatever the office's hours are, and whatever other words the tenant has used.
+pub proof fn an_emergency_is_late_once_its_hours_pass(
+  copies: List<Message>,
+  mail: List<Message>,
+  first: Message,
+  word: UrgentWord,
+  hours: OfficeHours,
+  urgent: Urgency,
+  follow_up_time: Urgency?,
+  now: Moment,
+) {
+  require conversations.join(copies).has(mail)
+  require first_unanswered(mail, first.address, now) == first
+  require urgent.emergencies.has(word) and reports(mail, first.address, word.text, now)
+  require first.at is some(since) and since <= now and since + word.allowed < now
+
+  claim if Board.of(copies, hours, urgent, follow_up_time, now) returns board {
+    any row in board.requests { row.first == first and is_overdue(row.wait, board.now) }
+  }
+
+  if Board.of(copies, hours, urgent, follow_up_time, now) returns board {
+    // No other conversation has this message, so its row goes by this one's words.
+    prove every other in conversations.join(copies) {
+      if other.has(first) { other == mail }
+    }
+
+    prove any row in board.requests { row.first == first }
+    if board.requests.first_where(row => row.first == first) is some(row) {
+      prove row.wait is some(wait) and first.at == wait.since
+      prove row.wait is some(wait) and wait.due <= wait.since + word.allowed
+    }
+  }
+}
+
+pub proof fn emergency_words_leave_other_rows_alone(
+  mail: [Message],
+  first: Message,
+  timetable: Timetable,
+  urgent: Urgency,
+  now: Moment,
+) {
+  require first_unanswered(mail, first.address, now) == first
+  require every word in urgent.emergencies { not reports(mail, first.address, word.text, now) }
+
+  claim if row_of(first, mail, timetable, urgent, now) returns row {
+    if row_of(first, mail, timetable, urgent.without_emergencies(), now) returns before {
+      row == before
+    }
   }
 }
 

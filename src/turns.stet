@@ -74,6 +74,13 @@ pub fn unfinished(mail: [Message], tenant: Str, now: Moment) -> List<Message> {
   mail.filter(request => is_from(request, tenant) and not is_finished(mail, request, now))
 }
 
+// Whether the tenant has used this urgent or emergency word in mail that isn't finished.
+pub spec fn reports(mail: [Message], tenant: Str, word: Text, now: Moment) -> Bool {
+  any request in mail {
+    is_unfinished(mail, request, tenant, now) and request.urgent_words.has(word)
+  }
+}
+
 // A gas leak is still urgent after the office has asked which flat it's in.
 pub fn urgent_words(mail: [Message], tenant: Str, now: Moment) -> List<Text> {
   claim every word: Text {

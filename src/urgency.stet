@@ -25,6 +25,8 @@ pub fn Urgency.add_emergency(edit self, text: Str, allowed: Duration) {
   @emergencies.push(UrgentWord.new(text, allowed))
 }
 
+pub spec fn Urgency.without_emergencies(self) -> Urgency { Urgency { ..self, emergencies: [] } }
+
 // `text` is a word or a phrase. One that ends in * matches any ending.
 fn UrgentWord.new(text: Str, allowed: Duration) -> UrgentWord {
   whole = spaced_words(text)
@@ -61,6 +63,18 @@ fn found_in(spaced: Str, words: [UrgentWord]) -> List<Text> {
 
 // Returns the shortest of the emergency words that were found, and the first if there's a tie.
 pub fn Urgency.emergency(self, found: [Text]) -> UrgentWord? {
+  claim every word in @emergencies {
+    if found.has(word.text) { result is some(chosen) and chosen.allowed <= word.allowed }
+  }
+
+  claim if result is some(chosen) {
+    found.has(chosen.text) and any at in 0..@emergencies.size {
+      @emergencies[at] == chosen and every earlier in @emergencies[..at] {
+        if found.has(earlier.text) { chosen.allowed < earlier.allowed }
+      }
+    }
+  }
+
   @emergencies.filter(word => found.has(word.text)).min_by(word => word.allowed)
 }
 
