@@ -262,8 +262,6 @@ pub proof fn another_word_is_never_due_later(
   claim if deadline(since, some_words, timetable, urgent) returns due {
     if deadline(since, more_words, timetable, urgent) returns new_due { new_due <= due }
   }
-
-  less_time_is_no_later(timetable, urgent, some_words, more_words, since)
 }
 
 // That's so whatever the office's hours are, and whatever other words the tenant has used.
@@ -293,10 +291,6 @@ pub proof fn an_emergency_is_late_once_its_hours_pass(
     }
 
     prove any row in board.requests { row.first == first }
-    if board.requests.first_where(row => row.first == first) is some(row) {
-      prove row.wait is some(wait) and first.at == wait.since
-      prove row.wait is some(wait) and wait.due <= wait.since + word.allowed
-    }
   }
 }
 
