@@ -30,6 +30,28 @@ messages that its reply headers name.
 at the top of the list, as does an mbox that holds several messages, and `list` then exits with 1.
 Both commands exit with 2 if they can't go on.
 
+## Emergencies
+Deadlines count office hours, so a smell of gas that's reported after closing on Saturday isn't due
+until Monday. To have a word's hours run round the clock, add to the config:
+
+    "emergency_words": {"gas": 0.5, "flood*": 2, "no water": 24}
+
+These are real hours from the start of the wait, through nights, holidays and clock changes. If Ann
+wrote at 12:05 on Saturday, both `list` and `watch` show this on Sunday:
+
+    Sun 10 Jan 2027 12:00 GMT: 2 waiting (1 late), 0 answered, 0 finished
+
+    DUE                     WAITED  URGENT  TENANT            SUBJECT
+    Sat 09 Jan 12:35  LATE    0h00  gas     ann@home.example  Smell of gas
+    Mon 11 Jan 09:15         13h45          bob@home.example  Dripping tap
+
+- `WAITED` still shows office hours. `URGENT` shows the shortest emergency word, or the first in the
+  config if there's a tie. A word may be in `urgent_words` too.
+- An emergency word never gives you more time. If the deadline in office hours comes first, it stays:
+  "A leak, and no water" on Monday at 09:00 is due at 14:00, as any leak is, and shows `no water`.
+- The word applies until its message is finished, so a tenant who writes again after your answer has
+  an emergency again. Follow-ups ignore these words, and count only office hours.
+
 ## Following up on repairs
 "We'll look into it" ends a tenant's wait, but doesn't mend the tap. To keep a clock on each answered
 repair until it's filed, add to the config:
@@ -77,6 +99,7 @@ It's a JSON file like [example/office.json](example/office.json), and is read on
 | `office_hours` | Opening times, for days such as `sat` or `mon-fri` | required |
 | `deadline_hours` | The office hours allowed for an answer, from 0.01 to 1000 | required |
 | `urgent_words` | Words or phrases, each with fewer hours. `leak*` matches any ending. | none |
+| `emergency_words` | Like `urgent_words`, each with from 0.01 to 1000 hours that run round the clock | none |
 | `follow_up_hours` | The office hours allowed between answers, from 0.01 to 1000 | no follow-ups |
 | `follow_up_words` | Like `urgent_words`, each with at most `follow_up_hours` | none |
 | `holidays` | Dates when the office is closed | none |
@@ -110,7 +133,7 @@ Each of these can keep a request off the list, or too far down it, with no warni
 | Filing a message finishes that tenant's earlier ones in the conversation, even if it's an autoresponder's that was taken for theirs. | File it only when they're all dealt with. |
 | Any answer restarts a follow-up's clock, even one that says nothing new. | Watch `OPEN`, and promise a date. |
 | A quoted `Next update:` line counts as yours if the quote has no `>`, blockquote or English header. | Trim such quotes from your reply. |
-| Urgent and follow-up words match whole words only, so they're missed in languages written without spaces. | List each form, or use `leak*`. Read mail in those languages yourself. |
+| Urgent, emergency and follow-up words match whole words only, so they're missed in languages written without spaces. | List each form, or use `leak*`. Read mail in those languages yourself. |
 
 ## What's proved, and what's tested
 The proofs start from mail that has been read, and stop at the rows, before they're printed. They
@@ -124,10 +147,10 @@ outside address that's only marked as auto-generated or bulk. A copy that's from
 is marked as an automatic reply, is never taken for a tenant's.
 
 **Copies.** Those with one Message-ID and sender make exactly one message, in exactly one
-conversation. It has their earliest known arrival, and all their reply headers, recipients and urgent
-words, and it's filed if any of them is. None of that, nor its author, depends on the order of the
-files. Another copy changes none of it, unless it's filed, arrived earlier, adds to those lists or
-seems to have a different author.
+conversation. It has their earliest known arrival, and all their reply headers, recipients, urgent
+words and emergency words, and it's filed if any of them is. None of that, nor its author, depends on
+the order of the files. Another copy changes none of it, unless it's filed, arrived earlier, adds to
+those lists or seems to have a different author.
 
 **A tenant's wait, within one conversation:**
 - Its start is the same whatever order the messages are in, and however many such copies there are.
@@ -148,14 +171,23 @@ seems to have a different author.
 - Each wait has exactly one row, and there are no other rows. They're ranked by deadline.
 - A row's clock starts at that wait's first unanswered message. It has no clock only if that's
   undated, or dated over a day ahead.
-- Given the times when the office is open, a row counts exactly those, and its deadline is when that
-  count reaches the time allowed.
+- Given the times when the office is open, a row counts exactly those. Unless it's an emergency, its
+  deadline is when that count reaches the time allowed.
 - The time allowed is the shortest of the usual one and those of the urgent words that were found in
   the tenant's unfinished mail, so an urgent word never makes a request due later. A shorter time
-  comes with the word that set it.
+  comes with the word that set it, unless the row shows an emergency word.
 - However the mail is joined, a tenant is listed if no file arrived after their message, and it
   isn't filed and has no reply. No row is for a message that has a filed copy, or that no tenant
   wrote.
+
+**Emergencies,** given the words that were found in the tenant's unfinished mail:
+- A waiting emergency that has a clock has a row that's late once its hours have passed, whatever the
+  office's hours are.
+- It's due that long after its wait began, or at its deadline in office hours if that's earlier. So
+  with the same start, one more word of either kind never makes a request due later.
+- Its row has the shortest emergency word, and the first of those that tie, even with no clock. That
+  the words keep the config's order is only tested.
+- A request with no emergency word has the same row with the setting as without it.
 
 **Follow-ups,** given the words and promised dates that were read:
 - A tenant has exactly one in each conversation where their unfinished mail has an answer, and there
