@@ -140,6 +140,9 @@ The proofs start from mail that has been read, and stop at the rows, before they
 show that a list is right, and not that the program never stops with an error. Most of the rules are
 stated in [src/promises.stet](src/promises.stet).
 
+Filing is proved to finish a tenant's mail. That answered mail stays unfinished until it's filed is
+only tested, and the rules below that speak of unfinished mail rely on it.
+
 **Who wrote a message.** Given the sender and the marks that were found in its header, mail that's
 marked as a program's is never taken for a person's in the office. What a portal passes on is the
 tenant's, with or without reply headers, unless it's marked as an automatic reply. So is mail from an
@@ -149,23 +152,24 @@ is marked as an automatic reply, is never taken for a tenant's.
 **Copies.** Those with one Message-ID and sender make exactly one message, in exactly one
 conversation. It has their earliest known arrival, and all their reply headers, recipients, urgent
 words and emergency words, and it's filed if any of them is. None of that, nor its author, depends on
-the order of the files. Another copy changes none of it, unless it's filed, arrived earlier, adds to
-those lists or seems to have a different author.
+the order of the files. Nor does a duplicate change it. That's a copy that says nothing new: it doesn't
+file the message, give it an earlier or first date, or add a reply header, recipient, word or promise,
+and it has the same kind of author.
 
 **A tenant's wait, within one conversation:**
-- Its start is the same whatever order the messages are in, and however many such copies there are.
+- Its start is the same whatever order the messages are in, and however many duplicates there are.
 - A reminder never ends it, or makes it start later. Unless it's undated or dated before the start,
   it leaves the start as it was.
-- It isn't changed by a message that's been recognized as automatic, by the office's mail to someone
-  else, or by another tenant's.
+- The wait isn't changed by a message that's been recognized as automatic, by the office's mail to
+  someone else, or by another tenant's mail.
 - A notice neither ends nor restarts it, if it names none of the tenant's messages. Whatever its
   date, a notice answers no message that it doesn't name.
 - An answer ends it, and so does filing the tenant's latest message, if reply headers or dates put
   that after all their other mail. A notice has to name it all. Filing all their mail always ends it.
 - If the newest message is the tenant's, isn't filed and has no reply, they're waiting, whatever was
   finished before. If they weren't waiting already, the wait starts at that message.
-- A wrong date on other mail doesn't hide a message that names it in its reply headers. Nor does mail
-  whose date is still to come, unless it names the message.
+- A tenant's reply is never hidden by the mail that it replies to, however wrong that mail's date is.
+  Mail that's dated in the future hides only what its reply headers name, until that date comes.
 
 **The list:**
 - Each wait has exactly one row, and there are no other rows. They're ranked by deadline.
@@ -176,9 +180,9 @@ those lists or seems to have a different author.
 - The time allowed is the shortest of the usual one and those of the urgent words that were found in
   the tenant's unfinished mail, so an urgent word never makes a request due later. A shorter time
   comes with the word that set it, unless the row shows an emergency word.
-- However the mail is joined, a tenant is listed if no file arrived after their message, and it
-  isn't filed and has no reply. No row is for a message that has a filed copy, or that no tenant
-  wrote.
+- If the newest dated message in all the folders is a tenant's, isn't filed and has no reply, they're
+  listed, however the mail is joined into conversations.
+- No row is for a message that has a filed copy, or that no tenant wrote.
 
 **Emergencies,** given the words that were found in the tenant's unfinished mail:
 - A waiting emergency that has a clock has a row that's late once its hours have passed, whatever the
@@ -191,7 +195,7 @@ those lists or seems to have a different author.
 
 **Follow-ups,** given the words and promised dates that were read:
 - A tenant has exactly one in each conversation where their unfinished mail has an answer, and there
-  are no others. Until their mail is finished, they're waiting, or have a follow-up, or both.
+  are no others. While they have unfinished mail, they're waiting, or have a follow-up, or both.
 - Those with no clock go first, and the rest by due time.
 - Turning them on changes neither the waiting rows, nor the answered ones, nor the finished count.
 - The clock starts at the latest answer with a believable date, and there's none only if no answer
@@ -203,19 +207,19 @@ those lists or seems to have a different author.
   and whether a later answer has ended it, are only tested.
 - Within one conversation, it's never removed or made due later by an unanswered reminder, a message
   that's been recognized as automatic, or the office's mail to someone else. Nor is it by the order of
-  the files, or by another copy, unless that's one of the exceptions under Copies, or adds a follow-up
-  word or an earlier promise. These compare two lists at one moment, with the same opening times.
+  the files, or by a duplicate. These compare two lists at one moment, with the same opening times.
 
 The compiler checks that no file is written but the list. `watch` checks, when it starts, that
 `--out` is outside the mail folder.
 
 The rest is only tested:
-- Reading mail and the config, and finding senders, marks, words and promises. So is leaving the
-  office and `not_tenants` out of the recipients that make a notice.
+- Reading mail and the config, leaving out quotes, and finding senders, marks, words and promises. So
+  is leaving the office and `not_tenants` out of the recipients that make a notice.
 - The warnings.
-- Which messages belong in one conversation, and working out opening times from the calendar. Both
-  are compared with simple models, and so is the whole list, with its answered and finished counts
-  and its follow-ups.
+- Which messages belong in one conversation, and working out the opening times from the calendar, back
+  to the oldest request. Both are compared with simple models, and so is the whole list, with its
+  answered and finished counts and its follow-ups.
+- Which rows are marked `LATE`, apart from an emergency whose hours have passed.
 - Which subject and name a row shows, the order of rows that are due together, and printing.
 - Following files, and telling from their folders and flags which are watched, filed or drafts.
   Generated renames, flags, copies and moves to subfolders have to leave the watcher's list as it
