@@ -1,12 +1,7 @@
 # Notes
 
 ## Open questions about the spec
-Where there's a choice, a missed request costs the office more than a spare row.
-
-- Should an emergency word ever give a request more time? The ticket has it due that many hours after
-  its wait began, but rule 6 says that an urgent word never makes a request due later, and that's kept.
-  So in the example's office, with 24 hours for `no water`, "A leak, and no water" on Monday at 09:00
-  is still due at 14:00, as the leak alone would be, and not on Tuesday. URGENT shows `no water`.
+There are none. Where there's a choice, a missed request costs the office more than a spare row.
 
 ## Rules that must always hold
 1. Reading, flagging or duplicating a message never resets its clock or creates another request.
