@@ -1,4 +1,5 @@
 // These tests run the real main on a simulated machine.
+import file_details
 import io
 import server/scenarios {
   CommandResult, HostProcess, checkpoint, main_host, move_clock, read_file, remove_file,
@@ -1267,5 +1268,110 @@ test "the watcher marks an emergency late on a Sunday, with no more mail arrivin
 
     write_file("mail/Sent/cur/first", mail_on(10, "12:05", desk, ann, "first", [about_tap]))
     expect settled_rows() == [bobs_row]
+  })
+}
+
+// Runs a scene at 18:00 on Thursday, 7 January 2027, with emergencies and follow-ups on.
+fn with_thursday_evening(scene: fn()) {
+  with_oak_house(() => {
+    write_config(
+      `"emergency_words": {"gas": 0.5}, "follow_up_hours": 21, "follow_up_words": {"leak*": 7},`
+    )
+    move_clock(54h)
+    scene()
+  })
+}
+
+fn smell_of_gas(from: Str = ann, fields: [Str] = []) -> Text {
+  titled("Smell of gas", "gas", mail_on(7, "10:00", from, desk, "gas", fields))
+}
+
+fn gas_row(tenant: Str = ann) -> Text { "Thu 07 Jan 10:30 LATE 6h00 gas {tenant} Smell of gas" }
+
+const no_follow_ups = "0 to follow up (0 late)"
+
+// A name on the way to out/office.json, and a link to put in its place.
+table Diversion        | at: Str           | target: Str {
+  to_a_message         | "out/office.json" | "../mail/Inbox/cur/ann"
+  to_the_config        | "out/office.json" | "../office.json"
+  to_an_unused_name    | "out/office.json" | "../mail/Inbox/cur/unused"
+  into_the_inbox       | "out"             | "mail/Inbox/cur"
+  into_the_mail_folder | "out"             | "mail"
+  onto_the_config      | "out"             | "."
+}
+
+fn change_files(change: fn() fails io.Error) {
+  main_host().run_function(() => {
+    change() catch e { panic("{e}") }
+  })
+}
+
+fn Diversion.make(self) {
+  change_files(() => {
+    io.rename(system.any_path(@at), "aside", durable: false)
+    file_details.make_symlink(system.any_path(@target), system.any_path(@at))
+  })
+}
+
+fn Diversion.undo(self) {
+  change_files(() => {
+    io.remove(system.any_path(@at), durable: false)
+    if @at == "out" { io.rename("aside", "out", durable: false) }
+  })
+}
+
+// The list has the config's name, so that a link to a folder can lead to the config too.
+const watch_into_out = "watch mail --config office.json --out out/office.json"
+
+fn rows_in(path: Str) -> List<Text> { rows(read_file(path) else panic("there's no list")) }
+
+// Returns the config, and every file in the mail folder.
+fn protected_files() -> Map<Text, List<u8>> {
+  main_host().edit_disk(disk => {
+    disk.files.filter((path, _) => path.starts_with("mail/") or path == "office.json")
+  })
+}
+
+test "a link that appears later can't lead the list into the mail or the config" with scenarios {
+  with_thursday_evening(() => {
+    write_file("mail/Inbox/cur/ann", smell_of_gas())
+    write_file("out/.keep", "")
+    process = start_command(watch_into_out)
+    wait(1s)
+    expect rows_in("out/office.json") == [no_follow_ups, gas_row()]
+
+    diversion = each(Diversion.all)
+    diversion.make()
+    bob_reports_a_tap()
+    before = protected_files()
+    wait(1s)
+    expect protected_files() == before
+    expect process.stderr().contains("the list is out of date") and process.exit_code() is none
+
+    diversion.undo()
+    wait(1m)
+    expect rows_in("out/office.json") == [no_follow_ups, gas_row(), bobs_row.replace("13h", "4h")]
+  })
+}
+
+test "a link to a safe place is followed, wherever it leads at each save" with scenarios {
+  with_thursday_evening(() => {
+    for path in ["out/.keep", "one/list", "two/list"] { write_file(path, "") }
+    change_files(() => file_details.make_symlink("../one/list", "out/office.json"))
+    process = start_command(watch_into_out)
+    wait(1s)
+    write_file("mail/Inbox/cur/ann", smell_of_gas())
+    wait(1s)
+
+    change_files(() => {
+      io.remove("out/office.json")
+      file_details.make_symlink("../two/list", "out/office.json")
+    })
+
+    remove_file("mail/Inbox/cur/ann")
+    remove_file("office.json")
+    wait(1s)
+    expect rows_in("one/list") == [no_follow_ups, gas_row()]
+    expect rows_in("two/list") == [no_follow_ups] and process.stderr() == ""
   })
 }
