@@ -1,6 +1,7 @@
 // These tests run the real main on a simulated machine.
 import file_details
 import io
+import sim
 import server/scenarios {
   CommandResult, HostProcess, checkpoint, main_host, move_clock, read_file, remove_file,
   run_command, start_command, wait, write_file,
@@ -1351,6 +1352,34 @@ test "a link that appears later can't lead the list into the mail or the config"
     diversion.undo()
     wait(1m)
     expect rows_in("out/office.json") == [no_follow_ups, gas_row(), bobs_row.replace("13h", "4h")]
+  })
+}
+
+// A look at the path before each save isn't enough, since the link may come just after that.
+test "the mail and the config are never changed, at whatever moment a link appears" with scenarios {
+  with_thursday_evening(() => {
+    write_file("mail/Inbox/cur/ann", smell_of_gas())
+    write_file("out/.keep", "")
+    process = start_command(watch_into_out)
+    wait(1s)
+
+    (diversion, operation) = (each(Diversion.all), each(1..=60))
+    (before, diverted) = sim.pause_at_file_operation(
+      operation,
+      1m,
+      () => {
+        bob_reports_a_tap()
+        delivered = protected_files()
+        wait(1s)
+        delivered
+      },
+      _ => diversion.make(),
+    )
+
+    if operation == 60 { expect diverted is none }  // So no moment was left out.
+    wait(1m)
+    expect protected_files() == before and process.exit_code() is none
+    expect process.stderr().contains("the list is out of date") == (diverted is not none)
   })
 }
 

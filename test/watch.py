@@ -122,6 +122,35 @@ try:
         assert refused.returncode == 2 and "--out can't be" in refused.stderr, refused
     assert snapshot() == before
 
+    # Nor can one that comes and goes while the list is being saved.
+    def flicker():
+        deadline = time.monotonic() + 3
+        while time.monotonic() < deadline:
+            Path("plain").touch()
+            os.symlink("mail/Inbox/cur/a", "link")
+            os.rename("plain", "list")
+            os.rename("link", "list")
+
+    message = Path("mail/Inbox/cur/a").read_text()
+    with ThreadPoolExecutor(1) as pool:
+        flickering = pool.submit(flicker)
+        while not flickering.done():
+            deliver("mail/Inbox/cur/g", time.monotonic())
+            time.sleep(0.15)
+        flickering.result()
+    assert Path("mail/Inbox/cur/a").read_text() == message
+    os.unlink("list")
+    os.unlink("mail/Inbox/cur/g")
+    deliver("mail/Inbox/cur/h", "h")
+    expect("a", "c", "d", "h")
+
+    # A device is still a place for the list.
+    command = [os.environ["PROGRAM"], "watch", *ARGUMENTS, "--out", "/dev/stdout"]
+    with subprocess.Popen(command, stdout=subprocess.PIPE, text=True) as piped:
+        summary = piped.stdout.readline()
+        piped.kill()
+    assert "4 waiting" in summary, summary
+
     # The inbox is removed and made again.
     shutil.rmtree("mail/Inbox")
     wait_until(lambda: "there's no folder Inbox" in saved())
