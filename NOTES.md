@@ -13,7 +13,8 @@ There are none. Where there's a choice, a missed request costs the office more t
    is the one exception.
 6. The request that's due first is listed first, and an urgent word never makes one due later. Nor
    does an emergency word.
-7. The mail is never changed.
+7. The mail is never changed, whatever happens to the list's path while `watch` runs. Nor is the
+   config.
 8. Within a conversation, a notice never ends or restarts the wait of a tenant none of whose messages
    it names.
 9. Moving a message between watched folders that have the same role never changes a row.
@@ -122,4 +123,4 @@ There are none. Where there's a choice, a missed request costs the office more t
 - If the list doesn't fit on the terminal, its warnings get at most a quarter of the rows.
 - `--out` can't be a link to a file that doesn't exist yet, since that may be in the mail folder.
 - `watch` rereads the folders each minute. If it can't save the list after the first time, it says
-  so, leaves the old one and tries again.
+  so, leaves the old one and tries again. That includes a place that it would refuse at the start.

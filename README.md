@@ -209,8 +209,9 @@ and it has the same kind of author.
   that's been recognized as automatic, or the office's mail to someone else. Nor is it by the order of
   the files, or by a duplicate. These compare two lists at one moment, with the same opening times.
 
-The compiler checks that no file is written but the list. `watch` checks, when it starts, that
-`--out` is outside the mail folder.
+The compiler checks that no file is written but the list. That it's outside the mail folder, and isn't
+the config, is checked on every save, which needs /proc. Tests put a link in the list's path before
+each of the watcher's file operations in turn.
 
 The rest is only tested:
 - Reading mail and the config, leaving out quotes, and finding senders, marks, words and promises. So

@@ -8,12 +8,13 @@ import tasks
 import zone { Zone }
 import ./board { Board }
 import ./config { Config }
+import ./list_file { ListFile }
 import ./listing
 import ./output
 import ./watcher { Watcher }
 
 // Nothing is written, renamed or removed, apart from the list itself.
-claim never uses files except [files.read, output.Output.show]
+claim never uses files except [files.read, ListFile.save]
 
 // Lists the tenants who are still waiting for an answer, by their deadlines.
 type Command =
@@ -57,33 +58,20 @@ fn list(top: Path, options: ListOptions) -> u8 {
   if watcher.warnings().is_empty() { 0 } else { 1 }
 }
 
-fn keep_current(top: Path, options: WatchOptions) {
+fn keep_current(top: Path, options: WatchOptions, file: ListFile?) {
   var watcher = Watcher.start(top, read_config(options.config))
-  var display = output.Output.new(options.out?.path())
+  var display = output.Output.new(file)
   while not tasks.is_canceled() {
     display.show(current_list(watcher, options.all))
     watcher.wait()
   }
 }
 
-// `stat` follows a link, and `exists` doesn't.
-fn is_broken_link(path: Path) -> Bool { io.exists(path) and io.stat(path) is none }
-
 fn watch(top: Path, options: WatchOptions) -> u8 {
-  if options.out is some(out) {
-    if io.is_within(out.path(), top) or io.is_same_file(out.path(), options.config.path()) {
-      return io.report(2, "waiting: --out can't be in the mail folder, or be the config")
-    }
-
-    // A save would create whatever the link names, and `is_within` can't tell where that is.
-    if is_broken_link(out.path()) {
-      return io.report(2, "waiting: --out can't be a link to a file that doesn't exist")
-    }
-  }
-
+  file = options.out.map(out => ListFile.new(out.path(), top, options.config.path()))
   (_, received) = sockets.until_signal([:int, :term, :hup], 5s, () => {
     // A signal also makes file calls fail, which isn't worth reporting.
-    keep_current(top, options) catch e {
+    keep_current(top, options, file) catch e {
       if not tasks.is_canceled() { fail e }
     }
   })
@@ -104,6 +92,7 @@ fn main() -> u8 {
   run(command) catch failure {
     match failure {
       config.Invalid(e) => io.report(2, "waiting: in the config: {system.unquoted_line(e.reason)}")
+      list_file.Refusal(e) => io.report(2, "waiting: {e}")
       io.Error(e) => io.report(2, "waiting: {e}")
     }
   }

@@ -1379,7 +1379,10 @@ test "the mail and the config are never changed, at whatever moment a link appea
     if operation == 60 { expect diverted is none }  // So no moment was left out.
     wait(1m)
     expect protected_files() == before and process.exit_code() is none
-    expect process.stderr().contains("the list is out of date") == (diverted is not none)
+
+    // A link that comes just before a save's rename is itself replaced, and the list stays current.
+    is_current = read_file("out/office.json")?.starts_with("Thu 07 Jan 2027 18:01") == true
+    expect process.stderr().contains("the list is out of date") != is_current
   })
 }
 

@@ -1,22 +1,24 @@
 // Shows each new version of the list: in a file, on a terminal or down a pipe.
 import io
+import tasks
 import unicode
+import ./list_file { ListFile }
 
 const clear_screen = "\u{1b}[H\u{1b}[2J"
 
-pub type Output { file: Path?, shown: Text? = none }
+pub type Output { file: ListFile?, shown: Text? = none }
 
-pub fn Output.new(file: Path?) -> Output { Output { file } }
+pub fn Output.new(file: ListFile?) -> Output { Output { file } }
 
 pub fn Output.show(edit self, list: Str) {
   text: Text = if @file is none { for_stdout(list) } else { list }
   if @shown == text { return }
 
-  if @file is some(path) {
-    io.save(path, text, durable: false) catch e {
+  if @file is some(file) {
+    file.save(text) catch e {
       // A failure at the start is probably a wrong path. A later one, such as a full disk, may
       // pass.
-      if @shown is none or e.reason is :canceled { fail e }
+      if @shown is none or tasks.is_canceled() { fail e }
       Log.line("waiting: the list is out of date: {e}")
       return
     }
