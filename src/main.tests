@@ -1407,3 +1407,28 @@ test "a link to a safe place is followed, wherever it leads at each save" with s
     expect rows_in("two/list") == [no_follow_ups] and process.stderr() == ""
   })
 }
+
+const form = "form@oakhouse.example"
+
+test "a form's request with a mistyped address is listed until it's filed" with scenarios {
+  with_thursday_evening(() => {
+    (typed, tenant) =
+      each(("Ann.Home.example", "ann.home.example"), ("07700 900123", "07700 900123"))
+    write_file("mail/Inbox/cur/1", smell_of_gas(form, ["Reply-To: {typed}"]))
+    expect listed() == (0, [no_follow_ups, gas_row(tenant)])
+
+    write_file("mail/Sent/cur/2", mail_on(7, "11:00", desk, ann, "yes", ["References: <gas>"]))
+    expect listed() == (0, [no_follow_ups, gas_row(tenant)])
+    move_mail("Inbox/cur/1", "Finished/cur/1")
+    expect counts() == one_finished
+  })
+}
+
+test "a blank Reply-To is none, and a tenant who mistypes her own is known by From" with scenarios {
+  with_thursday_evening(() => {
+    write_file("mail/Inbox/cur/1", smell_of_gas(form, ["Reply-To: "]))
+    expect listed() == (0, [no_follow_ups])
+    write_file("mail/Inbox/cur/1", smell_of_gas(ann, ["Reply-To: ann.home.example"]))
+    expect listed() == (0, [no_follow_ups, gas_row()])
+  })
+}
