@@ -171,6 +171,50 @@ test "a Reply-To with no address in it is ignored" {
   expect who([from_ann, each("Reply-To: <>", "Reply-To: Ann")]) == "tenant ann@home.example"
 }
 
+// What a tenant might type in a form's box for their address, or the form might put around it.
+table Typing        | text: Str {
+  word              | "Ann"
+  accented          | "ZOË"
+  number            | "07700"
+  domain            | "home.example"
+  at                | "@"
+  space             | " "
+  comma             | ","
+  colon             | ":"
+  semicolon         | ";"
+  quote             | "\""
+  open_angle        | "<"
+  close_angle       | ">"
+  open_parenthesis  | "("
+  close_parenthesis | ")"
+}
+
+test "a form's request is a tenant's, whatever they type as their address" (typings: List<Typing>) {
+  typed = typings.map(typing => typing.text).join("")
+  to = each("To: repairs@oak.example", "To: owner@elm.example\nCc: repairs@oak.example")
+  sender = who([from_office, to, "Reply-To: {typed}"], each(false, true))
+  expect sender.starts_with("tenant ") != typed.is_blank()
+  if typed.has('@') or typed.is_blank() { return }
+
+  expect sender == "tenant {unicode.lower(typed.trim())}"
+  expect who([from_ann, to, "Reply-To: {typed}"]) == "tenant ann@home.example"
+  expect who([from_office, "To: {typed}", "Reply-To: {typed}"]) == "office pat@oak.example"
+  expect who([from_office, to, "Reply-To: {typed}", "X-Autoreply: yes"]).starts_with("other")
+}
+
+test "a form's Reply-To is used as it's shown, unless it's blank or the office's own" {
+  (typed, sender) = each(
+    ("=?utf-8?Q?Zo=C3=AB.Home_?=", "tenant zoë.home"),
+    ("Ann Lee <Ann.Home>", "tenant ann lee <ann.home>"),
+    ("<ann@home.example", "tenant <ann@home.example"),
+    ("\nReply-To: 07700\n 900123", "tenant 07700 900123"),
+    ("\u{a0}", "office pat@oak.example"),
+    ("Oak House, repairs@oak.example", "office pat@oak.example"),
+    ("Pat <Pat@Oak.example", "office pat@oak.example"),
+  )
+  expect who([from_office, "To: repairs@oak.example", "Reply-To: {typed}"]) == sender
+}
+
 const through_portal = "From: form@portal.example\nReply-To: ann@home.example"
 
 test "what a portal passes on is the tenant's, with or without reply headers" {
