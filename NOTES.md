@@ -44,6 +44,9 @@ There are none. Where there's a choice, a missed request costs the office more t
 - A message is the office's if its From is an office address, whichever watched folder it's in. But
   one with an outside Reply-To is a tenant's request from a web form, if it has the office in To or
   Cc, or that Reply-To address in To. So list the staff's own outside Reply-To addresses in `office`.
+- With the office in To or Cc, it's also a form's request if its Reply-To has text but no @. That text,
+  trimmed and in lower case, is the tenant's address. The same goes for text that has an @ but no
+  address that can be read, such as `<ann@home.example`, unless it names the office.
 - An answer has the tenant in To, Cc or Bcc, and doesn't have Maildir's draft flag. It covers the
   tenant's earlier messages in that conversation, unless it's a notice. The replied flag doesn't count
   as an answer, and deleting an answer brings its request back.

@@ -21,6 +21,9 @@ A request leaves that table when you reply to the tenant, or file their latest m
 Mail to two or more people outside `office` and `not_tenants` is a notice, and only answers the
 messages that its reply headers name.
 
+If a tenant mistypes their address in your web form, `TENANT` shows what they typed, such as
+`ann.home.example` or a phone number. A reply to their real address leaves that row, so file the request.
+
 `watch` keeps the list current, on the screen or in a file, until you stop it:
 
     tmp/waiting watch example/mail --config example/office.json
@@ -119,7 +122,7 @@ Each of these can keep a request off the list, or too far down it, with no warni
 | Limit | What the office can do |
 |-|-|
 | A colleague's forward isn't a request. | Redirect the tenant's message, or move it to the inbox. |
-| Nor is a form's mail from an office address with no Reply-To. | Have the form put the tenant in Reply-To, and the office in To. |
+| Nor is a form's mail from an office address, if its Reply-To is missing, blank or the office's own. | Have the form put the tenant in Reply-To, and the office in To. |
 | Mail from `not_tenants`, or marked as an automatic reply, isn't listed. | Keep `not_tenants` narrow. Try a request and a follow-up through any portal. |
 | A message that reuses its sender's Message-ID is taken for a copy. | Have forms and portals give each message a new one. |
 | An office autoresponder with no known mark counts as a person. | Have it add `Auto-Submitted: auto-replied`. |

@@ -86,7 +86,7 @@ pub proof fn no_contractor_is_listed(mark: Mark, is_reply: Bool) {
 pub fn People.sender(self, headers: Headers, is_reply: Bool) -> Sender? {
   senders = mailboxes(headers, "from")
   from = try senders.first()
-  mailbox = @reply_to(headers, from) else from
+  mailbox = @reply_to(headers, from) else @mistyped_reply_to(headers, from) else from
   origin = @origin(from, mailbox)
   mark = mark_in(headers, is_new_request: origin is not :office and not is_reply)
   Sender { author: author_of(origin, mark, is_reply), mailbox }
@@ -103,9 +103,30 @@ fn People.reply_to(self, headers: Headers, from: Mailbox) -> Mailbox? {
   })
 
   is_incoming = not is_among(@office, from.address)
-    or addresses(headers, ["to", "cc"]).any(address => is_among(@office, address))
+    or @is_to_office(headers)
     or addresses(headers, ["to"]).has(outside.address)
   if is_incoming { outside } else { none }
+}
+
+// A form passes on whatever the tenant typed. If no address can be read from it, that text is all
+// there is to know them by.
+fn People.mistyped_reply_to(self, headers: Headers, from: Mailbox) -> Mailbox? {
+  if not is_among(@office, from.address) { return none }
+  texts = headers.get_all("reply-to")
+    .map(value => { unicode.lower(unicode.trim(mime.decode_header_text(value))) })
+
+  typed = try texts.first_where(text => not text.is_empty())
+  has_address = addresses(headers, ["reply-to"]).any(address => address.has('@'))
+    or @office.any(entry => typed.contains(entry))
+  if @is_to_office(headers) and not has_address {
+    Mailbox { name: "", address: typed }
+  } else {
+    none
+  }
+}
+
+fn People.is_to_office(self, headers: Headers) -> Bool {
+  addresses(headers, ["to", "cc"]).any(address => is_among(@office, address))
 }
 
 // Whether this is the mailing list that the message was sent to. Some portals have a List-Post too,
