@@ -1432,3 +1432,59 @@ test "a blank Reply-To is none, and a tenant who mistypes her own is known by Fr
     expect listed() == (0, [no_follow_ups, gas_row()])
   })
 }
+
+// Returns these lines of a quoted header in each order, with and without stars round their names.
+fn any_arrangement(take lines: List<Text>) -> Text {
+  var header = ""
+  star = each("", "*")
+  while not lines.is_empty() {
+    line = lines.remove(each(0..lines.size))
+    (name, some(value)) = line.cut(' ') else panic("it has a value")
+    header.add("{star}{name}{star} {value}\n")
+  }
+
+  header
+}
+
+test "a quoted promise isn't the office's, in whatever order its header is" with scenarios {
+  with_thursday_evening(() => {
+    header = any_arrangement([
+      "From: {desk}",
+      "To: {ann}",
+      "Sent: Monday, January 4, 2027 11:00 AM",
+      "Subject: Re: Tap",
+    ])
+    quote = "\n----- Original Message -----\n{header}\nNext update:"
+    write_file("mail/Inbox/cur/tap", dripping_tap().replace("Hello", "It leaks"))
+    write_first_answer("{quote} 2027-03-30")
+    expect follow_up_rows() == tap_follow_up("Tue 05 Jan 11:00 LATE 26h00 27h00 leak*")
+
+    reply = mail_on(7, "11:00", desk, ann, "first", [about_tap]).replace("Hello", for_the_20th)
+    write_file("mail/Sent/cur/first", "{reply}{quote} 2027-01-05\n")
+    expect follow_up_rows() == tap_follow_up("Wed 20 Jan 17:00 5h00 27h00 promised")
+  })
+}
+
+// Returns the row of Ann's only message, which has our advice on gas below this header.
+fn row_with_advice_below(header: Str, fields: [Str] = [about_tap]) -> Text {
+  text = "Any news?\n\n{header}\nIf you smell gas, phone us."
+  write_file(
+    "mail/Inbox/cur/1",
+    mail_on(7, "11:00", ann, desk, "news", fields).replace("Hello", text),
+  )
+  listed().1[1..].join("\n")
+}
+
+test "our advice on gas is no emergency below a reply's whole quoted header" with scenarios {
+  with_thursday_evening(() => {
+    partial = "Subject: Re: Tap\nDate: Tuesday\nFrom: {desk}\n"
+    whole = "{partial}To: {ann}\n"
+    expect row_with_advice_below(whole) == "Sat 09 Jan 12:00 5h00 {ann} news"
+
+    emergency = "Thu 07 Jan 11:30 LATE 5h00 gas {ann} news"
+    expect row_with_advice_below(partial) == emergency
+    expect row_with_advice_below("On Tuesday, Pat wrote:") == emergency
+    expect row_with_advice_below("From: {desk} Sent: Tuesday To: {ann}") == emergency
+    expect row_with_advice_below(whole, fields: []) == emergency
+  })
+}
