@@ -31,6 +31,7 @@ There are none. Where there's a choice, a missed request costs the office more t
 14. A waiting emergency that has a clock is late once its hours have passed, whether or not the office
     has opened.
 15. A request with no emergency word has the same row as it would without `emergency_words`.
+16. The order of a quoted header's lines never changes a row.
 
 ## Other rules
 - All mail from outside the office is a request, apart from automatic replies and `not_tenants`.
@@ -83,8 +84,11 @@ There are none. Where there's a choice, a missed request costs the office more t
   version of their text, but not in attachments or in what a reply quotes. They apply until that
   message is finished. A phrase matches across punctuation, as in "No. Heating is fine".
 - A multipart whose boundary never appears is searched as plain text.
-- A reply quotes its lines that begin with >, its HTML blockquotes, and everything below a header
-  such as Outlook's.
+- A reply quotes its lines that begin with >, its HTML blockquotes, and everything from a quoted
+  header down.
+- A quoted header is a run of lines, ignoring blank ones, that each begin with `From:`, `To:`, `Cc:`,
+  `Reply-To:`, `Sent:`, `Date:` or `Subject:`, with those capitals, or starred as in `*From:*`. It needs
+  From and Sent, or From, Date and To. `From:`, `Date:`, any one line and then `To:` make one too.
 - An urgent reminder's shorter deadline counts from the start of the wait, so it may be late at once.
 - Emergency words are found as urgent words are, apply for as long, and count from the start of the
   wait too. Of several, the shortest counts, and then the first in the config.

@@ -135,7 +135,8 @@ Each of these can keep a request off the list, or too far down it, with no warni
 | Links aren't followed, and files that are hidden or named like Dovecot's indexes aren't read. | Keep mail in real folders, under the names that the mail program gave it. |
 | Filing a message finishes that tenant's earlier ones in the conversation, even if it's an autoresponder's that was taken for theirs. | File it only when they're all dealt with. |
 | Any answer restarts a follow-up's clock, even one that says nothing new. | Watch `OPEN`, and promise a date. |
-| A quoted `Next update:` line counts as yours if the quote has no `>`, blockquote or English header. | Trim such quotes from your reply. |
+| A quote needs `>`, a blockquote, or English header lines that include From and Sent, or From, Date and To. A header on one line, or a bare "On Tuesday, Pat wrote:", starts no quote, so a `Next update:` below it counts as yours, and an urgent word as the tenant's. | Trim such quotes from your reply. |
+| A tenant's own words below a quoted header aren't searched, so an emergency there gets the usual deadline. | Read each reply to its end. |
 | Urgent, emergency and follow-up words match whole words only, so they're missed in languages written without spaces. | List each form, or use `leak*`. Read mail in those languages yourself. |
 
 ## What's proved, and what's tested

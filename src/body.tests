@@ -34,7 +34,9 @@ test "a form's labels hide nothing, and a mail program's header hides all below 
 }
 
 test "a header that begins with From and Date may have any line before its To" {
-  expect without_quotes("Yes\nFrom: Pat\nDate: Monday\nImportance: High\nTo: Ann\nGas") == "Yes\n"
+  below = each("Gas", "From: Bob\nSent: Sunday")
+  expect without_quotes("Yes\nFrom: Pat\nDate: Monday\nImportance: High\nTo: Ann\n{below}")
+    == "Yes\n"
 }
 
 table Label | text: Str {
