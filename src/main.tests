@@ -1488,3 +1488,61 @@ test "our advice on gas is no emergency below a reply's whole quoted header" wit
     expect row_with_advice_below(whole, fields: []) == emergency
   })
 }
+
+fn with_plain_inbox(scene: fn()) {
+  with_thursday_evening(() => {
+    change_files(() => for part in ["tmp", "new", "cur"] { io.remove_tree("mail/Inbox/{part}") })
+    scene()
+  })
+}
+
+test "a folder called tmp is left out only beside a folder called new or cur" with scenarios {
+  with_plain_inbox(() => {
+    write_file("mail/Inbox/tmp/{each("1.eml", "1")}", smell_of_gas())
+    expect listed() == (0, [no_follow_ups, gas_row()])
+
+    beside = "mail/Inbox/{each("new", "cur")}"
+    write_file(beside, "")
+    expect listed() == (0, [no_follow_ups, gas_row()])
+    remove_file(beside)
+    write_file("{beside}/.keep", "")
+    expect listed() == (0, [no_follow_ups])
+  })
+}
+
+test "in Maildir++, tmp is an ordinary name for a subfolder" with scenarios {
+  with_thursday_evening(() => {
+    write_config(`"inbox": [".Repairs"],`)
+    for folder in [".Repairs", ".Repairs.tmp"] { write_file("mail/{folder}/cur/.keep", "") }
+    write_file("mail/.Repairs.tmp/tmp/1", smell_of_gas())
+    expect listed() == (0, [])
+    write_file("mail/{each(".Repairs.tmp", ".Repairs.tmp.Flat 4")}/cur/1", smell_of_gas())
+    expect listed() == (0, [gas_row()])
+  })
+}
+
+test "the watcher follows a request from temp to tmp, in plain folders" with scenarios {
+  with_plain_inbox(() => {
+    write_file("mail/Inbox/temp/1", smell_of_gas())
+    file = each("", "/1")
+    if file != "" { write_file("mail/Inbox/tmp/.keep", "") }
+    _ = start_watching()
+    move_mail("Inbox/temp{file}", "Inbox/tmp{file}")
+    expect settled_rows() == [no_follow_ups, gas_row()]
+  })
+}
+
+test "only Dovecot's indexes are skipped for their names" with scenarios {
+  with_plain_inbox(() => {
+    write_file("mail/Inbox/dovecot.index.cache", smell_of_gas())
+    write_file("mail/Inbox/dovecot.list.index.log", smell_of_gas())
+    write_file(
+      "mail/Inbox/dovecot-uidlist",
+      "3 V1799049600 N2 G3085f01b\n1 W120 :1799049600.M1P2.oak\n",
+    )
+    write_file("mail/Inbox/dovecot-keywords", "0 $Forwarded\n1 NonJunk\n")
+    expect listed() == (0, [no_follow_ups])
+    write_file("mail/Inbox/Flat 9/dovecot-loft", smell_of_gas())
+    expect listed() == (0, [no_follow_ups, gas_row()])
+  })
+}
