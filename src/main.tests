@@ -1546,3 +1546,80 @@ test "only Dovecot's indexes are skipped for their names" with scenarios {
     expect listed() == (0, [no_follow_ups, gas_row()])
   })
 }
+
+type FolderName = tmp | new | cur | temp
+type FolderNames = List<FolderName> where 1 <= it.size <= 3
+
+table FileName | start: Str {
+  number       | ""
+  tmp          | "tmp"
+  dovecot_dash | "dovecot-loft"
+  dovecot_dot  | "dovecot.list"
+}
+
+type Rearranging = delivers(FolderNames, FileName) | removes(FolderNames)
+type Rearrangings = List<Rearranging> where it.size <= 10
+
+fn inbox_folder(names: [FolderName]) -> Text {
+  "mail/Inbox{names.map(each => "/{each.name}").join("")}"
+}
+
+fn is_in_a_maildirs_tmp(names: [FolderName]) -> Bool {
+  for at, name in names {
+    above = inbox_folder(names[..at])
+    is_maildir =
+      main_host().edit_disk(disk => disk.is_folder("{above}/new") or disk.is_folder("{above}/cur"))
+    if name is :tmp and is_maildir { return true }
+  }
+
+  false
+}
+
+test "a request is listed under any names, unless it's in a Maildir's tmp just then" (
+  steps: Rearrangings,
+) with scenarios {
+  with_plain_inbox(() => {
+    _ = start_watching()
+    var stored = List<(FolderNames, Text)>()
+    for number, step in steps {
+      match step {
+        :delivers(names, file) => {
+          tenant = "flat{number}@home.example"
+          write_file("{inbox_folder(names)}/{file.start}{number}", smell_of_gas(tenant))
+          stored.push((names, gas_row(tenant)))
+        }
+        :removes(names) => {
+          change_files(() => io.remove_tree(system.any_path(inbox_folder(names))))
+          stored.retain(((folder, _)) => folder.first_items(names.size) != names)
+        }
+      }
+
+      wanted = stored.filter(((folder, _)) => not is_in_a_maildirs_tmp(folder)).map(each => each.1)
+      expect settled_rows()[1..] == wanted
+    }
+
+    expect listed() == (0, saved_rows())
+  })
+}
+
+test "the watcher starts to watch a tmp once new and cur have gone" with scenarios {
+  with_thursday_evening(() => {
+    _ = start_watching()
+    for part in ["new", "cur"] { move_mail("Inbox/{part}", "Inbox/old {part}") }
+    wait(1s)
+    write_file("mail/Inbox/tmp/1", smell_of_gas())
+    expect settled_rows() == [no_follow_ups, gas_row()]
+  })
+}
+
+test "a long delivery into a Maildir's tmp doesn't hold up the list" with scenarios {
+  with_office(() => {
+    process = start_command("list mail --config office.json")
+    for size in 0..20 {
+      write_file("mail/Inbox/tmp/1", "x".repeat(size))
+      wait(50ms)
+    }
+
+    expect process.exit_code() == 0
+  })
+}
