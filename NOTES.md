@@ -32,6 +32,8 @@ There are none. Where there's a choice, a missed request costs the office more t
     has opened.
 15. A request with no emergency word has the same row as it would without `emergency_words`.
 16. The order of a quoted header's lines never changes a row.
+17. A request that's been delivered stays listed until it's answered or filed, even with a mistyped
+    address, and in whichever watched inbox subfolder it's kept.
 
 ## Other rules
 - All mail from outside the office is a request, apart from automatic replies and `not_tenants`.
@@ -121,7 +123,10 @@ There are none. Where there's a choice, a missed request costs the office more t
   folder that the config lists keeps the role that it gives.
 - A file that's directly in `X.sbd` or `.X.directory` counts as one in `X`, so a subfolder that's kept
   as an mbox gets its warning. A folder there that's called tmp is a subfolder like any other.
-- Links aren't followed, and hidden files, Dovecot's indexes and Maildir's tmp/ aren't read.
+- Links aren't followed, and hidden files aren't read. Nor are those whose names begin `dovecot.index`
+  or `dovecot.list.index`, unless they're in new/ or cur/, or end in .eml.
+- A folder called tmp is left out only while a folder called new or cur is beside it. Maildir++'s
+  `.Repairs.tmp` is an ordinary subfolder.
 - A file that isn't a whole message gets a warning if it begins like one, is in new/ or cur/, or ends
   in .eml. Any other is taken for the mail program's own.
 - An mbox is read as one message. It gets a warning if its first line begins with `From `, and another

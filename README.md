@@ -132,7 +132,8 @@ Each of these can keep a request off the list, or too far down it, with no warni
 | If the office's clock is fast, an answer can cover what a tenant writes just after it. | Keep the computers' clocks set. |
 | Deleted mail doesn't count. If only a reminder is left, the clock starts there. | File requests, and don't delete them. |
 | Nor does mail in a folder that isn't watched, such as Junk, `Inbox.old`, `Inbox.Flat 4` or `Inbox/.Flat 4`. | Look through Junk, and list the others in the config. |
-| Links aren't followed, and files that are hidden or named like Dovecot's indexes aren't read. | Keep mail in real folders, under the names that the mail program gave it. |
+| Links aren't followed, and files that are hidden, or named `dovecot.index*` or `dovecot.list.index*`, aren't read. | Keep mail in real folders, under the names that the mail program gave it. |
+| A folder called tmp isn't read if one called new or cur is beside it, as in a Maildir. | Don't give your own subfolders that pair of names. |
 | Filing a message finishes that tenant's earlier ones in the conversation, even if it's an autoresponder's that was taken for theirs. | File it only when they're all dealt with. |
 | Any answer restarts a follow-up's clock, even one that says nothing new. | Watch `OPEN`, and promise a date. |
 | A quote needs `>`, a blockquote, or English header lines that include From and Sent, or From, Date and To. A header on one line, or a bare "On Tuesday, Pat wrote:", starts no quote, so a `Next update:` below it counts as yours, and an urgent word as the tenant's. | Trim such quotes from your reply. |

@@ -62,16 +62,27 @@ fn Mailbox.visit(edit self, folder: io.Folder, path: Str) {
   }
 }
 
+// If that can't be told, the answer is no. A tmp beside it is then read, or gets a warning.
+fn has_folder(top: Path, path: Str) -> Bool {
+  stat = io.Folder.open_to_read(top).stat(path) catch _ { none }
+  stat?.kind == :folder
+}
+
+// Whether this path has to be read and watched, as the folders are now.
+pub fn includes(top: Path, config: Config, path: Str, is_folder: Bool) -> Bool {
+  config.layout.includes(path, is_folder, beside => has_folder(top, beside))
+}
+
 fn Mailbox.load(edit self, folder: io.Folder, path: Str) {
   stat = folder.stat(path) else return
   if stat.kind is :folder {
-    if not @config.layout.includes(path, is_folder: true) { return }
+    if not includes(@top, @config, path, is_folder: true) { return }
     @missing_folders.swap_remove(path)
     for name in folder.list_names(path) { @visit(folder, "{path}/{name}") }
     return
   }
 
-  role = @config.layout.role_of_file(path) else return
+  role = @config.layout.role_of_file(path, beside => has_folder(@top, beside)) else return
   known = if @contents.has(stat) { stat } else { @read_contents(folder.open(path)) }
   @files[path] = MailFile { role, stat: known }
 }

@@ -5,6 +5,7 @@ import system
 import tasks
 import unix { Change }
 import ./config { Config }
+import ./layout
 import ./mailbox { Mailbox }
 
 // A move takes several events, so the folders are only believed after they've been quiet this long.
@@ -24,16 +25,19 @@ pub type Watcher {
 
 pub fn Watcher.start(top: Path, config: Config) -> Watcher {
   // The watch begins before the scan, so that nothing can change unseen between the two.
-  tree =
-    file_watch.watch_tree_filtered(top, [], (path, is_folder) => skips(config, path, is_folder))
+  tree = file_watch.watch_tree_filtered(
+    top,
+    [],
+    (path, is_folder) => skips(top, config, path, is_folder),
+  )
   var watcher = Watcher { top, tree, mail: Mailbox.new(top, config), scanned_minute: this_minute() }
   watcher.mail.scan()
   watcher.settle()
   watcher
 }
 
-fn skips(config: Config, path: [u8], is_folder: Bool) -> Bool {
-  not config.layout.includes(system.decode_file_name(path), is_folder)
+fn skips(top: Path, config: Config, path: [u8], is_folder: Bool) -> Bool {
+  not mailbox.includes(top, config, system.decode_file_name(path), is_folder)
 }
 
 fn this_minute() -> Int { Clock.now().seconds().floor_div(60) }
@@ -71,12 +75,13 @@ fn Watcher.settle(edit self) {
 // Returns false if nothing changed in that time.
 fn Watcher.apply_next_changes(edit self, time: Duration) -> Bool {
   found = tasks.limit_waits(time, () => {
-    @tree.next_skipping((path, is_folder) => skips(@mail.config, path, is_folder))
+    @tree.next_skipping((path, is_folder) => skips(@top, @mail.config, path, is_folder))
   })
 
   changes = found else return false
   if changes.any(change => change.kind is :watch_ended) { fail io.error(@top, :missing) }
 
+  if changes.any(may_change_a_tmp) { @tree.rescan() }
   if changes.any(needs_scan) {
     @mail.scan()
   } else {
@@ -84,6 +89,11 @@ fn Watcher.apply_next_changes(edit self, time: Duration) -> Bool {
   }
 
   true
+}
+
+// Whether a tmp is watched depends on the folders beside it.
+fn may_change_a_tmp(change: Change) -> Bool {
+  change.is_folder and layout.is_new_or_cur(system.decode_file_name(change.name))
 }
 
 fn needs_scan(change: Change) -> Bool {

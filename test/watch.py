@@ -82,6 +82,17 @@ try:
     os.rename("mail/Inbox/Flat 4", "mail/Finished/Flat 4")
     expect("a", "b", "c", "d")
 
+    # A folder called tmp is read and watched just while it has no new or cur beside it.
+    os.makedirs("mail/Inbox/Flat 6/tmp")
+    deliver("mail/Inbox/Flat 6/tmp/1", "one")
+    expect("a", "b", "c", "d", "one")
+    os.mkdir("mail/Inbox/Flat 6/cur")
+    expect("a", "b", "c", "d")
+    os.rmdir("mail/Inbox/Flat 6/cur")
+    expect("a", "b", "c", "d", "one")
+    os.unlink("mail/Inbox/Flat 6/tmp/1")
+    expect("a", "b", "c", "d")
+
     # Thunderbird's and KMail's subfolders appear while it's watching, and are filed whole too.
     for container in ["{}.sbd", ".{}.directory"]:
         inbox, finished = (f"mail/{container.format(name)}" for name in ["Inbox", "Finished"])
