@@ -259,6 +259,18 @@ test "a mailing list doesn't disguise an automatic reply or a contractor" {
     == "other joe@pipes.example"
 }
 
+test "an address is a mailing list's only if List-Post and List-Id have all of it" {
+  (post, is_posted) = each(
+    ("<mailto:a@l><mailto:oak@l>", true),
+    ("<mailto:oak@l?cc=a@l> (Oak)", true),
+    ("<mailto:a@l?cc=oak@l>, <mailto:red-oak@l>, <mailto:oak@l.example>", false),
+    ("oak@l>, <oak@l>, <mailto:oak@l", false),
+  )
+  (id, is_named) = each(("<a> <Oak.l>", true), ("oak.l> <red-oak.l> <oak.l", false))
+  expect who([from_ann, "List-Post: {post}", "List-Id: {id}", "Reply-To: oak@l"])
+    == if is_posted and is_named { "tenant ann@home.example" } else { "tenant oak@l" }
+}
+
 test "a portal's address for answers isn't a mailing list" {
   fields = "To: pat@oak.example\nList-Post: <mailto:7@portal.example>\nReply-To: 7@portal.example"
   expect who(["From: form@portal.example\nList-Id: <oak.portal.example>", fields])

@@ -19,6 +19,12 @@ test "HTML loses its tags, styles and quotes" {
   expect own_words("Content-Type: text/html\n\n{page}") == "no heat\nhere\nAnn\n"
 }
 
+test "a uuencoded file is left out of the text around it, at any depth" {
+  part = "Content-Type: text/plain; charset=latin1\n\nbegin é\nbegin 644 gas\n#86)C\n`\nend\nAnn\n"
+  mixed = "Content-Type: multipart/mixed; boundary=b\n\n--b\n{part}--b--\n"
+  expect own_words(each(part, mixed)) == "begin Ã©\nAnn\n"
+}
+
 test "a portal's From and Date lines don't hide the tenant's words" {
   expect own_words("Subject: x\n\nFrom: Ann Lee\nDate: 4 Jan\nMessage: I smell gas\n")
     .contains("gas")

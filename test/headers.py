@@ -1,6 +1,6 @@
 #!/usr/bin/env python3
 # Times the built program on huge headers, which any stranger can send.
-import json, os, subprocess, time
+import itertools, json, os, subprocess, time
 from pathlib import Path
 
 CONFIG = Path(__file__).parent.parent / "example/office.json"
@@ -58,3 +58,37 @@ try:
             os.unlink(f"mail/Inbox/{name}")
 finally:
     watcher.kill()
+
+# Every list in a header is long at once, so work that multiplies any two of them will show. So will
+# work that's repeated for each piece of the text.
+COUNT = 60_000
+SECONDS_PER_MEGABYTE = 0.5
+ADDRESSES = {"repeated": "l@l", "shared": "{n}@l", "apart": "{n}@{field}"}
+TEXTS = {
+    "labels": ("text/plain", "To: Ann\n" * COUNT),
+    "parts": ("multipart/mixed; boundary=b", "--b\n\nHello\n" * COUNT),
+    "uuencoded": ("text/plain", "Hello\nbegin 644 a\n#86)C\n`\nend\n" * 1_000),
+}
+
+for sender, kind, shape in itertools.product(["x@else.example", "pat@oakhouse.example"], ADDRESSES, TEXTS):
+    cc, reply_to, posts, lists, ids = (
+        [ADDRESSES[kind].format(n=n, field=name) for n in range(COUNT)] for name in "abcde"
+    )
+    content_type, text = TEXTS[shape]
+    fields = (
+        field("Cc", cc)
+        + field("Reply-To", reply_to)
+        + field("List-Post", [f"<mailto:{address}>" for address in posts])
+        + field("List-Id", [f"<{address.replace('@', '.')}>" for address in lists])
+        + field("References", ids, " ")
+        + field("In-Reply-To", [f"<{id}>" for id in ids], " ")
+        + field("Content-Type", [content_type] + [f"p{n}=a" for n in range(COUNT)], ";")
+        + "Received: by a\n" * COUNT
+    )
+    deliver("x", sender, "Hello", fields, text)
+    print(sender, kind, shape, flush=True)
+    found = listed(SECONDS_PER_MEGABYTE * len(fields + text) / 1e6)
+
+    # Unless Reply-To is a mailing list's, it names the tenant.
+    tenant = reply_to[0] if kind == "apart" else sender
+    assert found == ([] if "oakhouse" in tenant else [HELLO.replace("x@else.example", tenant)]), found
