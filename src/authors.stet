@@ -95,11 +95,12 @@ pub fn People.sender(self, headers: Headers, is_reply: Bool) -> Sender? {
 // Returns the outside address at which incoming mail asks to be answered. A web form's mail is
 // incoming too, though it's from the office. It goes to the office, or back to its writer.
 fn People.reply_to(self, headers: Headers, from: Mailbox) -> Mailbox? {
+  lists = mailing_lists(headers)
   outside = try mailboxes(headers, "reply-to").first_where(mailbox => {
     address = mailbox.address
     address.has('@')
       and not is_among(@office, address)
-      and (is_among(@not_tenants, address) or not is_its_list(headers, address))
+      and (is_among(@not_tenants, address) or not lists.has(address))
   })
 
   is_incoming = not is_among(@office, from.address)
@@ -129,14 +130,23 @@ fn People.is_to_office(self, headers: Headers) -> Bool {
   addresses(headers, ["to", "cc"]).any(address => is_among(@office, address))
 }
 
-// Whether this is the mailing list that the message was sent to. Some portals have a List-Post too,
+// Returns the mailing lists that the message was sent to. Some portals have a List-Post too,
 // but that's an address for answering one request, so it's neither a recipient nor the List-Id.
-fn is_its_list(headers: Headers, address: Text) -> Bool {
-  links = unicode.lower(headers.get_text("list-post") else "")
+fn mailing_lists(headers: Headers) -> Set<Text> {
+  links = unicode.lower(headers.get_text("list-post") else return Set())
   list_id = unicode.lower(headers.get_text("list-id") else "")
-  (links.contains("<mailto:{address}>") or links.contains("<mailto:{address}?"))
-    and (addresses(headers, ["to", "cc"]).has(address)
-      or list_id.contains("<{address.replace("@", ".")}>"))
+  ids = Set.of(
+    list_id.split('<').list()[1..].filter_map(rest => rest.find('>').map(end => copy rest[..end]))
+  )
+  recipients = Set.of(addresses(headers, ["to", "cc"]))
+  posted = links.split_text("<mailto:").list()[1..].filter_map(link => address_in_link(link))
+  Set.of(posted.filter(address => recipients.has(address) or ids.has(address.replace("@", "."))))
+}
+
+// `link` is what follows "<mailto:".
+fn address_in_link(link: Str) -> Text? {
+  at = try link.find('@')
+  link[..at + try link[at..].find_in(ascii_set(">?"))]
 }
 
 fn People.origin(self, from: Mailbox, reply_to: Mailbox) -> Origin {

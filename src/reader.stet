@@ -1,6 +1,7 @@
 // Turns the bytes of a mail file into a Message.
 import codec
 import sha256
+import system
 import time { Date }
 import unicode
 import zone { Zone }
@@ -25,7 +26,7 @@ pub fn read_message(
   if not bytes.contains("\n\n") and not bytes.contains("\n\r\n") { return none }
 
   // A tenant with a faulty mail program is still waiting, so this uses whatever can be read.
-  (parsed, _) = mime.parse(bytes, mime.Limits {})
+  (parsed, _) = mime.parse(bytes, mime.Limits { max_header_bytes: system.no_limit })
   headers = parsed.headers
   id = message_id(parsed)
   var parents = ["references", "in-reply-to"].flat_map(field => ids_in(headers, field))
@@ -106,7 +107,7 @@ fn ids_in(headers: Headers, field: Str) -> List<Text> {
   ids = mime.parse_message_ids(value)
   if not ids.is_empty() or value.is_empty() { return ids }
 
-  people = authors.addresses(headers, ["from", "reply-to", "to", "cc"])
+  people = Set.of(authors.addresses(headers, ["from", "reply-to", "to", "cc"]))
   words: List<Text> = value.words().map(word => copy word)
   if words.all(word => word.has('@') and not people.has(word.lower_ascii())) { words } else { [] }
 }
