@@ -129,6 +129,7 @@ There are none. Where there's a choice, a missed request costs the office more t
   `.Repairs.tmp` is an ordinary subfolder.
 - A file that isn't a whole message gets a warning if it begins like one, is in new/ or cur/, or ends
   in .eml. Any other is taken for the mail program's own.
+- A header is read whole, however long it is, in time roughly in proportion to its size.
 - An mbox is read as one message. It gets a warning if its first line begins with `From `, and another
   such line comes after a blank line and directly above a header field.
 - A file that has gone still counts until the folders have been quiet for 100 ms.

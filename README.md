@@ -233,4 +233,5 @@ The rest is only tested:
 
 With 200,000 messages and 20,000 open requests, it took 10 s to start, 3 s to show a change, and
 320 MB. With 20,000 follow-ups, half of them in one conversation, it took 12 s to start and 6 s to show
-a change.
+a change. A message takes time roughly in proportion to its size. test/headers.py tries headers of up to
+5 MB, which took 0.3 s.

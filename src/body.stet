@@ -12,18 +12,53 @@ pub fn versions_of(message: mime.Part) -> List<Text> { versions_by(message, text
 pub fn exact_versions_of(message: mime.Part) -> List<Text> { versions_by(message, exact_text_of) }
 
 fn versions_by(message: mime.Part, decode: fn(mime.Part) -> Text) -> List<Text> {
+  outline = outline_of(message)
   var versions = ["text/plain", "text/html"].map(kind => {
-    message.body_parts(kind).map(part => decode(part)).join("\n")
+    texts = outline.body_parts(kind).map(part => {
+      if not may_be_split(part) { return decode(part) }
+      (start, end) = (part.body_start - message.body_start, part.end - message.body_start)
+      text = without_files(message.body[start..end])
+      decode(mime.Part { ..part, body: text })
+    })
+
+    texts.join("\n")
   })
 
   // A multipart is only among the attachments if it couldn't be split, as when its boundary never
   // appears. Then its whole body is one more version.
-  for part in message.attachments() {
+  for part in outline.attachments() {
     if part.headers.content_type().starts_with("multipart/") { versions.push(decode(part)) }
   }
 
   versions.dedup()
   versions
+}
+
+const file_start = "begin "
+
+// Whether this has plain text, and perhaps uuencoded files among that.
+fn may_be_split(part: mime.Part) -> Bool {
+  part.body.contains(file_start)
+    and part.headers.content_type() == "text/plain"
+    and part.headers.transfer_encoding() is :identity
+    and not without_files(part.body).is_empty()
+}
+
+// The library copies a split text's header for each piece, which can take minutes and gigabytes. So
+// it chooses the parts from an outline, in which each such text is only a stand-in.
+fn outline_of(part: mime.Part) -> mime.Part {
+  mime.Part {
+    ..part,
+    body: if may_be_split(part) { file_start.bytes } else { part.body },
+    parts: part.parts.map(inner => outline_of(inner)),
+  }
+}
+
+// Has the library split the text with no header to copy.
+fn without_files(text: [u8]) -> List<u8> {
+  bare = concat(["\n", text])
+  (part, _) = mime.parse(bare, mime.Limits {})
+  part.body_parts("text/plain").map(piece => copy piece.body).join("\n")
 }
 
 fn text_of(part: mime.Part) -> Text {

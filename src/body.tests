@@ -25,6 +25,11 @@ test "a uuencoded file is left out of the text around it, at any depth" {
   expect own_words(each(part, mixed)) == "begin Ã©\nAnn\n"
 }
 
+test "a version that's only a uuencoded file doesn't hide the text" {
+  parts = "--b\n\nGas\n--b\n\nbegin 644 a\n#86)C\n`\nend\n--b--\n"
+  expect own_words("Content-Type: multipart/alternative; boundary=b\n\n{parts}") == "Gas\n"
+}
+
 test "a portal's From and Date lines don't hide the tenant's words" {
   expect own_words("Subject: x\n\nFrom: Ann Lee\nDate: 4 Jan\nMessage: I smell gas\n")
     .contains("gas")
