@@ -114,7 +114,7 @@ fn People.reply_to(self, headers: Headers, from: Mailbox) -> Mailbox? {
 fn People.mistyped_reply_to(self, headers: Headers, from: Mailbox) -> Mailbox? {
   if not is_among(@office, from.address) { return none }
   texts = headers.get_all("reply-to")
-    .map(value => { unicode.lower(unicode.trim(mime.decode_header_text(value))) })
+    .map(value => unicode.lower(unicode.trim(mime.decode_header_text(value))))
 
   typed = try texts.first_where(text => not text.is_empty())
   has_address = addresses(headers, ["reply-to"]).any(address => address.has('@'))

@@ -16,22 +16,23 @@ pub Refusal is Shown {
 
 pub fn ListFile.new(path: Path, mail: Path, config: Path) -> ListFile {
   file = ListFile { path, mail, config }
-  file.check_path()
+  file.check_path(path)
   file
 }
 
-fn ListFile.check_path(self) {
-  if io.is_within(@path, @mail) or io.is_same_file(@path, @config) { fail Refusal.protected }
+fn ListFile.check_path(self, path: Path) {
+  if io.is_within(path, @mail) or io.is_same_file(path, @config) { fail Refusal.protected }
 
   // A save would create whatever such a link names, and `is_within` can't tell where that is.
   // `stat` follows a link, and `exists` doesn't.
-  if io.exists(@path) and io.stat(@path) is none { fail Refusal.broken_link }
+  if io.exists(path) and io.stat(path) is none { fail Refusal.broken_link }
 }
 
 pub fn ListFile.save(self, text: Str) {
-  @check_path()
+  @check_path(@path)
   target = file_details.resolve_link(@path)
   if is_device(target) {
+    @check_path(target)  // A name in /dev/fd can lead to an ordinary file.
     io.save(target, text, durable: false)
     return
   }
@@ -44,7 +45,8 @@ pub fn ListFile.save(self, text: Str) {
   })
 }
 
-// An open folder can't save to one such as /dev/stdout, whose name only the system can change.
+// An open folder can't save to a device such as /dev/stdout. But only the system can change its
+// name.
 fn is_device(path: Path) -> Bool {
   text = path.display()
   text.starts_with("/dev/") and not text.split('/').any(name => name is "shm" | "..")
