@@ -8,6 +8,9 @@ import server/scenarios {
 }
 import ./samples { hour, moment }
 
+// Lets the tests in scenes/ run main, which is private.
+pub fn run_main() -> u8 { main() }
+
 const office_json = `{"office": ["@oak.example"], "time_zone": "UTC", "deadline_hours": 16, "office_hours": {"mon-fri": ["09:00-17:00"]}, "urgent_words": {"gas": 1}}`
 
 // Runs a scene at noon on Monday, 4 January 2027.
@@ -569,30 +572,6 @@ fn move_mail(from: Str, to: Str) {
   })
 }
 
-test "a message that's moved into the inbox during the listing isn't missed" with scenarios {
-  with_office(() => {
-    write_file("mail/Sent/cur/1", from_ann("tap", "08:00"))
-    process = start_command("list mail --config office.json")
-    wait(1ms * each(0, 1, 5, 50))
-    move_mail("Sent/cur/1", "Inbox/cur/1:2,S")
-    expect process.wait_for_exit(1m) == 0 and rows(process.stdout()) == [tap_row]
-  })
-}
-
-test "folders that never go quiet are listed with a warning" with scenarios {
-  with_office(() => {
-    process = start_command("list mail --config office.json")
-    for number in 0..60 {
-      write_file("mail/Inbox/cur/{number}", from_ann("tap", "08:00"))
-      wait(50ms)
-    }
-
-    expect process.exit_code() == 1
-    expect rows(process.stdout())
-      == ["warning: the folders are busy, so some mail may have been missed", tap_row]
-  })
-}
-
 fn start_watching() -> HostProcess {
   process = start_command("watch mail --config office.json --out list.txt")
   wait(1s)
@@ -604,37 +583,6 @@ fn saved_rows() -> List<Text> { rows(read_file("list.txt") else panic("there's n
 fn settled_rows() -> List<Text> {
   wait(1s)
   saved_rows()
-}
-
-test "the watcher follows a request through its whole life" with scenarios {
-  with_office(() => {
-    process = start_watching()
-    write_file("mail/Inbox/tmp/1", from_ann("tap", "08:00"))
-    expect settled_rows().is_empty()
-    move_mail("Inbox/tmp/1", "Inbox/new/1")
-    expect settled_rows() == [tap_row]
-
-    move_mail("Inbox/new/1", "Inbox/cur/1:2,DFRST")
-    write_file("mail/Inbox/cur/copy", from_ann("tap", "08:00"))
-    write_file("mail/Inbox/cur/2", from_ann("reminder", "10:00", [about_tap]))
-    expect settled_rows() == [tap_row]
-
-    move_mail("Inbox/cur/2", "Finished/cur/2")
-    expect settled_rows().is_empty()
-    move_mail("Finished/cur/2", "Inbox/cur/2")
-    expect settled_rows() == [tap_row]
-
-    write_file("mail/Sent/cur/3", to_ann("answer", "10:30", [about_tap]))
-    expect settled_rows().is_empty()
-    move_mail("Inbox/cur/2", "Finished/cur/2")
-    write_file("mail/Inbox/cur/4", from_ann("again", "11:00", [about_tap]))
-    expect settled_rows() == ["Wed 06 Jan 11:00 1h00 ann@home.example again"]
-
-    remove_file("mail/Inbox/cur/4")
-    expect settled_rows().is_empty()
-    process.signal(:term)
-    expect process.wait_for_exit(1s) == 143 and process.stderr() == ""
-  })
 }
 
 // X stands for the folder that it's a subfolder of.
@@ -751,37 +699,6 @@ test "a request is open just when it was last moved to the inbox, however that's
     before = saved_rows()
     if not moves.has(:copies_and_trashes) { move_mail(path, "{path}T") }
     expect settled_rows() == before and rows(run_list().stdout) == before
-  })
-}
-
-test "the clock runs with no mail arriving, and a restart doesn't reset it" with scenarios {
-  with_office(() => {
-    write_file("mail/Inbox/cur/1", from_ann("tap", "08:00"))
-    process = start_watching()
-    wait(5m)
-    expect saved_rows() == [tap_row.replace("3h00", "3h05")]
-
-    process.signal(:kill)
-    move_mail("Inbox/cur/1", "Inbox/cur/1:2,S")
-    move_clock(32h)
-    _ = start_watching()
-    expect saved_rows() == [tap_row.replace("3h00", "LATE 16h00")]
-  })
-}
-
-test "a request doesn't leave the list while it's between two names" with scenarios {
-  with_office(() => {
-    write_file("mail/Inbox/cur/0", from_ann("tap", "08:00"))
-    process = start_command("watch mail --config office.json")
-    wait(1s)
-    for number in 0..100 {
-      move_mail("Inbox/cur/{number}", "Inbox/tmp/moving")
-      wait(60ms)
-      move_mail("Inbox/tmp/moving", "Inbox/cur/{number + 1}")
-      wait(60ms)
-    }
-
-    expect rows(process.stdout()) == [tap_row]
   })
 }
 
@@ -1609,17 +1526,5 @@ test "the watcher starts to watch a tmp once new and cur have gone" with scenari
     wait(1s)
     write_file("mail/Inbox/tmp/1", smell_of_gas())
     expect settled_rows() == [no_follow_ups, gas_row()]
-  })
-}
-
-test "a long delivery into a Maildir's tmp doesn't hold up the list" with scenarios {
-  with_office(() => {
-    process = start_command("list mail --config office.json")
-    for size in 0..20 {
-      write_file("mail/Inbox/tmp/1", "x".repeat(size))
-      wait(50ms)
-    }
-
-    expect process.exit_code() == 0
   })
 }

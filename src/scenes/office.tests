@@ -1,0 +1,104 @@
+// The tests in this folder run the real main on a simulated machine, in the example's office. Each
+// file has one topic, apart from this one and letters.tests, which have the helpers that they
+// share.
+import io
+import server/scenarios {
+  CommandResult, HostProcess, checkpoint, main_host, move_clock, read_file, run_command,
+  start_command, wait, write_file,
+}
+import ../main { run_main }
+import ../samples { moment }
+import ./letters { Letter }
+
+pub const tuesday_noon = moment("2027-01-05T12:00:00Z")
+pub const thursday_evening = moment("2027-01-07T18:00:00Z")
+
+// Runs a scene that starts at `now`, with empty Maildirs and these settings added to the config.
+pub fn office_at(now: Moment, settings: [Str] = [], scene: fn()) {
+  scenarios.run(run_main, autostart: false, files: [("office.json", config_with(settings))], () => {
+    set_clock(now)
+    for folder in ["Inbox", "Sent", "Finished"] {
+      for part in ["tmp", "new", "cur"] { write_file("mail/{folder}/{part}/.keep", "") }
+    }
+
+    scene()
+  })
+}
+
+pub fn set_clock(now: Moment) { move_clock(now - Moment.from_ms(checkpoint().at)) }
+
+pub const example_config: [u8] = embed "../../example/office.json"
+
+fn config_with(settings: [Str]) -> List<u8> {
+  concat(["\{", settings.map(setting => "{setting},").join(""), example_config[1..]])
+}
+
+// Replaces the settings that were added to the example's config.
+pub fn configure(settings: [Str]) { write_file("office.json", config_with(settings)) }
+
+// Storing and moving mail. These paths are inside the mail folder.
+
+pub fn store(path: Str, letter: Letter) { write_file("mail/{path}", letter.contents()) }
+
+// Stores two copies of a message, and tries them under each other's names too.
+pub fn store_copies(one: Letter, another: Letter) {
+  (first, second) = each(("a", "b"), ("b", "a"))
+  store("Inbox/cur/{first}", one)
+  store("Inbox/cur/{second}", another)
+}
+
+pub fn move_mail(from: Str, to: Str) {
+  change_files(() => io.Folder.open_to_edit("mail").rename(from, to, durable: false))
+}
+
+// Acts as another program on the simulated machine.
+pub fn change_files(change: fn() fails io.Error) {
+  main_host().run_function(() => {
+    change() catch e { panic("{e}") }
+  })
+}
+
+// Running `list`.
+
+pub fn run_list(options: Str = "") -> CommandResult {
+  run_command("list mail --config office.json {options}")
+}
+
+// Returns the lines below the summary, without the waiting table's heading or any padding.
+pub fn rows(list_text: Str) -> List<Text> {
+  lines = list_text.lines().map(line => line.words().list().join(" "))
+  lines[1..].filter(line => line != "" and not line.starts_with("DUE"))
+}
+
+// Returns the exit code of `list`, and its warnings and rows.
+pub fn listed() -> (Int, List<Text>) {
+  result = run_list()
+  (result.exit_code, rows(result.stdout))
+}
+
+// Returns the summary's counts, from a list that has no warning.
+pub fn counts() -> Text {
+  result = run_list()
+  expect result.exit_code == 0
+  result.stdout.lines()[0].cut_text(": ").1 else panic("there's no summary")
+}
+
+pub const one_finished = "0 waiting (0 late), 0 answered, 1 finished"
+
+// Running `watch`.
+
+pub fn start_watching(options: Str = "--out list.txt") -> HostProcess {
+  process = start_command("watch mail --config office.json {options}")
+  wait(1s)
+  process
+}
+
+pub fn saved_rows(path: Str = "list.txt") -> List<Text> {
+  rows(read_file(path) else panic("there's no list"))
+}
+
+// Gives the watcher time to notice a change first.
+pub fn settled_rows() -> List<Text> {
+  wait(1s)
+  saved_rows()
+}
