@@ -82,30 +82,6 @@ test "lists the open requests by deadline" with scenarios {
   })
 }
 
-test "a tenant's follow-up through a portal reopens a finished conversation" with scenarios {
-  with_office(() => {
-    portal = each("form@portal.example", "form@oak.example")
-    marks = "Auto-Submitted: auto-generated\nReply-To: ann@home.example"
-    write_file("mail/Finished/cur/1", letter(portal, "pat@oak.example", "tap", "08:00", [marks]))
-    write_file("mail/Inbox/cur/2", letter(portal, "pat@oak.example", "again", "11:00", [
-      marks,
-      about_tap,
-    ]))
-    expect rows(run_list().stdout) == ["Wed 06 Jan 11:00 1h00 ann@home.example again"]
-  })
-}
-
-test "a form that has the office in Cc doesn't answer the tenant who filled it in" with scenarios {
-  with_office(() => {
-    write_file("mail/Inbox/cur/1", from_ann("tap", "08:00"))
-    write_file("mail/Inbox/cur/2", letter("form@oak.example", "ann@home.example", "more", "11:00", [
-      "Cc: repairs@oak.example\nReply-To: ann@home.example",
-      about_tap,
-    ]))
-    expect rows(run_list().stdout) == [tap_row]
-  })
-}
-
 // Stores two copies of a message, and tries them under each other's names too.
 fn write_copies(one: Str, another: Str) {
   (first, second) = each(("a", "b"), ("b", "a"))
@@ -165,46 +141,6 @@ test "a mailing list's copy doesn't keep a conversation from reopening" with sce
   })
 }
 
-fn through_list(from: Str, id: Str, time: Str, fields: [Str]) -> Text {
-  "List-Post: <mailto:oak@lists.example>\n{letter(from, "oak@lists.example", id, time, fields)}"
-}
-
-const reply_to_list = "Reply-To: oak@lists.example"
-
-test "a mailing list's Reply-To doesn't make another request" with scenarios {
-  with_office(() => {
-    write_copies(
-      from_ann("tap", "08:00"),
-      through_list("ann@home.example", "tap", "08:00", [reply_to_list]),
-    )
-    expect rows(run_list().stdout) == [tap_row]
-  })
-}
-
-test "a mailing list's Reply-To doesn't make two tenants one" with scenarios {
-  with_office(() => {
-    write_file("mail/Inbox/cur/1", through_list("ann@home.example", "tap", "08:00", [
-      reply_to_list,
-    ]))
-    write_file("mail/Finished/cur/2", through_list("bob@home.example", "mine", "09:00", [
-      reply_to_list,
-      about_tap,
-    ]))
-    expect rows(run_list().stdout) == [tap_row]
-  })
-}
-
-test "a follow-up that only came through a mailing list reopens a conversation" with scenarios {
-  with_office(() => {
-    write_file("mail/Finished/cur/1", from_ann("tap", "08:00"))
-    write_file("mail/Inbox/cur/2", through_list("ann@home.example", "again", "11:00", [
-      from_list,
-      about_tap,
-    ]))
-    expect rows(run_list().stdout) == ["Wed 06 Jan 11:00 1h00 ann@home.example again"]
-  })
-}
-
 test "a mailing list's copy of an answer doesn't bring the request back" with scenarios {
   with_office(() => {
     write_file("mail/Inbox/cur/1", from_ann("tap", "08:00"))
@@ -222,28 +158,6 @@ test "an automatic reply doesn't end the wait, though one copy isn't marked" wit
     write_file("mail/Inbox/cur/1", from_ann("tap", "08:00"))
     write_copies(to_ann("away", "09:00", [about_tap]), to_ann("away", "09:00", [about_tap, mark]))
     expect rows(run_list().stdout) == [tap_row]
-  })
-}
-
-test "the office's \"Auto:\" reply doesn't end the wait, and a bounce isn't a request"
-    with scenarios {
-  with_office(() => {
-    write_file("mail/Inbox/cur/1", from_ann("tap", "08:00"))
-    away = to_ann("away", "08:01", [about_tap]).replace("Subject: away", "Subject: Auto: tap")
-    write_file("mail/Sent/cur/2", away)
-    bounce =
-      letter("MAILER-DAEMON@mx.example", "pat@oak.example", "failure", "09:00", ["Return-Path: <>"])
-    write_file("mail/Inbox/cur/3", bounce)
-    expect rows(run_list().stdout) == [tap_row]
-  })
-}
-
-test "a request isn't lost because its subject begins with Out of office" with scenarios {
-  with_office(() => {
-    request = from_ann("x", "11:30").replace("Subject: x", "Subject: Out of office: gas smell")
-    write_file("mail/Inbox/cur/1", request)
-    expect rows(run_list().stdout)
-      == ["Mon 04 Jan 12:30 0h30 gas ann@home.example Out of office: gas smell"]
   })
 }
 
@@ -477,23 +391,6 @@ fn counts() -> Text {
 }
 
 const one_finished = "0 waiting (0 late), 0 answered, 1 finished"
-
-test "a portal's follow-up counts with no Reply-To, unless it has another mark" with scenarios {
-  with_oak_house(() => {
-    mark = each("Auto-Submitted: auto-generated", "Precedence: bulk")
-    reply = letter(ann, desk, "again", "09:00", [about_tap, mark])
-      .replace("4 Jan", "5 Jan")
-      .replace("Hello", "Now it leaks")
-    write_file("mail/Finished/cur/1", dripping_tap())
-    write_file("mail/Inbox/cur/2", reply)
-    expect listed() == (0, ["Tue 05 Jan 14:00 3h00 leak* ann@home.example again"])
-
-    write_file("mail/Inbox/cur/2", "Return-Path: <>\n{reply}")
-    expect counts() == one_finished
-    write_file("mail/Inbox/cur/2", reply.replace("Subject:", "Subject: Automatic reply:"))
-    expect counts() == one_finished
-  })
-}
 
 const to_the_building = "Bcc: ann@home.example, bob@home.example"
 const about_water = "References: <water>"
@@ -1322,31 +1219,6 @@ test "a link to a safe place is followed, wherever it leads at each save" with s
     wait(1s)
     expect rows_in("one/list") == [no_follow_ups, gas_row()]
     expect rows_in("two/list") == [no_follow_ups] and process.stderr() == ""
-  })
-}
-
-const form = "form@oakhouse.example"
-
-test "a form's request with a mistyped address is listed until it's filed" with scenarios {
-  with_thursday_evening(() => {
-    (typed, tenant) =
-      each(("Ann.Home.example", "ann.home.example"), ("07700 900123", "07700 900123"))
-    write_file("mail/Inbox/cur/1", smell_of_gas(form, ["Reply-To: {typed}"]))
-    expect listed() == (0, [no_follow_ups, gas_row(tenant)])
-
-    write_file("mail/Sent/cur/2", mail_on(7, "11:00", desk, ann, "yes", ["References: <gas>"]))
-    expect listed() == (0, [no_follow_ups, gas_row(tenant)])
-    move_mail("Inbox/cur/1", "Finished/cur/1")
-    expect counts() == one_finished
-  })
-}
-
-test "a blank Reply-To is none, and a tenant who mistypes her own is known by From" with scenarios {
-  with_thursday_evening(() => {
-    write_file("mail/Inbox/cur/1", smell_of_gas(form, ["Reply-To: "]))
-    expect listed() == (0, [no_follow_ups])
-    write_file("mail/Inbox/cur/1", smell_of_gas(ann, ["Reply-To: ann.home.example"]))
-    expect listed() == (0, [no_follow_ups, gas_row()])
   })
 }
 

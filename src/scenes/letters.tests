@@ -57,9 +57,16 @@ pub const answer = Letter {
 }
 
 pub const automatic_mark = "Auto-Submitted: auto-replied"
+pub const bulk_mark = "Precedence: bulk"
 
 pub const automatic_reply = Letter {
   ..dripping_tap.reply("4 Jan 2027 10:01"),
   id: "away",
   fields: [automatic_mark],
+}
+
+pub const smell_of_gas = Letter { id: "gas", subject: "Smell of gas", date: "7 Jan 2027 10:00" }
+
+pub fn gas_on_thursday(tenant: Str = ann) -> Text {
+  "Thu 07 Jan 10:30 LATE 6h00 gas {tenant} Smell of gas"
 }

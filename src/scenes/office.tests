@@ -13,8 +13,17 @@ import ./letters { Letter }
 pub const tuesday_noon = moment("2027-01-05T12:00:00Z")
 pub const thursday_evening = moment("2027-01-07T18:00:00Z")
 
+pub const emergencies_on: List<Text> = [
+  `"emergency_words": {"gas": 0.5, "flood*": 2, "no water": 24}`,
+]
+
+pub const follow_ups_on: List<Text> = [
+  `"follow_up_hours": 21`,
+  `"follow_up_words": {"leak*": 7, "mould": 14}`,
+]
+
 // Runs a scene that starts at `now`, with empty Maildirs and these settings added to the config.
-pub fn office_at(now: Moment, settings: [Str] = [], scene: fn()) {
+pub fn office_at(now: Moment, settings: [Text] = [], scene: fn()) {
   scenarios.run(run_main, autostart: false, files: [("office.json", config_with(settings))], () => {
     set_clock(now)
     for folder in ["Inbox", "Sent", "Finished"] {
@@ -29,12 +38,12 @@ pub fn set_clock(now: Moment) { move_clock(now - Moment.from_ms(checkpoint().at)
 
 pub const example_config: [u8] = embed "../../example/office.json"
 
-fn config_with(settings: [Str]) -> List<u8> {
+fn config_with(settings: [Text]) -> List<u8> {
   concat(["\{", settings.map(setting => "{setting},").join(""), example_config[1..]])
 }
 
 // Replaces the settings that were added to the example's config.
-pub fn configure(settings: [Str]) { write_file("office.json", config_with(settings)) }
+pub fn configure(settings: [Text]) { write_file("office.json", config_with(settings)) }
 
 // Storing and moving mail. These paths are inside the mail folder.
 
@@ -84,6 +93,7 @@ pub fn counts() -> Text {
 }
 
 pub const one_finished = "0 waiting (0 late), 0 answered, 1 finished"
+pub const no_follow_ups = "0 to follow up (0 late)"
 
 // Running `watch`.
 
