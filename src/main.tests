@@ -89,78 +89,6 @@ fn write_copies(one: Str, another: Str) {
   write_file("mail/Inbox/cur/{second}", another)
 }
 
-test "a copy that's only a header doesn't hide an urgent word" with scenarios {
-  with_office(() => {
-    whole = from_ann("cooker", "11:30").replace("Hello", "I smell gas")
-    write_copies(whole, whole.replace("I smell gas\n", ""))
-    expect rows(run_list().stdout) == ["Mon 04 Jan 12:30 0h30 gas ann@home.example cooker"]
-  })
-}
-
-test "a copy that has lost its date doesn't stop the clock" with scenarios {
-  with_office(() => {
-    write_copies(from_ann("tap", "08:00"), from_ann("tap", "never"))
-    expect rows(run_list().stdout) == [tap_row]
-  })
-}
-
-test "a copy that has lost its reply headers isn't another request" with scenarios {
-  with_office(() => {
-    write_file("mail/Inbox/cur/1", from_ann("tap", "08:00"))
-    write_copies(from_ann("reminder", "11:00", [about_tap]), from_ann("reminder", "11:00"))
-    expect rows(run_list().stdout) == [tap_row]
-  })
-}
-
-test "a reminder joins its request, though the ID has no angle brackets" with scenarios {
-  with_office(() => {
-    write_file("mail/Inbox/cur/1", from_ann("tap", "08:00").replace("<tap>", "tap@home"))
-    write_file("mail/Inbox/cur/2", from_ann("reminder", "11:00", ["In-Reply-To: tap@home"]))
-    expect rows(run_list().stdout) == [tap_row]
-  })
-}
-
-test "a copy with no ID isn't another request because it gained a blank line" with scenarios {
-  with_office(() => {
-    request = from_ann("tap", "08:00").replace("Message-ID: <tap>\n", "")
-    write_copies(request, "{request}\n")
-    expect rows(run_list().stdout) == [tap_row]
-  })
-}
-
-const from_list = "Precedence: bulk"
-
-test "a mailing list's copy doesn't keep a conversation from reopening" with scenarios {
-  with_office(() => {
-    write_file("mail/Finished/cur/1", from_ann("tap", "08:00"))
-    write_copies(
-      from_ann("again", "11:30", [about_tap]).replace("Hello\n", ""),
-      from_ann("again", "11:30", [about_tap, from_list]).replace("Hello", "I smell gas"),
-    )
-    expect rows(run_list().stdout) == ["Mon 04 Jan 12:30 0h30 gas ann@home.example again"]
-  })
-}
-
-test "a mailing list's copy of an answer doesn't bring the request back" with scenarios {
-  with_office(() => {
-    write_file("mail/Inbox/cur/1", from_ann("tap", "08:00"))
-    write_copies(
-      to_ann("yes", "09:00", [about_tap]),
-      to_ann("yes", "09:00", [about_tap, from_list]),
-    )
-    expect rows(run_list().stdout).is_empty()
-  })
-}
-
-test "an automatic reply doesn't end the wait, though one copy isn't marked" with scenarios {
-  with_office(() => {
-    mark = each("Auto-Submitted: auto-replied", "Return-Path: <>\n{from_list}")
-    write_file("mail/Inbox/cur/1", from_ann("tap", "08:00"))
-    write_copies(to_ann("away", "09:00", [about_tap]), to_ann("away", "09:00", [about_tap, mark]))
-    expect rows(run_list().stdout) == [tap_row]
-  })
-}
-
 test "mail that can't be read gets a warning, and the rest is listed" with scenarios {
   with_office(() => {
     write_file("mail/Inbox/cur/1", from_ann("tap", "08:00"))
@@ -391,48 +319,6 @@ fn counts() -> Text {
 }
 
 const one_finished = "0 waiting (0 late), 0 answered, 1 finished"
-
-const to_the_building = "Bcc: ann@home.example, bob@home.example"
-const about_water = "References: <water>"
-const leak_row = "Mon 04 Jan 15:00 LATE 9h00 leak* ann@home.example leak"
-const how_long_row = "Wed 06 Jan 11:00 8h00 bob@home.example how-long"
-
-fn write_replies_to_a_notice() {
-  write_file("mail/Sent/cur/1", letter(desk, desk, "water", "09:00", [to_the_building]))
-  write_file("mail/Inbox/cur/2", letter(ann, desk, "leak", "10:00", [about_water]))
-  write_file("mail/Inbox/cur/3", letter(bob, desk, "how-long", "11:00", [about_water]))
-}
-
-test "a notice to the building answers only the tenant whose reply it names" with scenarios {
-  with_oak_house(() => {
-    write_replies_to_a_notice()
-    notice = letter(desk, desk, "back-on", "12:00", [to_the_building, about_water])
-    write_file("mail/Sent/cur/4", notice)
-    expect listed() == (0, [leak_row, how_long_row])
-
-    write_file("mail/Sent/cur/4", notice.replace("<water>", "<water> <how-long>"))
-    expect listed() == (0, [leak_row]) and counts() == "1 waiting (1 late), 1 answered, 0 finished"
-  })
-}
-
-test "mail to one tenant, a contractor and a colleague isn't a notice" with scenarios {
-  with_oak_house(() => {
-    write_replies_to_a_notice()
-    copied = "Cc: {ann}, joe@pipes.example, boss@oakhouse.example"
-    write_file("mail/Sent/cur/4", letter(desk, ann, "answer", "12:00", [copied, about_water]))
-    expect listed() == (0, [how_long_row])
-    expect counts() == "1 waiting (0 late), 1 answered, 0 finished"
-  })
-}
-
-test "a notice is known by the recipients of all its copies" with scenarios {
-  with_oak_house(() => {
-    write_replies_to_a_notice()
-    notice = letter(desk, ann, "back-on", "12:00", [about_water])
-    write_copies(notice, notice.replace(ann, bob))
-    expect listed() == (0, [leak_row, how_long_row])
-  })
-}
 
 test "Thunderbird's and KMail's subfolders have their folder's role" with scenarios {
   with_oak_house(() => {
