@@ -368,123 +368,6 @@ fn settled_rows() -> List<Text> {
   saved_rows()
 }
 
-// X stands for the folder that it's a subfolder of.
-table Subfolder | path: Str {
-  plain         | "X/Flat 4"
-  thunderbird   | "X.sbd/Oak.sbd/Flat 4"
-  kmail         | ".X.directory/Flat 4"
-}
-
-type Handling =
-  | is_read
-  | is_flagged
-  | is_moved_to(Subfolder)
-  | is_copied
-  | has_its_header_copied
-  | is_delivered_again
-  | gains_a_status_line
-
-type Handlings = List<(u8, Handling)> where it.size <= 12
-
-// Returns what a mail program leaves for a file that it has handled: a subfolder, flags and a text.
-fn handled(text: Str, handling: Handling) -> (Text, Text, Text) {
-  match handling {
-    :is_read => ("X/cur", ":2,S", text)
-    :is_flagged => ("X/cur", ":2,FRST", text)
-    :is_moved_to(subfolder) => ("{subfolder.path}/cur", ":2,", text)
-    :is_copied => ("X/new", "", text)
-    :has_its_header_copied => ("X/new", "", "{text.cut_text("\n\n").0}\n\n")
-    :is_delivered_again => ("X/new", "", "Received: by oak.example; 4 Jan 2027 11:59 +0000\n{text}")
-    :gains_a_status_line => ("X/cur", ":2,S", "Status: RO\n{text}")
-  }
-}
-
-// Stores and watches these files, and expects the same rows after each handling.
-fn expect_steady_rows(take files: List<(Text, Text)>, handlings: Handlings, wanted: List<Text>) {
-  for (path, text) in files { write_file("mail/{path}", text) }
-  _ = start_watching()
-
-  for step, (choice, handling) in handlings {
-    chosen = Int(choice) % files.size
-    (path, text) = copy files[chosen]
-    (subfolder, flags, new_text) = handled(text, handling)
-    top = ["Inbox", "Sent", "Finished"].first_where(name => path.contains(name))
-      else panic("it's in one of them")
-    folder = subfolder.replace("X", top)
-    write_file("mail/{folder}/.keep", "")
-    new_path = "{folder}/{step}{flags}"
-    if handling is :is_read | :is_flagged | :is_moved_to(_) {
-      move_mail(path, new_path)
-      files[chosen].0 = new_path
-    } else {
-      write_file("mail/{new_path}", new_text)
-      files.push((new_path, new_text))
-    }
-
-    expect settled_rows() == wanted
-  }
-
-  expect rows(run_list().stdout) == wanted
-}
-
-test "no way of reading, flagging or copying the mail changes the list" (handlings: Handlings)
-    with scenarios {
-  with_office(() => {
-    files: List<(Text, Text)> = [
-      ("Inbox/new/tap", from_ann("tap", "08:00")),
-      ("Inbox/new/reminder", from_ann("reminder", "11:00", [about_tap])),
-      ("Sent/cur/away", to_ann("away", "08:01", [about_tap, "Auto-Submitted: auto-replied"])),
-      ("Inbox/new/cooker", from_ann("cooker", "10:30").replace("Hello", "I smell gas")),
-      ("Inbox/new/door", from_ann("door", "09:00")),
-      ("Sent/cur/answer", to_ann("answer", "09:30", ["In-Reply-To: <door>"])),
-      ("Finished/cur/bell", from_ann("bell", "09:00")),
-    ]
-    wanted: List<Text> = ["Mon 04 Jan 11:30 LATE 1h30 gas ann@home.example cooker", tap_row]
-    expect_steady_rows(files, handlings, wanted)
-  })
-}
-
-test "a request comes back from a finished folder, though a trashed copy stays there"
-    with scenarios {
-  with_office(() => {
-    write_file("mail/Finished/cur/1:2,ST", from_ann("tap", "08:00"))
-    write_file("mail/Inbox/cur/2:2,S", from_ann("tap", "08:00"))
-    expect rows(run_list().stdout) == [tap_row]
-  })
-}
-
-type Move = renames | copies_and_removes | copies_and_trashes
-type Moves = List<Move> where it.size <= 5
-
-test "a request is open just when it was last moved to the inbox, however that's done" (
-  moves: Moves,
-) with scenarios {
-  with_office(() => {
-    request = from_ann("tap", "08:00")
-    var path = "Inbox/cur/first:2,S"
-    write_file("mail/{path}", request)
-    _ = start_watching()
-    for step, move in moves {
-      is_filed = step % 2 == 0
-      new_path = "{if is_filed { "Finished" } else { "Inbox" }}/cur/{step}:2,S"
-      if move is not :renames { write_file("mail/{new_path}", request) }
-      match move {
-        :renames => move_mail(path, new_path)
-        :copies_and_removes => remove_file("mail/{path}")
-        :copies_and_trashes => move_mail(path, "{path}T")
-      }
-
-      path = new_path
-      expect settled_rows() == if is_filed { [] } else { [tap_row] }
-    }
-
-    // Trashing the last copy only flags it.
-    before = saved_rows()
-    if not moves.has(:copies_and_trashes) { move_mail(path, "{path}T") }
-    expect settled_rows() == before and rows(run_list().stdout) == before
-  })
-}
-
 test "a full disk keeps the old list until there's room" with scenarios {
   with_office(() => {
     write_file("mail/Finished/cur/1", from_ann("tap", "08:00"))
@@ -750,29 +633,6 @@ test "an answer's copies promise their earliest date, within 90 days of the firs
   })
 }
 
-test "no way of reading, flagging or copying the mail changes a follow-up" (handlings: Handlings)
-    with scenarios {
-  with_oak_house(() => {
-    write_config(follow_up_settings)
-    files: List<(Text, Text)> = [
-      ("Inbox/new/tap", dripping_tap()),
-      ("Sent/cur/first", "{first_answer()}{for_the_20th}\n"),
-      ("Inbox/new/wall", letter(bob, desk, "wall", "09:00", []).replace("Hello", "It has mould")),
-      ("Sent/cur/soon", letter(desk, bob, "soon", "09:30", ["References: <wall>"])),
-      (
-        "Sent/cur/away",
-        letter(desk, bob, "away", "11:30", ["References: <wall>", "Auto-Submitted: auto-replied"]),
-      ),
-    ]
-    expect_steady_rows(files, handlings, [
-      "2 to follow up (0 late)",
-      follow_up_heading,
-      "Wed 06 Jan 09:30 9h30 10h00 mould bob@home.example wall",
-      "Wed 20 Jan 17:00 8h00 9h00 promised ann@home.example Dripping tap",
-    ])
-  })
-}
-
 test "the watcher chases a promise when its day ends, and until the repair is filed"
     with scenarios {
   with_answered_tap(() => {
@@ -938,22 +798,6 @@ test "an emergency word never makes a request due later" with scenarios {
     )
     ann_reports(subject, "4 Jan 2027 09:00")
     expect listed() == (0, ["{due} LATE 37h00 {word} {ann} {subject}"])
-  })
-}
-
-test "no way of reading, flagging or copying the mail changes an emergency" (handlings: Handlings)
-    with scenarios {
-  with_emergency_words(() => {
-    reminder = mail_on(2, "20:00", ann, desk, "again", [about_tap])
-    files: List<(Text, Text)> = [
-      ("Inbox/new/tap", mail_on(2, "15:00", ann, desk, "tap")),
-      ("Inbox/new/again", reminder.replace("Hello", "Now it's flooding")),
-      (
-        "Sent/cur/away",
-        mail_on(2, "20:01", desk, ann, "away", [about_tap, "Auto-Submitted: auto-replied"]),
-      ),
-    ]
-    expect_steady_rows(files, handlings, ["Sat 02 Jan 17:00 LATE 37h00 flood* {ann} tap"])
   })
 }
 

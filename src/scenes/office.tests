@@ -12,6 +12,7 @@ import ./letters { Letter }
 
 pub const tuesday_noon = moment("2027-01-05T12:00:00Z")
 pub const thursday_evening = moment("2027-01-07T18:00:00Z")
+pub const sunday_noon = moment("2027-01-10T12:00:00Z")  // a day after the office closed
 
 pub const emergencies_on: List<Text> = [
   `"emergency_words": {"gas": 0.5, "flood*": 2, "no water": 24}`,
@@ -94,6 +95,7 @@ pub fn counts() -> Text {
 
 pub const one_finished = "0 waiting (0 late), 0 answered, 1 finished"
 pub const no_follow_ups = "0 to follow up (0 late)"
+pub const follow_up_heading = "FOLLOW UP SILENT OPEN WHY TENANT SUBJECT"
 
 // Running `watch`.
 
