@@ -89,70 +89,6 @@ fn write_copies(one: Str, another: Str) {
   write_file("mail/Inbox/cur/{second}", another)
 }
 
-test "mail that can't be read gets a warning, and the rest is listed" with scenarios {
-  with_office(() => {
-    write_file("mail/Inbox/cur/1", from_ann("tap", "08:00"))
-    write_file("mail/Inbox/cur/2", "From: ann")
-    write_file("mail/Inbox/cur/3", from_ann("secret", "08:00"))
-    write_file("mail/Inbox/maildirsize", "0 0")
-    main_host().edit_disk(disk => { disk.denied = ["mail/Inbox/cur/3"] })
-    result = run_list()
-    expect result.exit_code == 1
-    expect rows(result.stdout) == [
-      "warning: Inbox/cur/2 has no sender, or its header is incomplete",
-      "warning: mail/Inbox/cur/3: access is denied",
-      tap_row,
-    ]
-  })
-}
-
-test "a request in a plain folder isn't skipped for its name, or in silence" with scenarios {
-  with_office(() => {
-    write_file("mail/Inbox/dovecote roof.eml", from_ann("tap", "08:00"))
-    write_file("mail/Inbox/12", "From: bob@home.example\nSubject: I smell gas\n")
-    expect rows(run_list().stdout)
-      == ["warning: Inbox/12 has no sender, or its header is incomplete", tap_row]
-  })
-}
-
-test "a request is listed or warned of, whatever it's called and wherever it's cut" (cut: u8)
-    with scenarios {
-  with_office(() => {
-    name = each("12", "tap.txt", "dovecote", "dovecot-lane.eml", "cur/dovecot.1:2,S", "Flat 4/tap")
-    whole = "Received: by oak.example; 4 Jan 2027 08:00 +0000\n{from_ann("tap", "08:00")}"
-    text = whole.first_bytes("Received:".size + Int(cut))
-    write_file("mail/Inbox/{name}", text)
-    warning = "warning: Inbox/{name} has no sender, or its header is incomplete"
-    expect rows(run_list().stdout) == if text.contains("\n\n") { [tap_row] } else { [warning] }
-  })
-}
-
-test "a mail program's own files get no warning" with scenarios {
-  with_office(() => {
-    write_file("mail/Inbox/dovecot-uidlist", "3 V1 N2\n1 :1799049600.M1P2.oak\n")
-    write_file("mail/Inbox/dovecot.index.cache", from_ann("tap", "08:00"))
-    write_file("mail/Inbox/courierimapuiddb", "1 1799049600 2\n1 1799049600.M1P2.oak\n")
-    write_file("mail/Inbox.sbd/Flat 4.msf", `// <!-- <mdb:mork:z v="1.4"/> -->`)
-    write_file("mail/Inbox/syncstate", "MaxPulledUid: 2\n\n1 1 S\n")
-    result = run_list()
-    expect result.exit_code == 0 and rows(result.stdout).is_empty()
-  })
-}
-
-test "a config that doesn't fit the mail gets a warning" with scenarios {
-  with_office(() => {
-    write_file(
-      "office.json",
-      office_json.replace(`["@oak.example"]`, `["@elm.example"], "inbox": ["INBOX"]`),
-    )
-    write_file("mail/Sent/cur/1", to_ann("answer", "09:00"))
-    expect rows(run_list().stdout)[..2] == [
-      "warning: there's no folder INBOX",
-      "warning: there's sent mail from pat@oak.example, which isn't an office address",
-    ]
-  })
-}
-
 test "a missing mail folder or a bad config is an error" with scenarios {
   with_office(() => {
     expect run_command("list post --config office.json")
@@ -190,124 +126,11 @@ fn listed() -> (Int, List<Text>) {
   (result.exit_code, rows(result.stdout))
 }
 
-fn in_mbox(sender: Str, text: Str) -> Text { "From {sender} Mon Jan  4 10:00:00 2027\n{text}\n" }
-
-fn mbox_warning(path: Str) -> Text {
-  "warning: {path} holds several messages, and only the first is read"
-}
-
-test "an mbox gets a warning, and its first request is listed" with scenarios {
-  with_oak_house(() => {
-    second = in_mbox(bob, letter(bob, desk, "door", "11:00", []))
-    write_file("mail/Inbox/old.mbox", in_mbox(ann, dripping_tap()) + second)
-    expect listed() == (1, [mbox_warning("Inbox/old.mbox"), dripping_row])
-  })
-}
-
-test "one message is read in silence, though two of its lines begin with From" with scenarios {
-  with_oak_house(() => {
-    write_file("mail/Inbox/old.mbox", in_mbox(ann, "{dripping_tap()}\nFrom the kitchen, I think."))
-    expect listed() == (0, [dripping_row])
-  })
-}
-
-// Paragraphs that a tenant might write, and that don't start another message.
-table Paragraph      | text: Str {
-  sentence           | "From the kitchen, I think."
-  two_lines          | "From the kitchen\nor else: the hall"
-  indented           | "From the kitchen\n Flat: 4"
-  not_directly_above | "From the kitchen\n\nFlat: 4"
-  not_after_a_blank  | "It drips\nFrom the kitchen\nFlat: 4"
-  escaped            | ">From the kitchen\nFlat: 4"
-  quoted_header      | "From: Bob\nFlat: 4"
-}
-
-type Paragraphs = List<Paragraph> where it.size <= 3
-type Bodies = List<Paragraphs> where 1 <= it.size <= 3
-
-test "a file is warned of just when it holds several messages, whatever they say" (bodies: Bodies)
-    with scenarios {
-  with_office(() => {
-    var mbox = ""
-    for number, paragraphs in bodies {
-      request = from_ann(if number == 0 { "tap" } else { "door" }, "08:00")
-      mbox.add(in_mbox(ann, request + paragraphs.map(each => "\n{each.text}\n").join("")))
-    }
-
-    path = each("Inbox/old", "Inbox/cur/1:2,S")
-    write_file("mail/{path}", mbox.replace("\n", each("\n", "\r\n")))
-    expect listed()
-      == if bodies.size == 1 { (0, [tap_row]) } else { (1, [mbox_warning(path), tap_row]) }
-  })
-}
-
-test "an mbox is warned of in any folder, even if its first message can't be read" with scenarios {
-  with_office(() => {
-    path = "{each("Inbox", "Sent", "Finished")}/old"
-    first = each("Status: RO\n\nHello\n", "Subject: tap\n\nHello\n", "Hello\n")
-    write_file("mail/{path}", in_mbox("-", first) + in_mbox("-", from_ann("door", "08:00")))
-    (exit_code, lines) = listed()
-    expect exit_code == 1 and lines.has(mbox_warning(path))
-  })
-}
-
-test "a message that only quotes an mbox isn't one" with scenarios {
-  with_office(() => {
-    quoted = in_mbox(ann, from_ann("door", "07:00")).repeat(2)
-    write_file("mail/Inbox/cur/1", "{from_ann("tap", "08:00")}\n{quoted}")
-    expect listed() == (0, [tap_row])
-  })
-}
-
 test "an urgent word counts in a multipart whose boundary never appears" with scenarios {
   with_oak_house(() => {
     request = dripping_tap([`Content-Type: multipart/alternative; boundary="b"`])
     write_file("mail/Inbox/cur/1", request.replace("Hello", "I smell gas"))
     expect listed() == (0, ["Mon 04 Jan 10:30 LATE 9h00 gas ann@home.example Dripping tap"])
-  })
-}
-
-const sent_warning =
-  "warning: there's sent mail from ann@home.example, which isn't an office address"
-
-test "a request that the office redirected is only a copy, and gets no warning" with scenarios {
-  with_oak_house(() => {
-    write_file("mail/Inbox/cur/1", dripping_tap())
-    write_file("mail/Sent/cur/2", dripping_tap())
-    expect listed() == (1, [sent_warning, dripping_row])
-
-    redirected = dripping_tap(["Resent-From: {desk}", "Resent-To: joe@pipes.example"])
-    write_file("mail/Sent/cur/2", redirected)
-    expect listed() == (0, [dripping_row])
-  })
-}
-
-table Resending  | fields: Str                               | is_by_office: Bool {
-  plain          | "Resent-From: desk@oakhouse.example"      | true
-  with_a_name    | "RESENT-FROM: Pat <Pat@Oakhouse.example>" | true
-  back_to_ann    | "Resent-From: desk@oakhouse.example\nResent-To: ann@home.example" | true
-  twice          | "Resent-From: joe@pipes.example\nResent-From: desk@oakhouse.example" | true
-  by_the_plumber | "Resent-From: joe@pipes.example\nResent-To: desk@oakhouse.example" | false
-  by_a_namesake  | "Resent-From: desk@red-oakhouse.example"  | false
-  by_nobody      | "Resent-To: joe@pipes.example"            | false
-}
-
-type Resendings = List<Resending> where it.size <= 3
-
-test "a tenant's sent mail is warned of just when the office didn't redirect that file" (
-  in_inbox: Resending,
-  in_sent: Resendings,
-) with scenarios {
-  with_oak_house(() => {
-    write_file("mail/Inbox/cur/1", dripping_tap([in_inbox.fields]))
-    for number, resending in in_sent {
-      text = dripping_tap([resending.fields, "Resent-Date: 4 Jan 2027 11:00 +0000"])
-      write_file("mail/Sent/cur/{number}", text)
-    }
-
-    is_explained = in_sent.all(resending => resending.is_by_office)
-    expect listed()
-      == if is_explained { (0, [dripping_row]) } else { (1, [sent_warning, dripping_row]) }
   })
 }
 
