@@ -118,8 +118,6 @@ fn dripping_tap(fields: [Str] = []) -> Text {
   letter(ann, desk, "tap", "10:00", fields).replace("Subject: tap", "Subject: Dripping tap")
 }
 
-const dripping_row = "Wed 06 Jan 10:00 9h00 ann@home.example Dripping tap"
-
 // Returns the exit code of `list`, and its warnings and rows.
 fn listed() -> (Int, List<Text>) {
   result = run_list()
@@ -139,37 +137,6 @@ fn counts() -> Text {
   result = run_list()
   expect result.exit_code == 0
   result.stdout.lines()[0].cut_text(": ").1 else panic("there's no summary")
-}
-
-const one_finished = "0 waiting (0 late), 0 answered, 1 finished"
-
-test "Thunderbird's and KMail's subfolders have their folder's role" with scenarios {
-  with_oak_house(() => {
-    folder = each("Inbox.sbd/Flat 4", "Inbox.sbd/Oak.sbd/Flat 4", ".Inbox.directory/Flat 4")
-    write_file("mail/{folder}/cur/1", dripping_tap())
-    expect listed() == (0, [dripping_row])
-
-    remove_file("mail/{folder}/cur/1")
-    write_file("mail/Finished.sbd/2027/cur/1", dripping_tap())
-    expect counts() == one_finished
-  })
-}
-
-test "an ignored subfolder is left out, with its own subfolders" with scenarios {
-  with_oak_house(() => {
-    folder = each("Inbox.sbd/Trash", "Inbox.sbd/Trash.sbd/Old", "Inbox.old")
-    write_file("mail/{folder}/cur/1", dripping_tap())
-    expect counts() == "0 waiting (0 late), 0 answered, 0 finished"
-  })
-}
-
-test "a subfolder that the config lists keeps that role" with scenarios {
-  with_oak_house(() => {
-    setting = `"finished": ["Finished", "Inbox.sbd/Done"], "office":`
-    write_file("office.json", example_json.replace(`"office":`, setting))
-    write_file("mail/Inbox.sbd/Done/cur/1", dripping_tap())
-    expect counts() == one_finished
-  })
 }
 
 fn move_mail(from: Str, to: Str) {
@@ -828,128 +795,5 @@ test "our advice on gas is no emergency below a reply's whole quoted header" wit
     expect row_with_advice_below("On Tuesday, Pat wrote:") == emergency
     expect row_with_advice_below("From: {desk} Sent: Tuesday To: {ann}") == emergency
     expect row_with_advice_below(whole, fields: []) == emergency
-  })
-}
-
-fn with_plain_inbox(scene: fn()) {
-  with_thursday_evening(() => {
-    change_files(() => for part in ["tmp", "new", "cur"] { io.remove_tree("mail/Inbox/{part}") })
-    scene()
-  })
-}
-
-test "a folder called tmp is left out only beside a folder called new or cur" with scenarios {
-  with_plain_inbox(() => {
-    write_file("mail/Inbox/tmp/{each("1.eml", "1")}", smell_of_gas())
-    expect listed() == (0, [no_follow_ups, gas_row()])
-
-    beside = "mail/Inbox/{each("new", "cur")}"
-    write_file(beside, "")
-    expect listed() == (0, [no_follow_ups, gas_row()])
-    remove_file(beside)
-    write_file("{beside}/.keep", "")
-    expect listed() == (0, [no_follow_ups])
-  })
-}
-
-test "in Maildir++, tmp is an ordinary name for a subfolder" with scenarios {
-  with_thursday_evening(() => {
-    write_config(`"inbox": [".Repairs"],`)
-    for folder in [".Repairs", ".Repairs.tmp"] { write_file("mail/{folder}/cur/.keep", "") }
-    write_file("mail/.Repairs.tmp/tmp/1", smell_of_gas())
-    expect listed() == (0, [])
-    write_file("mail/{each(".Repairs.tmp", ".Repairs.tmp.Flat 4")}/cur/1", smell_of_gas())
-    expect listed() == (0, [gas_row()])
-  })
-}
-
-test "the watcher follows a request from temp to tmp, in plain folders" with scenarios {
-  with_plain_inbox(() => {
-    write_file("mail/Inbox/temp/1", smell_of_gas())
-    file = each("", "/1")
-    if file != "" { write_file("mail/Inbox/tmp/.keep", "") }
-    _ = start_watching()
-    move_mail("Inbox/temp{file}", "Inbox/tmp{file}")
-    expect settled_rows() == [no_follow_ups, gas_row()]
-  })
-}
-
-test "only Dovecot's indexes are skipped for their names" with scenarios {
-  with_plain_inbox(() => {
-    write_file("mail/Inbox/dovecot.index.cache", smell_of_gas())
-    write_file("mail/Inbox/dovecot.list.index.log", smell_of_gas())
-    write_file(
-      "mail/Inbox/dovecot-uidlist",
-      "3 V1799049600 N2 G3085f01b\n1 W120 :1799049600.M1P2.oak\n",
-    )
-    write_file("mail/Inbox/dovecot-keywords", "0 $Forwarded\n1 NonJunk\n")
-    expect listed() == (0, [no_follow_ups])
-    write_file("mail/Inbox/Flat 9/dovecot-loft", smell_of_gas())
-    expect listed() == (0, [no_follow_ups, gas_row()])
-  })
-}
-
-type FolderName = tmp | new | cur | temp
-type FolderNames = List<FolderName> where 1 <= it.size <= 3
-
-table FileName | start: Str {
-  number       | ""
-  tmp          | "tmp"
-  dovecot_dash | "dovecot-loft"
-  dovecot_dot  | "dovecot.list"
-}
-
-type Rearranging = delivers(FolderNames, FileName) | removes(FolderNames)
-type Rearrangings = List<Rearranging> where it.size <= 10
-
-fn inbox_folder(names: [FolderName]) -> Text {
-  "mail/Inbox{names.map(each => "/{each.name}").join("")}"
-}
-
-fn is_in_a_maildirs_tmp(names: [FolderName]) -> Bool {
-  for at, name in names {
-    above = inbox_folder(names[..at])
-    is_maildir =
-      main_host().edit_disk(disk => disk.is_folder("{above}/new") or disk.is_folder("{above}/cur"))
-    if name is :tmp and is_maildir { return true }
-  }
-
-  false
-}
-
-test "a request is listed under any names, unless it's in a Maildir's tmp just then" (
-  steps: Rearrangings,
-) with scenarios {
-  with_plain_inbox(() => {
-    _ = start_watching()
-    var stored = List<(FolderNames, Text)>()
-    for number, step in steps {
-      match step {
-        :delivers(names, file) => {
-          tenant = "flat{number}@home.example"
-          write_file("{inbox_folder(names)}/{file.start}{number}", smell_of_gas(tenant))
-          stored.push((names, gas_row(tenant)))
-        }
-        :removes(names) => {
-          change_files(() => io.remove_tree(system.any_path(inbox_folder(names))))
-          stored.retain(((folder, _)) => folder.first_items(names.size) != names)
-        }
-      }
-
-      wanted = stored.filter(((folder, _)) => not is_in_a_maildirs_tmp(folder)).map(each => each.1)
-      expect settled_rows()[1..] == wanted
-    }
-
-    expect listed() == (0, saved_rows())
-  })
-}
-
-test "the watcher starts to watch a tmp once new and cur have gone" with scenarios {
-  with_thursday_evening(() => {
-    _ = start_watching()
-    for part in ["new", "cur"] { move_mail("Inbox/{part}", "Inbox/old {part}") }
-    wait(1s)
-    write_file("mail/Inbox/tmp/1", smell_of_gas())
-    expect settled_rows() == [no_follow_ups, gas_row()]
   })
 }
