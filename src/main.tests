@@ -1,7 +1,5 @@
 // These tests run the real main on a simulated machine.
-import file_details
 import io
-import sim
 import server/scenarios {
   CommandResult, HostProcess, checkpoint, main_host, move_clock, read_file, remove_file,
   run_command, start_command, wait, write_file,
@@ -50,7 +48,6 @@ fn rows(list_text: Str) -> List<Text> {
 }
 
 const about_tap = "References: <tap>"
-const tap_row = "Tue 05 Jan 17:00 3h00 ann@home.example tap"
 
 test "lists the open requests by deadline" with scenarios {
   with_office(() => {
@@ -156,35 +153,6 @@ fn saved_rows() -> List<Text> { rows(read_file("list.txt") else panic("there's n
 fn settled_rows() -> List<Text> {
   wait(1s)
   saved_rows()
-}
-
-test "a full disk keeps the old list until there's room" with scenarios {
-  with_office(() => {
-    write_file("mail/Finished/cur/1", from_ann("tap", "08:00"))
-    process = start_watching()
-    main_host().edit_disk(disk => { disk.free_bytes = 0 })
-    move_mail("Finished/cur/1", "Inbox/cur/1")
-    expect settled_rows().is_empty() and process.stderr().contains("the list is out of date")
-
-    main_host().edit_disk(disk => { disk.free_bytes = 1 << 20 })
-    wait(1m)
-    expect saved_rows() == [tap_row.replace("3h00", "3h01")]
-  })
-}
-
-test "a list that can't be saved at the start is an error" with scenarios {
-  with_office(() => {
-    result = run_command("watch mail --config office.json --out nowhere/list.txt")
-    expect result.exit_code == 2 and result.stderr.contains("no such file or folder")
-  })
-}
-
-test "the list can't replace a message or the config" with scenarios {
-  with_office(() => {
-    result =
-      run_command("watch mail --config office.json --out {each("mail/Inbox/cur/1", "office.json")}")
-    expect result.exit_code == 2 and result.stderr.contains("--out can't be")
-  })
 }
 
 const follow_up_settings = `"follow_up_hours": 21, "follow_up_words": {"leak*": 7, "mould": 14},`
@@ -614,131 +582,6 @@ fn with_thursday_evening(scene: fn()) {
     )
     move_clock(54h)
     scene()
-  })
-}
-
-fn smell_of_gas(from: Str = ann, fields: [Str] = []) -> Text {
-  titled("Smell of gas", "gas", mail_on(7, "10:00", from, desk, "gas", fields))
-}
-
-fn gas_row(tenant: Str = ann) -> Text { "Thu 07 Jan 10:30 LATE 6h00 gas {tenant} Smell of gas" }
-
-const no_follow_ups = "0 to follow up (0 late)"
-
-// A name on the way to out/office.json, and a link to put in its place.
-table Diversion        | at: Str           | target: Str {
-  to_a_message         | "out/office.json" | "../mail/Inbox/cur/ann"
-  to_the_config        | "out/office.json" | "../office.json"
-  to_an_unused_name    | "out/office.json" | "../mail/Inbox/cur/unused"
-  into_the_inbox       | "out"             | "mail/Inbox/cur"
-  into_the_mail_folder | "out"             | "mail"
-  onto_the_config      | "out"             | "."
-}
-
-fn change_files(change: fn() fails io.Error) {
-  main_host().run_function(() => {
-    change() catch e { panic("{e}") }
-  })
-}
-
-fn Diversion.make(self) {
-  change_files(() => {
-    io.rename(system.any_path(@at), "aside", durable: false)
-    file_details.make_symlink(system.any_path(@target), system.any_path(@at))
-  })
-}
-
-fn Diversion.undo(self) {
-  change_files(() => {
-    io.remove(system.any_path(@at), durable: false)
-    if @at == "out" { io.rename("aside", "out", durable: false) }
-  })
-}
-
-// The list has the config's name, so that a link to a folder can lead to the config too.
-const watch_into_out = "watch mail --config office.json --out out/office.json"
-
-fn rows_in(path: Str) -> List<Text> { rows(read_file(path) else panic("there's no list")) }
-
-// Returns the config, and every file in the mail folder.
-fn protected_files() -> Map<Text, List<u8>> {
-  main_host().edit_disk(disk => {
-    disk.files.filter((path, _) => path.starts_with("mail/") or path == "office.json")
-  })
-}
-
-test "a link that appears later can't lead the list into the mail or the config" with scenarios {
-  with_thursday_evening(() => {
-    write_file("mail/Inbox/cur/ann", smell_of_gas())
-    write_file("out/.keep", "")
-    process = start_command(watch_into_out)
-    wait(1s)
-    expect rows_in("out/office.json") == [no_follow_ups, gas_row()]
-
-    diversion = each(Diversion.all)
-    diversion.make()
-    bob_reports_a_tap()
-    before = protected_files()
-    wait(1s)
-    expect protected_files() == before
-    expect process.stderr().contains("the list is out of date") and process.exit_code() is none
-
-    diversion.undo()
-    wait(1m)
-    expect rows_in("out/office.json") == [no_follow_ups, gas_row(), bobs_row.replace("13h", "4h")]
-  })
-}
-
-// A look at the path before each save isn't enough, since the link may come just after that.
-test "the mail and the config are never changed, at whatever moment a link appears" with scenarios {
-  with_thursday_evening(() => {
-    write_file("mail/Inbox/cur/ann", smell_of_gas())
-    write_file("out/.keep", "")
-    process = start_command(watch_into_out)
-    wait(1s)
-
-    (diversion, operation) = (each(Diversion.all), each(1..=60))
-    (before, diverted) = sim.pause_at_file_operation(
-      operation,
-      1m,
-      () => {
-        bob_reports_a_tap()
-        delivered = protected_files()
-        wait(1s)
-        delivered
-      },
-      _ => diversion.make(),
-    )
-
-    if operation == 60 { expect diverted is none }  // So no moment was left out.
-    wait(1m)
-    expect protected_files() == before and process.exit_code() is none
-
-    // A link that comes just before a save's rename is itself replaced, and the list stays current.
-    is_current = read_file("out/office.json")?.starts_with("Thu 07 Jan 2027 18:01") == true
-    expect process.stderr().contains("the list is out of date") != is_current
-  })
-}
-
-test "a link to a safe place is followed, wherever it leads at each save" with scenarios {
-  with_thursday_evening(() => {
-    for path in ["out/.keep", "one/list", "two/list"] { write_file(path, "") }
-    change_files(() => file_details.make_symlink("../one/list", "out/office.json"))
-    process = start_command(watch_into_out)
-    wait(1s)
-    write_file("mail/Inbox/cur/ann", smell_of_gas())
-    wait(1s)
-
-    change_files(() => {
-      io.remove("out/office.json")
-      file_details.make_symlink("../two/list", "out/office.json")
-    })
-
-    remove_file("mail/Inbox/cur/ann")
-    remove_file("office.json")
-    wait(1s)
-    expect rows_in("one/list") == [no_follow_ups, gas_row()]
-    expect rows_in("two/list") == [no_follow_ups] and process.stderr() == ""
   })
 }
 

@@ -33,6 +33,7 @@ pub const dripping_tap = Letter { id: "tap", subject: "Dripping tap", date: "4 J
 pub fn tap_row(cells: Str) -> Text { "{cells} {ann} Dripping tap" }
 
 pub const tap_on_tuesday = tap_row("Wed 06 Jan 10:00 9h00")
+pub const tap_on_thursday = tap_row("Wed 06 Jan 10:00 LATE 27h00")
 
 pub const reminder = Letter {
   id: "reminder",
