@@ -196,110 +196,6 @@ fn tap_follow_up(cells: Str) -> List<Text> { ["{cells} ann@home.example Dripping
 
 const silent_since_monday = "Thu 07 Jan 11:00 LATE 26h00 27h00"
 
-test "an answered repair is followed up until it's filed" with scenarios {
-  with_answered_tap(() => {
-    expect run_list() == CommandResult {
-      stdout: """
-        Thu 07 Jan 2027 18:00 GMT: 0 waiting (0 late), 1 answered, 0 finished
-        1 to follow up (1 late)
-
-        FOLLOW UP               SILENT   OPEN  WHY  TENANT            SUBJECT
-        Thu 07 Jan 11:00  LATE   26h00  27h00       ann@home.example  Dripping tap
-
-        """,
-    }
-
-    move_mail("Inbox/cur/tap", "Finished/cur/tap")
-    expect run_list().stdout.lines()[1..] == ["0 to follow up (0 late)"]
-  })
-}
-
-test "follow-ups need their settings, and words can't have more hours" with scenarios {
-  with_answered_tap(() => {
-    write_config("")
-    expect run_list().stdout
-      == "Thu 07 Jan 2027 18:00 GMT: 0 waiting (0 late), 1 answered, 0 finished\n"
-    write_config(`"follow_up_words": {"leak*": 7, "mould": 14},`)
-    expect run_list().exit_code == 2
-    write_config(follow_up_settings.replace("14", "22"))
-    expect run_list().exit_code == 2
-  })
-}
-
-test "only another answer restarts a follow-up's clock" with scenarios {
-  with_answered_tap(() => {
-    reply = mail_on(6, "09:00", desk, ann, "second", [about_both])
-    (name, text) = each(
-      ("2", reply.replace(ann, "joe@pipes.example")),
-      ("2", "Auto-Submitted: auto-replied\n{reply}"),
-      ("2:2,D", reply),
-      ("2", reply.replace(ann, "{ann}, {bob}").replace("<tap> ", "")),
-    )
-    write_file("mail/Sent/cur/{name}", text)
-    expect follow_up_rows() == tap_follow_up(silent_since_monday)
-
-    remove_file("mail/Sent/cur/{name}")
-    write_file("mail/Sent/cur/2", reply)
-    expect follow_up_rows() == tap_follow_up("Fri 08 Jan 17:00 14h00 27h00")
-  })
-}
-
-test "a tenant who writes again is waiting, and keeps their follow-up" with scenarios {
-  with_answered_tap(() => {
-    reminder = mail_on(7, "15:00", ann, desk, "again", [about_both])
-    write_file("mail/Inbox/cur/2", reminder.replace("Hello", "Any news?"))
-    expect listed().1[1] == "Mon 11 Jan 12:00 2h00 ann@home.example again"
-    expect follow_up_rows() == tap_follow_up(silent_since_monday)
-
-    write_file("mail/Inbox/cur/2", reminder.replace("Hello", "Now it leaks"))
-    expect listed().1[1] == "Fri 08 Jan 11:00 2h00 leak* ann@home.example again"
-    expect follow_up_rows() == tap_follow_up("Tue 05 Jan 11:00 LATE 26h00 27h00 leak*")
-  })
-}
-
-test "a follow-up with no clock goes first, and the rest by their due times" with scenarios {
-  with_answered_tap(() => {
-    cy = "cy@home.example"
-    mould =
-      mail_on(5, "09:00", bob, desk, "b").replace("Subject: b", "Subject: Mould in the bathroom")
-    write_file("mail/Inbox/cur/2", mould)
-    write_file("mail/Sent/cur/3", mail_on(5, "09:30", desk, bob, "3", ["References: <b>"]))
-    light = mail_on(6, "09:00", cy, desk, "c").replace("Subject: c", "Subject: Stair light")
-    write_file("mail/Inbox/cur/4", light)
-    write_file("mail/Sent/cur/5", "From: {desk}\nTo: {cy}\nReferences: <c>\n\nHello\n")
-    expect listed()
-      == (
-        0,
-        [
-          "3 to follow up (2 late)",
-          follow_up_heading,
-          "no valid date ? 14h00 cy@home.example Stair light",
-          "Thu 07 Jan 09:30 LATE 20h30 21h00 mould bob@home.example Mould in the bathroom",
-          "{silent_since_monday} ann@home.example Dripping tap",
-        ],
-      )
-  })
-}
-
-test "follow-ups add a line above the warnings and a table, and change nothing else"
-    with scenarios {
-  with_answered_tap(() => {
-    write_file("mail/Inbox/cur/tap", dripping_tap().replace("10:00", "never"))
-    write_file("mail/Inbox/cur/2", mail_on(5, "09:00", bob, desk, "mould"))
-    write_file("mail/Inbox/cur/3", "From: cy")
-    with_them = run_list("--all").stdout
-    write_config("")
-    table_text = """
-      FOLLOW UP               SILENT  OPEN  WHY  TENANT            SUBJECT
-      Thu 07 Jan 11:00  LATE   26h00     ?       ann@home.example  Dripping tap
-      """
-    expect with_them
-      == run_list("--all").stdout
-        .replace("warning:", "1 to follow up (1 late)\nwarning:")
-        .replace("TENANT'S TURN", "{table_text}\n\nTENANT'S TURN")
-  })
-}
-
 fn write_first_answer(lines: Str) {
   write_file("mail/Sent/cur/first", "{first_answer()}{lines}\n")
 }

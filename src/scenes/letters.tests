@@ -57,6 +57,16 @@ pub const answer = Letter {
   text: "We'll look into it",
 }
 
+// Its row among the follow-ups on Thursday evening.
+pub const silent_since_monday = tap_row("Thu 07 Jan 11:00 LATE 26h00 27h00")
+
+pub const second_answer = Letter {
+  ..answer,
+  id: "second",
+  date: "6 Jan 2027 09:00",
+  references: ["tap", "answer"],
+}
+
 pub const automatic_mark = "Auto-Submitted: auto-replied"
 pub const bulk_mark = "Precedence: bulk"
 

@@ -8,7 +8,7 @@ import server/scenarios {
 }
 import ../main { run_main }
 import ../samples { moment }
-import ./letters { Letter }
+import ./letters { Letter, answer, dripping_tap }
 
 pub const tuesday_noon = moment("2027-01-05T12:00:00Z")
 pub const thursday_evening = moment("2027-01-07T18:00:00Z")
@@ -50,6 +50,12 @@ pub fn configure(settings: [Text]) { write_file("office.json", config_with(setti
 
 pub fn store(path: Str, letter: Letter) { write_file("mail/{path}", letter.contents()) }
 
+// Stores Ann's request and Monday's answer to it, which ends with these lines.
+pub fn store_answered_tap(ending: Str = "") {
+  store("Inbox/cur/tap", dripping_tap)
+  store("Sent/cur/answer", Letter { ..answer, text: "{answer.text}\n{ending}" })
+}
+
 // Stores two copies of a message, and tries them under each other's names too.
 pub fn store_copies(one: Letter, another: Letter) {
   (first, second) = each(("a", "b"), ("b", "a"))
@@ -84,6 +90,13 @@ pub fn rows(list_text: Str) -> List<Text> {
 pub fn listed() -> (Int, List<Text>) {
   result = run_list()
   (result.exit_code, rows(result.stdout))
+}
+
+// Returns the rows of the follow-ups' table, from a list that has no warning.
+pub fn follow_up_rows() -> List<Text> {
+  (exit_code, lines) = listed()
+  expect exit_code == 0
+  lines[(lines.find(follow_up_heading) else return []) + 1..]
 }
 
 // Returns the summary's counts, from a list that has no warning.
