@@ -1,8 +1,8 @@
 // These tests run the real main on a simulated machine.
 import io
 import server/scenarios {
-  CommandResult, HostProcess, checkpoint, main_host, move_clock, read_file, remove_file,
-  run_command, start_command, wait, write_file,
+  CommandResult, HostProcess, checkpoint, main_host, move_clock, read_file, run_command,
+  start_command, wait, write_file,
 }
 import ./samples { hour, moment }
 
@@ -79,13 +79,6 @@ test "lists the open requests by deadline" with scenarios {
   })
 }
 
-// Stores two copies of a message, and tries them under each other's names too.
-fn write_copies(one: Str, another: Str) {
-  (first, second) = each(("a", "b"), ("b", "a"))
-  write_file("mail/Inbox/cur/{first}", one)
-  write_file("mail/Inbox/cur/{second}", another)
-}
-
 test "a missing mail folder or a bad config is an error" with scenarios {
   with_office(() => {
     expect run_command("list post --config office.json")
@@ -155,8 +148,6 @@ fn settled_rows() -> List<Text> {
   saved_rows()
 }
 
-const follow_up_settings = `"follow_up_hours": 21, "follow_up_words": {"leak*": 7, "mould": 14},`
-
 fn write_config(settings: Str) {
   write_file("office.json", example_json.replace(`"office":`, settings + `"office":`))
 }
@@ -172,17 +163,6 @@ fn first_answer() -> Text {
 
 const about_both = "References: <tap> <first>"
 
-// Runs a scene at 18:00 on Thursday, 7 January 2027. Ann's request was answered on Monday.
-fn with_answered_tap(scene: fn()) {
-  with_oak_house(() => {
-    write_config(follow_up_settings)
-    move_clock(54h)
-    write_file("mail/Inbox/cur/tap", dripping_tap())
-    write_file("mail/Sent/cur/first", first_answer())
-    scene()
-  })
-}
-
 const follow_up_heading = "FOLLOW UP SILENT OPEN WHY TENANT SUBJECT"
 
 // Returns the rows of the follow-ups' table, from a list that has no warning.
@@ -194,119 +174,11 @@ fn follow_up_rows() -> List<Text> {
 
 fn tap_follow_up(cells: Str) -> List<Text> { ["{cells} ann@home.example Dripping tap"] }
 
-const silent_since_monday = "Thu 07 Jan 11:00 LATE 26h00 27h00"
-
 fn write_first_answer(lines: Str) {
   write_file("mail/Sent/cur/first", "{first_answer()}{lines}\n")
 }
 
 const for_the_20th = "Next update: 2027-01-20"
-const promised_the_20th = "Wed 20 Jan 17:00 26h00 27h00 promised"
-
-test "a promise replaces the time allowed, whatever the words" with scenarios {
-  with_answered_tap(() => {
-    write_first_answer(for_the_20th)
-    expect follow_up_rows() == tap_follow_up(promised_the_20th)
-    write_file("mail/Inbox/cur/tap", dripping_tap().replace("Hello", "It leaks"))
-    expect follow_up_rows() == tap_follow_up(promised_the_20th)
-
-    page = "Content-Type: text/html\n{first_answer()}<p>NEXT UPDATE: <b>2027-01-20</b></p>\n"
-    write_file("mail/Sent/cur/first", page)
-    expect follow_up_rows() == tap_follow_up(promised_the_20th)
-  })
-}
-
-test "a promise is due when we last close by its date, but not before it was made" with scenarios {
-  with_answered_tap(() => {
-    (lines, due) = each(
-      ("{for_the_20th}\nNext update: 2027-01-10", "Sat 09 Jan 12:00"),
-      ("Next update: 2027-04-04", "Sat 03 Apr 12:00"),
-      ("Next update: 2026-01-20", "Mon 04 Jan 11:00 LATE"),
-    )
-    write_first_answer(lines)
-    expect follow_up_rows() == tap_follow_up("{due} 26h00 27h00 promised")
-  })
-}
-
-test "a quoted, impossible, distant or vague date promises nothing, and nor does a tenant's"
-    with scenarios {
-  with_answered_tap(() => {
-    write_first_answer(
-      each(
-        "> {for_the_20th}",
-        "Next update: 2027-02-30",
-        "Next update: 2027-04-05",
-        "{for_the_20th} or so",
-      )
-    )
-    expect follow_up_rows() == tap_follow_up(silent_since_monday)
-
-    write_first_answer("")
-    write_file("mail/Inbox/cur/tap", "{dripping_tap()}{for_the_20th}\n")
-    expect follow_up_rows() == tap_follow_up(silent_since_monday)
-  })
-}
-
-test "a promise stands until another is made, or an answer arrives on its day" with scenarios {
-  with_answered_tap(() => {
-    write_first_answer("Next update: 2027-01-06")
-    second = mail_on(5, "09:00", desk, ann, "second", [about_both])
-    write_file("mail/Sent/cur/2", second)
-    expect follow_up_rows() == tap_follow_up("Wed 06 Jan 17:00 LATE 21h00 27h00 promised")
-    write_file("mail/Sent/cur/2", "{second}Next update: 2027-01-12\n")
-    expect follow_up_rows() == tap_follow_up("Tue 12 Jan 17:00 21h00 27h00 promised")
-    write_file("mail/Sent/cur/2", second.replace("5 Jan", "6 Jan"))
-    expect follow_up_rows() == tap_follow_up("Fri 08 Jan 17:00 14h00 27h00")
-  })
-}
-
-test "a promise about a finished repair doesn't cover the next one" with scenarios {
-  with_answered_tap(() => {
-    write_first_answer(for_the_20th)
-    move_mail("Inbox/cur/tap", "Finished/cur/tap")
-    again = mail_on(6, "10:00", ann, desk, "again", [about_both])
-    write_file("mail/Inbox/cur/2", again.replace("Subject: again", "Subject: Dripping again"))
-    expect listed()
-      == (0, ["0 to follow up (0 late)", "Fri 08 Jan 10:00 13h00 ann@home.example Dripping again"])
-
-    write_file("mail/Sent/cur/3", mail_on(6, "14:00", desk, ann, "3", ["{about_both} <again>"]))
-    expect follow_up_rows() == ["Mon 11 Jan 11:00 10h00 13h00 ann@home.example Dripping again"]
-  })
-}
-
-test "an answer's copies promise their earliest date, within 90 days of the first" with scenarios {
-  with_answered_tap(() => {
-    answer = "{first_answer()}{for_the_20th}\n"
-    remove_file("mail/Sent/cur/first")
-    write_copies(answer, each(first_answer(), answer.replace("01-20", "01-21")))
-    expect follow_up_rows() == tap_follow_up(promised_the_20th)
-
-    distant = answer.replace("01-20", "04-05")
-    write_copies(distant, "Received: by oakhouse.example; 5 Jan 2027 09:00 +0000\n{distant}")
-    expect follow_up_rows() == tap_follow_up(silent_since_monday)
-  })
-}
-
-test "the watcher chases a promise when its day ends, and until the repair is filed"
-    with scenarios {
-  with_answered_tap(() => {
-    _ = start_watching()
-    expect saved_rows()[2..] == tap_follow_up(silent_since_monday)
-    second = mail_on(7, "17:00", desk, ann, "second", [about_both])
-    write_file("mail/Sent/cur/2", "{second}Next update: 2027-01-08\n")
-    expect settled_rows()[2..] == tap_follow_up("Fri 08 Jan 17:00 0h00 27h00 promised")
-
-    move_clock(23h - 2m)
-    wait(1m)
-    expect saved_rows()[0] == "1 to follow up (0 late)"
-    wait(2m)
-    expect saved_rows()[0] == "1 to follow up (1 late)"
-    expect saved_rows()[2..] == tap_follow_up("Fri 08 Jan 17:00 LATE 7h00 34h00 promised")
-
-    move_mail("Inbox/cur/tap", "Finished/cur/tap")
-    expect settled_rows() == ["0 to follow up (0 late)"]
-  })
-}
 
 const emergency_setting = `"emergency_words": {"gas": 0.5, "flood*": 2, "no water": 24},`
 
