@@ -162,6 +162,18 @@ try:
         piped.kill()
     assert "4 waiting" in summary, summary
 
+    # A signal really ends it, so a shell can tell. Whatever runs this test may be ignoring that one.
+    for kind in [signal.SIGINT, signal.SIGHUP]:
+        signal.signal(kind, signal.SIG_DFL)
+        command = [os.environ["PROGRAM"], "watch", *ARGUMENTS]
+        piped = subprocess.Popen(command, stdout=subprocess.PIPE, stderr=subprocess.PIPE, text=True)
+        try:
+            assert "4 waiting" in piped.stdout.readline()
+            piped.send_signal(kind)
+            assert piped.wait(20) == -kind and piped.stderr.read() == ""
+        finally:
+            piped.kill()
+
     # The inbox is removed and made again.
     shutil.rmtree("mail/Inbox")
     wait_until(lambda: "there's no folder Inbox" in saved())

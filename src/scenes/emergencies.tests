@@ -3,8 +3,8 @@ import server/scenarios { CommandResult, wait }
 import ../samples { moment }
 import ./letters { Letter, ann, answer, bob, dripping_tap, reminder }
 import ./office {
-  configure, counts, emergencies_on, follow_up_heading, listed, move_mail, office_at, run_list,
-  saved_rows, settled_rows, start_watching, store, sunday_noon,
+  configure, counts, emergencies_on, follow_up_heading, follow_up_hours, listed, move_mail,
+  office_at, run_list, saved_rows, settled_rows, start_watching, store, sunday_noon,
 }
 
 fn ann_reports(subject: Str, date: Text?) {
@@ -70,7 +70,7 @@ test "a reminder's emergency counts from the start of the wait, unless it's quot
 }
 
 test "an emergency word applies until it's finished, but not to a follow-up" with scenarios {
-  office_at(sunday_noon, emergencies_on + [`"follow_up_hours": 21`], () => {
+  office_at(sunday_noon, emergencies_on + [follow_up_hours], () => {
     ann_reports("Smell of gas", "8 Jan 2027 18:00")
     store("Sent/cur/answer", Letter { ..answer, date: "8 Jan 2027 18:10" })
     (count, follow_up) =

@@ -2,10 +2,13 @@
 import io
 import system
 import server/scenarios { main_host, remove_file, wait, write_file }
-import ./letters { Letter, dripping_tap, gas_on_thursday, smell_of_gas, tap_on_tuesday }
+import ./letters {
+  Letter, dripping_tap, gas_on_thursday, smell_of_gas, tap_on_thursday, tap_on_tuesday,
+}
 import ./office {
-  change_files, counts, emergencies_on, follow_ups_on, listed, move_mail, no_follow_ups, office_at,
-  one_finished, saved_rows, settled_rows, start_watching, store, thursday_evening, tuesday_noon,
+  change_files, configure, counts, emergencies_on, follow_up_hours, follow_ups_on, listed,
+  move_mail, no_follow_ups, office_at, one_finished, saved_rows, settled_rows, start_watching,
+  store, thursday_evening, tuesday_noon,
 }
 
 test "Thunderbird's and KMail's subfolders have their folder's role" with scenarios {
@@ -25,6 +28,18 @@ test "an ignored subfolder is left out, with its own subfolders" with scenarios 
     folder = each("Inbox.sbd/Trash", "Inbox.sbd/Trash.sbd/Old", "Inbox.old")
     store("{folder}/cur/1", dripping_tap)
     expect counts() == "0 waiting (0 late), 0 answered, 0 finished"
+  })
+}
+
+test "the config's ignored subfolders replace the usual ones" with scenarios {
+  office_at(thursday_evening, [follow_up_hours], () => {
+    shown: List<Text> = [no_follow_ups, tap_on_thursday]
+    hidden: List<Text> = [no_follow_ups]
+    (folder, usually, with_setting) = each(("Old", shown, hidden), ("Junk", hidden, shown))
+    store("Inbox/{folder}/cur/1", dripping_tap)
+    expect listed() == (0, usually)
+    configure([follow_up_hours, `"ignored_subfolders": ["old"]`])
+    expect listed() == (0, with_setting)
   })
 }
 

@@ -5,8 +5,8 @@ import ./letters {
   silent_since_monday, tap_row,
 }
 import ./office {
-  configure, follow_up_heading, follow_up_rows, follow_ups_on, listed, move_mail, office_at,
-  run_list, store, store_answered_tap, thursday_evening,
+  configure, follow_up_heading, follow_up_hours, follow_up_rows, follow_ups_on, listed, move_mail,
+  office_at, run_list, store, store_answered_tap, thursday_evening,
 }
 
 test "an answered repair is followed up until it's filed" with scenarios {
@@ -35,8 +35,20 @@ test "follow-ups need their settings, and words can't have more hours" with scen
       == "Thu 07 Jan 2027 18:00 GMT: 0 waiting (0 late), 1 answered, 0 finished\n"
     configure([`"follow_up_words": {"leak*": 7, "mould": 14}`])
     expect run_list().exit_code == 2
-    configure([`"follow_up_hours": 21`, `"follow_up_words": {"leak*": 7, "mould": 22}`])
+    configure([follow_up_hours, `"follow_up_words": {"leak*": 7, "mould": 22}`])
     expect run_list().exit_code == 2
+  })
+}
+
+test "a follow-up word is shown only if it shortens the time" with scenarios {
+  (words, cells) = each(
+    (`"follow_up_words": {"leak*": 21}`, "Thu 07 Jan 11:00 LATE 26h00 27h00"),
+    (`"follow_up_words": {"leak*": 20}`, "Thu 07 Jan 10:00 LATE 26h00 27h00 leak*"),
+  )
+  office_at(thursday_evening, [follow_up_hours, words], () => {
+    store("Inbox/cur/tap", Letter { ..dripping_tap, text: "It leaks" })
+    store("Sent/cur/answer", answer)
+    expect follow_up_rows() == [tap_row(cells)]
   })
 }
 

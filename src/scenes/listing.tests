@@ -1,7 +1,13 @@
 // All that `list` prints, and its errors.
-import server/scenarios { CommandResult, run_command, write_file }
-import ./letters { Letter, answer, automatic_reply, dripping_tap, reminder, smell_of_gas }
-import ./office { example_config, office_at, run_list, store, tuesday_noon }
+import server/scenarios { CommandResult, run_command }
+import ./letters {
+  Letter, ann, answer, automatic_reply, dripping_tap, reminder, smell_of_gas, tap_on_thursday,
+  tap_row,
+}
+import ./office {
+  configure, edit_config, follow_up_hours, listed, no_follow_ups, office_at, run_list, store,
+  thursday_evening, tuesday_noon,
+}
 
 test "lists the open requests by deadline" with scenarios {
   office_at(tuesday_noon, () => {
@@ -31,11 +37,47 @@ test "lists the open requests by deadline" with scenarios {
   })
 }
 
+test "a long name or subject is cut short, but an address never is" with scenarios {
+  office_at(thursday_evening, [follow_up_hours], () => {
+    (name, shown_name) =
+      each(("n".repeat(30), "n".repeat(30)), ("n".repeat(31), "n".repeat(29) + "…"))
+    (subject, shown_subject) =
+      each(("s".repeat(60), "s".repeat(60)), ("s".repeat(61), "s".repeat(59) + "…"))
+    address: Text = each(ann, ann.pad_start(80, 'a'))
+    store("Inbox/cur/1", Letter { ..dripping_tap, from: "{name} <{address}>", subject })
+    row = "Wed 06 Jan 10:00 LATE 27h00 {shown_name} <{address}> {shown_subject}"
+    expect listed() == (0, [no_follow_ups, row])
+  })
+}
+
+test "a holiday closes the office, but naming a day again with no hours doesn't" with scenarios {
+  office_at(thursday_evening, [follow_up_hours], () => {
+    store("Inbox/cur/1", dripping_tap)
+    edit_config(`"sat":`, `"wed": [], "sat":`)
+    expect listed() == (0, [no_follow_ups, tap_on_thursday])
+
+    configure([follow_up_hours])
+    edit_config(`"holidays": [`, `"holidays": ["2027-01-06", `)
+    expect listed() == (0, [no_follow_ups, tap_row("Thu 07 Jan 10:00 LATE 20h00")])
+  })
+}
+
+test "the list goes by the config's time zone, hours and deadline" with scenarios {
+  office_at(tuesday_noon, () => {
+    edit_config("Europe/London", "UTC")
+    edit_config(`"09:00-12:30", "13:30-17:00"`, `"09:00-17:00"`)
+    edit_config(`"deadline_hours": 14`, `"deadline_hours": 16`)
+    store("Inbox/cur/1", dripping_tap)
+    expect run_list().stdout.starts_with("Tue 05 Jan 2027 12:00 UTC: ")
+    expect listed() == (0, [tap_row("Wed 06 Jan 10:00 10h00")])
+  })
+}
+
 test "a missing mail folder or a bad config is an error" with scenarios {
   office_at(tuesday_noon, () => {
     expect run_command("list post --config office.json")
       == CommandResult { exit_code: 2, stderr: "waiting: \"post\": no such file or folder\n" }
-    write_file("office.json", example_config.replace("Europe/London", "Mars"))
+    edit_config("Europe/London", "Mars")
     expect run_list()
       == CommandResult { exit_code: 2, stderr: "waiting: in the config: unknown time zone Mars\n" }
   })

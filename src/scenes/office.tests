@@ -18,8 +18,10 @@ pub const emergencies_on: List<Text> = [
   `"emergency_words": {"gas": 0.5, "flood*": 2, "no water": 24}`,
 ]
 
+pub const follow_up_hours = `"follow_up_hours": 21`
+
 pub const follow_ups_on: List<Text> = [
-  `"follow_up_hours": 21`,
+  follow_up_hours,
   `"follow_up_words": {"leak*": 7, "mould": 14}`,
 ]
 
@@ -37,7 +39,7 @@ pub fn office_at(now: Moment, settings: [Text] = [], scene: fn()) {
 
 pub fn set_clock(now: Moment) { move_clock(now - Moment.from_ms(checkpoint().at)) }
 
-pub const example_config: [u8] = embed "../../example/office.json"
+const example_config: [u8] = embed "../../example/office.json"
 
 fn config_with(settings: [Text]) -> List<u8> {
   concat(["\{", settings.map(setting => "{setting},").join(""), example_config[1..]])
@@ -45,6 +47,13 @@ fn config_with(settings: [Text]) -> List<u8> {
 
 // Replaces the settings that were added to the example's config.
 pub fn configure(settings: [Text]) { write_file("office.json", config_with(settings)) }
+
+// Changes one of the example's own settings.
+pub fn edit_config(text: Str, replacement: Str) {
+  config = read_file("office.json") else panic("there's no config")
+  expect config.contains(text)
+  write_file("office.json", config.replace(text, replacement))
+}
 
 // Storing and moving mail. These paths are inside the mail folder.
 

@@ -2,8 +2,15 @@
 import server/scenarios
 import ./letters { Letter, ann, answer, desk, dripping_tap, reminder, tap_row }
 import ./office {
-  emergencies_on, follow_up_rows, follow_ups_on, listed, office_at, store, thursday_evening,
-  tuesday_noon,
+  emergencies_on, follow_up_hours, follow_up_rows, follow_ups_on, listed, no_follow_ups, office_at,
+  store, thursday_evening, tuesday_noon,
+}
+
+test "a phrase matches across a full stop" with scenarios {
+  office_at(thursday_evening, [follow_up_hours], () => {
+    store("Inbox/cur/1", Letter { ..dripping_tap, text: "No. Heating is fine" })
+    expect listed() == (0, [no_follow_ups, tap_row("Mon 04 Jan 12:00 LATE 27h00 no heat*")])
+  })
 }
 
 test "an urgent word counts in a multipart whose boundary never appears" with scenarios {

@@ -1,10 +1,15 @@
 // Keeping the list right while the mail moves and the clock runs.
+import unix { SignalKind }
 import server/scenarios { remove_file, start_command, wait, write_file }
 import ../samples { moment }
-import ./letters { Letter, ann, answer, dripping_tap, reminder, tap_on_tuesday, tap_row }
+import ./letters {
+  Letter, ann, answer, bob, dripping_tap, reminder, silent_since_monday, smell_of_gas,
+  tap_on_thursday, tap_on_tuesday, tap_row,
+}
 import ./office {
-  move_mail, office_at, rows, saved_rows, set_clock, settled_rows, start_watching, store,
-  tuesday_noon,
+  edit_config, follow_up_heading, follow_up_hours, listed, move_mail, no_follow_ups, office_at,
+  rows, run_list, saved_rows, set_clock, settled_rows, start_watching, store, store_answered_tap,
+  thursday_evening, tuesday_noon,
 }
 
 test "the watcher follows a request through its whole life" with scenarios {
@@ -51,6 +56,60 @@ test "the clock runs with no mail arriving, and a restart doesn't reset it" with
     set_clock(moment("2027-01-06T20:00:00Z"))
     _ = start_watching()
     expect saved_rows() == [tap_row("Wed 06 Jan 10:00 LATE 20h00")]
+  })
+}
+
+test "an answer is taken back while it's flagged as a draft, or once it's deleted" with scenarios {
+  office_at(thursday_evening, [follow_up_hours], () => {
+    waiting: List<Text> = [no_follow_ups, tap_on_thursday]
+    answered: List<Text> = [
+      "1 to follow up (1 late)",
+      follow_up_heading,
+      silent_since_monday,
+      "TENANT'S TURN SUBJECT",
+      "{ann} Dripping tap",
+    ]
+    store_answered_tap()
+    _ = start_watching("--all --out list.txt")
+    expect saved_rows() == answered
+
+    move_mail("Sent/cur/answer", "Sent/cur/answer:2,D")
+    expect settled_rows() == waiting
+    move_mail("Sent/cur/answer:2,D", "Sent/cur/answer:2,S")
+    expect settled_rows() == answered
+    remove_file("mail/Sent/cur/answer:2,S")
+    expect settled_rows() == waiting
+  })
+}
+
+test "the watcher keeps the config that it started with" with scenarios {
+  office_at(thursday_evening, [follow_up_hours], () => {
+    _ = start_watching()
+    edit_config(`"deadline_hours": 14`, `"deadline_hours": 7`)
+    store("Inbox/cur/1", dripping_tap)
+    expect settled_rows() == [no_follow_ups, tap_on_thursday]
+    expect listed() == (0, [no_follow_ups, tap_row("Tue 05 Jan 10:00 LATE 27h00")])
+
+    wait(1m)  // It rereads the folders, but not the config.
+    expect saved_rows() == [no_follow_ups, tap_on_thursday]
+  })
+}
+
+test "a pipe gets each list that differs, and then a blank line, until a signal" with scenarios {
+  office_at(thursday_evening, [follow_up_hours], () => {
+    store("Inbox/new/1", dripping_tap)
+    process = start_watching(options: "")
+    first = run_list().stdout
+    move_mail("Inbox/new/1", "Inbox/cur/1:2,S")
+    wait(1s)
+    store("Inbox/new/2", Letter { ..smell_of_gas, from: bob })
+    wait(1s)
+    second = run_list().stdout
+
+    (signal, exit_code) = each((SignalKind.int, 130), (SignalKind.hup, 129))
+    process.signal(signal)
+    expect process.wait_for_exit(1s) == exit_code and process.stderr() == ""
+    expect process.stdout() == "{first}\n{second}\n"
   })
 }
 
