@@ -22,7 +22,7 @@ pub fn join(take copies: List<Message>) -> List<List<Message>> {
   claim are_apart(result)
   claim every stored in old copies {
     any mail in result {
-      any message in mail { covers(message, stored) }
+      any message in mail { covers(message, stored, :all) }
     }
   }
 

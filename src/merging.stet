@@ -6,8 +6,15 @@ import ./message { Message }
 // The sender is part of a message's identity, so that nobody's mail can hide another's by its ID.
 pub spec fn is_copy(a: Message, b: Message) -> Bool { a.id == b.id and a.address == b.address }
 
-// Whether `message` says all that this copy of it does.
-pub spec fn covers(message: Message, stored: Message) -> Bool {
+// Which of a message's facts are compared. Its facts are its author, whether it's filed, its
+// arrival, reply headers, recipients and words, and its promise. Its subject, name and redirection
+// aren't among them, since no clock depends on those.
+pub type Facts =
+  | all
+  | for_a_wait  // all but the follow-up words and the promise
+
+// Whether `stored` is a copy of `message` that would add nothing to these facts.
+pub spec fn covers(message: Message, stored: Message, facts: Facts) -> Bool {
   is_copy(stored, message)
     and message.author.weight >= stored.author.weight
     and (message.is_filed or not stored.is_filed)
@@ -16,15 +23,24 @@ pub spec fn covers(message: Message, stored: Message) -> Bool {
     and (every id in stored.parents { message.parents.has(id) })
     and (every address in stored.recipients { message.recipients.has(address) })
     and (every word in stored.urgent_words { message.urgent_words.has(word) })
+    and if facts is :all {
+      (every word in stored.follow_up_words { message.follow_up_words.has(word) })
+        and if stored.next_update is some(date) {
+          message.next_update is some(kept) and kept.day_number() <= date.day_number()
+        }
+    }
 }
 
-// Whether all that `message` says is said by one of its copies.
+// Whether each of the message's facts is in one of its copies.
 pub spec fn comes_from(message: Message, copies: [Message]) -> Bool {
   (any stored in copies { is_copy(stored, message) and stored.author == message.author })
     and (any stored in copies {
       is_copy(stored, message) and stored.is_filed == message.is_filed
     })
     and (any stored in copies { is_copy(stored, message) and stored.at == message.at })
+    and (any stored in copies {
+      is_copy(stored, message) and stored.next_update == message.next_update
+    })
     and (every id in message.parents {
       any stored in copies { is_copy(stored, message) and stored.parents.has(id) }
     })
@@ -34,31 +50,18 @@ pub spec fn comes_from(message: Message, copies: [Message]) -> Bool {
     and (every word in message.urgent_words {
       any stored in copies { is_copy(stored, message) and stored.urgent_words.has(word) }
     })
-}
-
-pub spec fn is_made_of(message: Message, copies: [Message]) -> Bool {
-  comes_from(message, copies) and every stored in copies {
-    if is_copy(stored, message) { covers(message, stored) }
-  }
-}
-
-// Whether `message` has this copy's follow-up words, and promises a date no later than it does.
-pub spec fn covers_follow_up(message: Message, stored: Message) -> Bool {
-  (every word in stored.follow_up_words { message.follow_up_words.has(word) })
-    and if stored.next_update is some(date) {
-      message.next_update is some(kept) and kept.day_number() <= date.day_number()
-    }
-}
-
-spec fn follow_up_comes_from(message: Message, copies: [Message]) -> Bool {
-  (any stored in copies {
-    is_copy(stored, message) and stored.next_update == message.next_update
-  })
-    and every word in message.follow_up_words {
+    and (every word in message.follow_up_words {
       any stored in copies {
         is_copy(stored, message) and stored.follow_up_words.has(word)
       }
-    }
+    })
+}
+
+// Whether the message has all of its copies' facts, and no others.
+pub spec fn is_made_of(message: Message, copies: [Message]) -> Bool {
+  comes_from(message, copies) and every stored in copies {
+    if is_copy(stored, message) { covers(message, stored, :all) }
+  }
 }
 
 fn union(a: [Text], b: [Text]) -> List<Text> {
@@ -108,15 +111,10 @@ pub fn distinct(take copies: List<Message>) -> List<Message> {
   }
 
   claim every stored in old copies {
-    any message in result { covers(message, stored) }
+    any message in result { covers(message, stored, :all) }
   }
 
   claim every message in result { is_made_of(message, old copies) }
-  claim every message in result {
-    follow_up_comes_from(message, old copies) and every stored in old copies {
-      if is_copy(stored, message) { covers_follow_up(message, stored) }
-    }
-  }
 
   var messages = List<Message>(), positions = Map<(Text, Text), Size>()
   for done, message in take copies {
@@ -126,14 +124,10 @@ pub fn distinct(take copies: List<Message>) -> List<Message> {
 
     invariant every at, kept in messages { positions.get((kept.id, kept.address)) == at }
     invariant every stored in (old copies)[..done] {
-      any kept in messages { covers(kept, stored) }
+      any kept in messages { covers(kept, stored, :all) }
     }
 
     invariant every kept in messages { comes_from(kept, old copies) }
-    invariant every kept in messages { follow_up_comes_from(kept, old copies) }
-    invariant every stored in (old copies)[..done] {
-      any kept in messages { is_copy(stored, kept) and covers_follow_up(kept, stored) }
-    }
 
     position = positions.get_or_insert((message.id, message.address), messages.size)
     if position == messages.size {
@@ -146,10 +140,10 @@ pub fn distinct(take copies: List<Message>) -> List<Message> {
   messages
 }
 
-// Whether the copies in `b` say all that those in `a` do.
-pub spec fn is_within(a: [Message], b: [Message]) -> Bool {
+// Whether the copies in `a` would add nothing to these facts of those in `b`.
+pub spec fn is_within(a: [Message], b: [Message], facts: Facts) -> Bool {
   every stored in a {
-    any other in b { covers(other, stored) }
+    any other in b { covers(other, stored, facts) }
   }
 }
 
@@ -158,16 +152,17 @@ proof fn covering_copies_covers_them_merged(
   other: Message,
   a: [Message],
   b: [Message],
+  facts: Facts,
 ) {
-  require is_within(a, b) and comes_from(message, a) and is_made_of(other, b)
+  require is_within(a, b, facts) and comes_from(message, a) and is_made_of(other, b)
 
-  claim if is_copy(message, other) { covers(other, message) }
+  claim if is_copy(message, other) { covers(other, message, facts) }
 }
 
-proof fn merging_keeps_within(a: List<Message>, b: List<Message>) {
-  require is_within(a, b)
+proof fn merging_keeps_within(a: List<Message>, b: List<Message>, facts: Facts) {
+  require is_within(a, b, facts)
 
-  claim is_within(distinct(a), distinct(b))
+  claim is_within(distinct(a), distinct(b), facts)
 
   // Each message has a counterpart, which covers all the copies that it was made of.
   prove every message in distinct(a) {
@@ -176,15 +171,15 @@ proof fn merging_keeps_within(a: List<Message>, b: List<Message>) {
 
   prove every message in distinct(a) {
     every other in distinct(b) {
-      if is_copy(message, other) { covers(other, message) }
+      if is_copy(message, other) { covers(other, message, facts) }
     }
   } by {
-    covering_copies_covers_them_merged(message, other, a, b)
+    covering_copies_covers_them_merged(message, other, a, b, facts)
   }
 }
 
-// Whether two messages differ in nothing but their subject, name, or the order of their lists.
-pub spec fn is_alike(a: Message, b: Message) -> Bool {
+// Whether two copies of a message agree on these facts, whatever order their lists are in.
+pub spec fn is_alike(a: Message, b: Message, facts: Facts) -> Bool {
   is_copy(a, b)
     and a.author == b.author
     and a.is_filed == b.is_filed
@@ -192,55 +187,26 @@ pub spec fn is_alike(a: Message, b: Message) -> Bool {
     and (every id: Text { a.parents.has(id) == b.parents.has(id) })
     and (every address: Text { a.recipients.has(address) == b.recipients.has(address) })
     and (every word: Text { a.urgent_words.has(word) == b.urgent_words.has(word) })
+    and if facts is :all {
+      a.next_update == b.next_update
+        and every word: Text { a.follow_up_words.has(word) == b.follow_up_words.has(word) }
+    }
 }
 
 // The order of the copies makes no difference, and nor does one that's later or has lost something.
-pub proof fn same_copies_same_messages(a: List<Message>, b: List<Message>) {
-  require is_within(a, b) and is_within(b, a)
+pub proof fn same_copies_same_messages(a: List<Message>, b: List<Message>, facts: Facts) {
+  require is_within(a, b, facts) and is_within(b, a, facts)
 
   claim every message in distinct(a) {
-    any other in distinct(b) { is_alike(message, other) }
+    any other in distinct(b) { is_alike(message, other, facts) }
   }
 
   // Each message is covered by its counterpart, and covers it in turn.
-  merging_keeps_within(a, b)
-  merging_keeps_within(b, a)
+  merging_keeps_within(a, b, facts)
+  merging_keeps_within(b, a, facts)
   prove every message in distinct(a) {
-    any other in distinct(b) { covers(message, other) and covers(other, message) }
-  }
-}
-
-// Whether the copies in `b` have all the follow-up words and promises that those in `a` do.
-pub spec fn is_within_for_follow_ups(a: [Message], b: [Message]) -> Bool {
-  is_within(a, b) and every stored in a {
-    any other in b { is_copy(stored, other) and covers_follow_up(other, stored) }
-  }
-}
-
-pub spec fn is_alike_for_follow_ups(a: Message, b: Message) -> Bool {
-  is_alike(a, b)
-    and a.next_update == b.next_update
-    and every word: Text { a.follow_up_words.has(word) == b.follow_up_words.has(word) }
-}
-
-proof fn merging_keeps_follow_up_marks(a: List<Message>, b: List<Message>) {
-  require is_within_for_follow_ups(a, b)
-
-  claim every message in distinct(a) {
-    every other in distinct(b) {
-      if is_copy(message, other) { covers_follow_up(other, message) }
+    any other in distinct(b) {
+      covers(message, other, facts) and covers(other, message, facts)
     }
   }
-}
-
-pub proof fn same_copies_same_follow_up_marks(a: List<Message>, b: List<Message>) {
-  require is_within_for_follow_ups(a, b) and is_within_for_follow_ups(b, a)
-
-  claim every message in distinct(a) {
-    any other in distinct(b) { is_alike_for_follow_ups(message, other) }
-  }
-
-  same_copies_same_messages(a, b)
-  merging_keeps_follow_up_marks(a, b)
-  merging_keeps_follow_up_marks(b, a)
 }

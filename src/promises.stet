@@ -3,9 +3,7 @@ import ./board { Board, deadline, row_of }
 import ./conversations
 import ./follow_ups { FollowUp, Terms, follow_up }
 import ./listing { is_overdue }
-import ./merging {
-  covers, distinct, is_alike, is_alike_for_follow_ups, is_copy, is_within, is_within_for_follow_ups,
-}
+import ./merging { covers, distinct, is_alike, is_copy, is_within }
 import ./message { Message }
 import ./next_update { are_matched }
 import ./office_hours { OfficeHours, Timetable }
@@ -36,7 +34,7 @@ pub proof fn stored_copies_change_nothing(
   tenant: Str,
   now: Moment,
 ) {
-  require is_within(a, b) and is_within(b, a)
+  require is_within(a, b, :for_a_wait) and is_within(b, a, :for_a_wait)
 
   claim is_same_wait(
     first_unanswered(distinct(a), tenant, now),
@@ -44,23 +42,23 @@ pub proof fn stored_copies_change_nothing(
   )
 
   // Both have the same messages, so neither wait is longer than the other.
-  merging.same_copies_same_messages(a, b)
-  merging.same_copies_same_messages(b, a)  // The same holds the other way round.
+  merging.same_copies_same_messages(a, b, :for_a_wait)
+  merging.same_copies_same_messages(b, a, :for_a_wait)  // The same holds the other way round.
   alike_mail_waits_as_long(distinct(a), distinct(b), tenant, now)
   alike_mail_waits_as_long(distinct(b), distinct(a), tenant, now)
 }
 
 proof fn alike_notices(a: Message, b: Message) {
-  claim if is_alike(a, b) { a.is_notice() == b.is_notice() }
+  claim if is_alike(a, b, :for_a_wait) { a.is_notice() == b.is_notice() }
 }
 
 proof fn alike_mail_waits_as_long(a: [Message], b: [Message], tenant: Str, now: Moment) {
   require every message in a {
-    any other in b { is_alike(message, other) }
+    any other in b { is_alike(message, other, :for_a_wait) }
   }
 
   require every message in b {
-    any other in a { is_alike(message, other) }
+    any other in a { is_alike(message, other, :for_a_wait) }
   }
 
   claim if first_unanswered(a, tenant, now) is some(one) {
@@ -69,14 +67,14 @@ proof fn alike_mail_waits_as_long(a: [Message], b: [Message], tenant: Str, now: 
 
   prove every message in a {
     every other in b {
-      if is_alike(other, message) { other.is_notice() == message.is_notice() }
+      if is_alike(other, message, :for_a_wait) { other.is_notice() == message.is_notice() }
     }
   } by {
     alike_notices(other, message)
   }
 
   if first_unanswered(a, tenant, now) is some(one)
-      and b.first_where(other => is_alike(one, other)) is some(twin) {
+      and b.first_where(other => is_alike(one, other, :for_a_wait)) is some(twin) {
     prove turns.is_waiting(b, twin, tenant, now)
   }
 }
@@ -346,11 +344,11 @@ pub proof fn newest_message_is_listed(
     prove conversations.join(copies) returns _
     all = conversations.join(copies)
     prove any mail in all {
-      any whole in mail { covers(whole, latest) }
+      any whole in mail { covers(whole, latest, :all) }
     }
 
-    if all.first_where(mail => mail.any(whole => covers(whole, latest))) is some(mail)
-        and mail.first_where(whole => covers(whole, latest)) is some(whole) {
+    if all.first_where(mail => mail.any(whole => covers(whole, latest, :all))) is some(mail)
+        and mail.first_where(whole => covers(whole, latest, :all)) is some(whole) {
       prove whole.author is :tenant and not whole.is_filed and whole.at == latest.at
       prove every other in mail { not other.parents.has(latest.id) }
       prove every other in mail { other.age_order() <= latest.age_order() }
@@ -551,20 +549,20 @@ pub proof fn stored_copies_never_delay_a_follow_up(
   tenant: Str,
   terms: Terms,
 ) {
-  require is_within_for_follow_ups(a, b) and is_within_for_follow_ups(b, a)
+  require is_within(a, b, :all) and is_within(b, a, :all)
 
   claim if follow_up(distinct(a), tenant, terms) returns before {
     if follow_up(distinct(b), tenant, terms) returns after { is_no_later(before, after) }
   }
 
-  merging.same_copies_same_follow_up_marks(a, b)
-  merging.same_copies_same_follow_up_marks(b, a)  // The same holds the other way round.
+  merging.same_copies_same_messages(a, b, :all)
+  merging.same_copies_same_messages(b, a, :all)  // The same holds the other way round.
   alike_mail_is_no_later(distinct(a), distinct(b), tenant, terms)
 }
 
 spec fn has_twins(a: [Message], b: [Message]) -> Bool {
   every message in a {
-    any other in b { is_alike_for_follow_ups(message, other) }
+    any other in b { is_alike(message, other, :all) }
   }
 }
 
@@ -576,7 +574,7 @@ proof fn twins_have_one_role(
   tenant: Str,
   now: Moment,
 ) {
-  require has_twins(a, b) and has_twins(b, a) and is_alike(one, twin)
+  require has_twins(a, b) and has_twins(b, a) and is_alike(one, twin, :for_a_wait)
 
   claim if turns.is_unfinished(a, one, tenant, now) { turns.is_unfinished(b, twin, tenant, now) }
   claim if turns.is_answer(a, one, tenant, now) { turns.is_answer(b, twin, tenant, now) }
@@ -594,7 +592,7 @@ proof fn alike_mail_is_no_later(a: [Message], b: [Message], tenant: Str, terms: 
   now = terms.now
   prove every one in a {
     every twin in b {
-      if is_alike(one, twin) {
+      if is_alike(one, twin, :for_a_wait) {
         turns.is_unfinished(a, one, tenant, now) == turns.is_unfinished(b, twin, tenant, now)
           and turns.is_answer(a, one, tenant, now) == turns.is_answer(b, twin, tenant, now)
       }
