@@ -143,7 +143,7 @@ Each of these can keep a request off the list, or too far down it, with no warni
 ## What's proved, and what's tested
 The proofs start from mail that has been read, and stop at the rows, before they're printed. They
 show that a list is right, and not that the program never stops with an error. Most of the rules are
-stated in [src/promises.stet](src/promises.stet).
+stated in [src/guarantees](src/guarantees).
 
 Filing is proved to finish a tenant's mail. That answered mail stays unfinished until it's filed is
 only tested, and the rules below that speak of unfinished mail rely on it.

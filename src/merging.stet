@@ -193,6 +193,10 @@ pub spec fn is_alike(a: Message, b: Message, facts: Facts) -> Bool {
     }
 }
 
+pub proof fn alike_notices(a: Message, b: Message) {
+  claim if is_alike(a, b, :for_a_wait) { a.is_notice() == b.is_notice() }
+}
+
 // The order of the copies makes no difference, and nor does one that's later or has lost something.
 pub proof fn same_copies_same_messages(a: List<Message>, b: List<Message>, facts: Facts) {
   require is_within(a, b, facts) and is_within(b, a, facts)
