@@ -6,8 +6,11 @@ import ./office_hours { OfficeHours, Timetable, Wait }
 import ./turns { first_unanswered, is_answered }
 import ./urgency { Urgency }
 
-// `wait` is none if the first unanswered message has no believable date.
-pub data Request { first: Message, wait: Wait?, urgent_word: Text? }
+pub data Request {
+  first: Message,        // the tenant's first unanswered message
+  wait: Wait?,           // none if that has no believable date
+  deadline_word: Text?,  // its emergency word, or else the urgent word that shortened its time
+}
 
 pub data Board {
   now: Moment,
@@ -31,10 +34,10 @@ spec fn is_row_of(
   now: Moment,
 ) -> Bool {
   tenant = row.first.address
-  words = turns.urgent_words(mail, tenant, now)
+  words = turns.deadline_words(mail, tenant, now)
   (allowance, emergency) = (urgent.allowance(words), urgent.emergency(words))
   first_unanswered(mail, tenant, now) == row.first
-    and row.urgent_word == (emergency?.text else allowance.word)
+    and row.deadline_word == (emergency?.text else allowance.word)
     and match row.wait {
       some(wait) => row.first.at == wait.since
         and wait.since <= now + 24h
@@ -201,7 +204,7 @@ pub fn row_of(
   proved require first_unanswered(mail, first.address, now) == first
   claim result.first == first and is_row_of(result, mail, timetable, urgent, now)
 
-  words = turns.urgent_words(mail, first.address, now)
+  words = turns.deadline_words(mail, first.address, now)
   wait = first.believable_date(now).map(since => Wait {
     since,
     waited: timetable.waited(since, now),
@@ -211,7 +214,7 @@ pub fn row_of(
   Request {
     first,
     wait,
-    urgent_word: urgent.emergency(words)?.text else urgent.allowance(words).word,
+    deadline_word: urgent.emergency(words)?.text else urgent.allowance(words).word,
   }
 }
 

@@ -14,7 +14,7 @@ fn board_of(copies: List<Message>, emergencies: Emergencies = []) -> Board {
   Board.of(copies, hours, urgent, follow_up_time: none, now: hour(36))
 }
 
-fn about_gas(message: Message) -> Message { Message { ..message, urgent_words: ["gas"] } }
+fn about_gas(message: Message) -> Message { Message { ..message, deadline_words: ["gas"] } }
 
 test "an urgent request overtakes an older one" {
   board = board_of([from_tenant("tap", "ann", 8), about_gas(from_tenant("cooker", "bob", 35))])
@@ -33,8 +33,8 @@ test "an urgent reminder brings the deadline forward, and keeps the wait" {
 test "a conversation stays urgent until it's finished" {
   (first, later) = (about_gas(from_tenant("a", "ann", 9)), from_tenant("c", "ann", 11, ["b"]))
   question = to_tenant("b", "ann", 10, ["a"])
-  expect board_of([first, question, later]).requests[0].urgent_word == "gas"
-  expect board_of([filed(first), question, later]).requests[0].urgent_word is none
+  expect board_of([first, question, later]).requests[0].deadline_word == "gas"
+  expect board_of([filed(first), question, later]).requests[0].deadline_word is none
 }
 
 test "a request that's dated far in the future goes first, with no clock" {
@@ -187,7 +187,7 @@ fn Card.row(self, emergencies: Emergencies) -> (Moment, Moment, Duration, Text)?
 fn second_copy(message: Message, difference: Difference, at: Int) -> Message {
   match difference {
     :nothing => message
-    :header_only => Message { ..message, urgent_words: [] }
+    :header_only => Message { ..message, deadline_words: [] }
     :undated => Message { ..message, at: none }
     :unthreaded => Message { ..message, parents: [] }
     :no_bcc => Message { ..message, recipients: message.recipients.first_items(1) }
@@ -212,10 +212,10 @@ test "matches a clerk's cards for several conversations, with urgent words and u
     match event {
       :writes(word, emergency) => {
         var request = from_tenant("{at}", tenant.name, at, parents)
-        if word is some(found) { request.urgent_words.push(found.name) }
-        if emergency is some(found) { request.urgent_words.push(found.name) }
+        if word is some(found) { request.deadline_words.push(found.name) }
+        if emergency is some(found) { request.deadline_words.push(found.name) }
 
-        words = card.words + request.urgent_words
+        words = card.words + request.deadline_words
         card = Card { latest: request, unanswered: card.unanswered + [at], words }
         last_on[topic] = request
         copies.push(request)
@@ -249,7 +249,7 @@ test "matches a clerk's cards for several conversations, with urgent words and u
   board = board_of(copies, emergencies)
   rows = board.requests.map(request => {
     wait = request.wait else panic("every message has a dated copy")
-    (wait.due, wait.since, wait.waited, copy (request.urgent_word else ""))
+    (wait.due, wait.since, wait.waited, copy (request.deadline_word else ""))
   })
 
   expect rows == cards.filter_map((_, card) => card.row(emergencies)).sorted()

@@ -62,7 +62,7 @@ test "the shortest time in the tenant's unfinished mail is allowed" {
   expect only_row([filed(first), later, reply]).reason == :word("mould")
 
   neighbor = Message { ..first, address: "bob" }
-  expect only_row([Message { ..request(), urgent_words: ["leak"] }, neighbor, reply]).reason
+  expect only_row([Message { ..request(), deadline_words: ["leak"] }, neighbor, reply]).reason
     is :usual
 }
 

@@ -44,7 +44,7 @@ fn clock_cells(clock: Wait?, now: Moment, local: Zone) -> List<Text> {
 
 fn request_row(request: Request, now: Moment, local: Zone) -> List<Text> {
   clock_cells(request.wait, now, local)
-    + [request.urgent_word else "", tenant(request.first), subject(request.first)]
+    + [request.deadline_word else "", tenant(request.first), subject(request.first)]
 }
 
 fn why(reason: Reason) -> Text {

@@ -7,12 +7,12 @@ test "shows each kind of row" {
   board = Board {
     now: hour(12),
     requests: [
-      Request { first: from_tenant("", "ann", 9000), wait: none, urgent_word: none },
-      Request { first: from_tenant("Cooker", "bob", -100), wait: late, urgent_word: "gas" },
+      Request { first: from_tenant("", "ann", 9000), wait: none, deadline_word: none },
+      Request { first: from_tenant("Cooker", "bob", -100), wait: late, deadline_word: "gas" },
       Request {
         first: from_tenant("\u{1b}[2J\nTap", "cy", 9),
         wait: just_in_time,
-        urgent_word: none,
+        deadline_word: none,
       },
     ],
     answered: [Message { ..from_tenant("Door", "di", 1), name: "Di" }],

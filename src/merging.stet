@@ -22,7 +22,7 @@ pub spec fn covers(message: Message, stored: Message, facts: Facts) -> Bool {
       or (message.at is not none and message.age_order() <= stored.age_order()))
     and (every id in stored.parents { message.parents.has(id) })
     and (every address in stored.recipients { message.recipients.has(address) })
-    and (every word in stored.urgent_words { message.urgent_words.has(word) })
+    and (every word in stored.deadline_words { message.deadline_words.has(word) })
     and if facts is :all {
       (every word in stored.follow_up_words { message.follow_up_words.has(word) })
         and if stored.next_update is some(date) {
@@ -47,8 +47,8 @@ pub spec fn comes_from(message: Message, copies: [Message]) -> Bool {
     and (every address in message.recipients {
       any stored in copies { is_copy(stored, message) and stored.recipients.has(address) }
     })
-    and (every word in message.urgent_words {
-      any stored in copies { is_copy(stored, message) and stored.urgent_words.has(word) }
+    and (every word in message.deadline_words {
+      any stored in copies { is_copy(stored, message) and stored.deadline_words.has(word) }
     })
     and (every word in message.follow_up_words {
       any stored in copies {
@@ -96,7 +96,7 @@ fn merged(a: Message, b: Message) -> Message {
     recipients: union(a.recipients, b.recipients),
     subject: max(a.subject, b.subject),
     at: earliest(a.at, b.at),
-    urgent_words: union(a.urgent_words, b.urgent_words),
+    deadline_words: union(a.deadline_words, b.deadline_words),
     follow_up_words: union(a.follow_up_words, b.follow_up_words),
     next_update: earliest(a.next_update, b.next_update),
     is_redirected: a.is_redirected or b.is_redirected,
@@ -186,7 +186,7 @@ pub spec fn is_alike(a: Message, b: Message, facts: Facts) -> Bool {
     and a.at == b.at
     and (every id: Text { a.parents.has(id) == b.parents.has(id) })
     and (every address: Text { a.recipients.has(address) == b.recipients.has(address) })
-    and (every word: Text { a.urgent_words.has(word) == b.urgent_words.has(word) })
+    and (every word: Text { a.deadline_words.has(word) == b.deadline_words.has(word) })
     and if facts is :all {
       a.next_update == b.next_update
         and every word: Text { a.follow_up_words.has(word) == b.follow_up_words.has(word) }

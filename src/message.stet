@@ -21,7 +21,7 @@ pub data Message {
   recipients: List<Text> = [],  // those who may be tenants
   subject: Text = "",
   at: Moment?,
-  urgent_words: List<Text> = [],  // including emergency words
+  deadline_words: List<Text> = [],  // its urgent and emergency words
   follow_up_words: List<Text> = [],
   next_update: Date? = none,    // the earliest date that it promises, however far off
   is_redirected: Bool = false,  // its Resent-From is the office's

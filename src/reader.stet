@@ -36,14 +36,14 @@ pub fn read_message(
 
   sender = try people.sender(headers, is_reply)
   subject = headers.get_text("subject") else ""
-  var urgent_words = List<Text>(), follow_up_words = List<Text>()
+  var deadline_words = List<Text>(), follow_up_words = List<Text>()
 
   // Another copy may show that what looks automatic is a tenant's.
   if sender.author is not :office {
     own_texts =
       body.versions_of(parsed).map(text => if is_reply { body.without_quotes(text) } else { text })
     searched = "{subject}\n{own_texts.join("\n")}"
-    urgent_words = urgent.words_in(searched)
+    deadline_words = urgent.words_in(searched)
     if follow_up is some(allowed) { follow_up_words = allowed.words_in(searched) }
   }
 
@@ -58,7 +58,7 @@ pub fn read_message(
     recipients: people.recipients(headers),
     subject,
     at: arrival(headers, local),
-    urgent_words,
+    deadline_words,
     follow_up_words,
     next_update: if may_promise { next_update(parsed) } else { none },
     is_redirected: people.is_redirected(headers),

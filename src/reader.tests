@@ -38,7 +38,7 @@ test "reads a whole message, with either line ending" {
     recipients: ["bob@home.example"],
     subject: "Re: Cooker",
     at: hour(9),
-    urgent_words: ["gas"],
+    deadline_words: ["gas"],
   }
 }
 
@@ -125,14 +125,14 @@ test "a message with no ID is the same whatever line endings it's stored with" {
 }
 
 test "an urgent word counts in the subject, but not in what a reply quotes" {
-  expect from_ann("Subject: Gas").urgent_words == ["gas"]
-  expect from_ann("Subject: Fwd", "> gas").urgent_words == ["gas"]
-  expect from_ann("In-Reply-To: <1@oak>", "> gas").urgent_words.is_empty()
+  expect from_ann("Subject: Gas").deadline_words == ["gas"]
+  expect from_ann("Subject: Fwd", "> gas").deadline_words == ["gas"]
+  expect from_ann("In-Reply-To: <1@oak>", "> gas").deadline_words.is_empty()
 }
 
 test "a follow-up word is found as an urgent word is, and is kept apart" {
   message = from_ann("Subject: MOULDY wall", "And gas")
-  expect message.follow_up_words == ["mould*"] and message.urgent_words == ["gas"]
+  expect message.follow_up_words == ["mould*"] and message.deadline_words == ["gas"]
   expect from_ann("Content-Type: text/html", "<p>Mould</p>").follow_up_words == ["mould*"]
   expect from_ann("In-Reply-To: <1@oak>", "> mould").follow_up_words.is_empty()
 }
@@ -141,9 +141,10 @@ test "an urgent word counts in a web form's HTML" {
   expect from_ann(
     "Content-Type: text/html",
     "<dl><dt>Problem</dt><dd>Gas smell</dd></dl>",
-  ).urgent_words == ["gas"]
+  ).deadline_words == ["gas"]
   parts = "--b\n\nPlease use an HTML viewer.\n--b\nContent-Type: text/html\n\nI smell gas\n--b--"
-  expect from_ann("Content-Type: multipart/alternative; boundary=b", parts).urgent_words == ["gas"]
+  expect from_ann("Content-Type: multipart/alternative; boundary=b", parts).deadline_words
+    == ["gas"]
 }
 
 type Multipart = alternative | mixed | related | signed
@@ -160,7 +161,7 @@ fn urgent_inside(layers: Layers, innermost: Str) -> List<Text> {
     part = "{header}\n\n{stub}--{depth}\n{part}\n--{depth}--"
   }
 
-  parse("From: ann@home.example\nIn-Reply-To: <1@oak>\n{part}\n")?.urgent_words
+  parse("From: ann@home.example\nIn-Reply-To: <1@oak>\n{part}\n")?.deadline_words
     else panic("it's a message")
 }
 
@@ -181,9 +182,9 @@ test "a body that can't be split into parts is searched as plain text, at any de
 // Returns the urgent words of a reply that has this HTML, and perhaps a plain version.
 fn urgent_in_html(page: Str, plain: Str?) -> List<Text> {
   reply = "In-Reply-To: <1@oak>"
-  text = plain else return from_ann("{reply}\nContent-Type: text/html", page).urgent_words
+  text = plain else return from_ann("{reply}\nContent-Type: text/html", page).deadline_words
   parts = "--b\n\n{text}\n--b\nContent-Type: text/html\n\n{page}\n--b--"
-  from_ann("{reply}\nContent-Type: multipart/alternative; boundary=b", parts).urgent_words
+  from_ann("{reply}\nContent-Type: multipart/alternative; boundary=b", parts).deadline_words
 }
 
 test "a word that a reader would see is found, and one that's quoted isn't" {

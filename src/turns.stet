@@ -77,21 +77,22 @@ pub fn unfinished(mail: [Message], tenant: Str, now: Moment) -> List<Message> {
 // Whether the tenant has used this urgent or emergency word in mail that isn't finished.
 pub spec fn reports(mail: [Message], tenant: Str, word: Text, now: Moment) -> Bool {
   any request in mail {
-    is_unfinished(mail, request, tenant, now) and request.urgent_words.has(word)
+    is_unfinished(mail, request, tenant, now) and request.deadline_words.has(word)
   }
 }
 
-// A gas leak is still urgent after the office has asked which flat it's in.
-pub fn urgent_words(mail: [Message], tenant: Str, now: Moment) -> List<Text> {
+// Returns the urgent and emergency words in all the tenant's unfinished mail, since a gas leak is
+// still urgent after the office has asked which flat it's in.
+pub fn deadline_words(mail: [Message], tenant: Str, now: Moment) -> List<Text> {
   claim every word: Text {
     result.has(word) == any request in mail {
       is_from(request, tenant)
         and not is_finished(mail, request, now)
-        and request.urgent_words.has(word)
+        and request.deadline_words.has(word)
     }
   }
 
-  unfinished(mail, tenant, now).flat_map(message => message.urgent_words)
+  unfinished(mail, tenant, now).flat_map(message => message.deadline_words)
 }
 
 // Returns the office's messages that answer any of these.
