@@ -4,7 +4,7 @@ import ./follow_ups { FollowUp, Terms, follow_up }
 import ./message { Message, max_skew }
 import ./office_hours { OfficeHours, Timetable, Wait }
 import ./turns { first_unanswered, is_answered }
-import ./urgency { Urgency }
+import ./time_limits { TimeLimit, Urgency }
 
 pub data Request {
   first: Message,        // the tenant's first unanswered message
@@ -35,7 +35,7 @@ spec fn is_row_of(
 ) -> Bool {
   tenant = row.first.address
   words = turns.deadline_words(mail, tenant, now)
-  (allowance, emergency) = (urgent.allowance(words), urgent.emergency(words))
+  (allowance, emergency) = (urgent.limit.allowance(words), urgent.emergency(words))
   first_unanswered(mail, tenant, now) == row.first
     and row.deadline_word == (emergency?.text else allowance.word)
     and match row.wait {
@@ -86,11 +86,11 @@ pub fn Board.of(
   take copies: List<Message>,
   hours: OfficeHours,
   urgent: Urgency,
-  follow_up_time: Urgency?,
+  follow_up_limit: TimeLimit?,
   now: Moment,
 ) -> Board {
   spec all = conversations.join(old copies)
-  spec calendar = timetable_for(old copies, hours, urgent, now)
+  spec calendar = timetable_for(old copies, hours, urgent.limit, now)
 
   claim result.now == now
 
@@ -109,15 +109,15 @@ pub fn Board.of(
     }
   }
 
-  claim match follow_up_time {
-    some(allowed) => result.follow_ups is some(rows)
-      and follows_up(rows, all, terms_for(old copies, hours, allowed, now))
+  claim match follow_up_limit {
+    some(limit) => result.follow_ups is some(rows)
+      and follows_up(rows, all, terms_for(old copies, hours, limit, now))
       and are_ranked(rows)
     none => result.follow_ups is none
   }
 
-  timetable = timetable_for(copies, hours, urgent, now)
-  follow_up_terms = follow_up_time.map(allowed => terms_for(copies, hours, allowed, now))
+  timetable = timetable_for(copies, hours, urgent.limit, now)
+  follow_up_terms = follow_up_limit.map(limit => terms_for(copies, hours, limit, now))
   joined = conversations.join(copies)
   var board = unranked(joined, timetable, urgent, now)
   if follow_up_terms is some(terms) { board.follow_ups = ranked_follow_ups(joined, terms) }
@@ -131,9 +131,14 @@ pub fn Board.of(
   board
 }
 
-fn timetable_for(copies: [Message], hours: OfficeHours, urgent: Urgency, now: Moment) -> Timetable {
+fn timetable_for(
+  copies: [Message],
+  hours: OfficeHours,
+  limit: TimeLimit,
+  now: Moment,
+) -> Timetable {
   earliest = min(copies.filter_map(message => message.at).min() else now, now)
-  hours.timetable(earliest, now + max_skew, urgent.usual)
+  hours.timetable(earliest, now + max_skew, limit.usual)
 }
 
 fn unranked(all: [List<Message>], timetable: Timetable, urgent: Urgency, now: Moment) -> Board {
@@ -214,21 +219,33 @@ pub fn row_of(
   Request {
     first,
     wait,
-    deadline_word: urgent.emergency(words)?.text else urgent.allowance(words).word,
+    deadline_word: urgent.emergency(words)?.text else urgent.limit.allowance(words).word,
   }
 }
 
 // An emergency word never gives the office more time than it would have had without that word.
 pub fn deadline(since: Moment, words: [Text], timetable: Timetable, urgent: Urgency) -> Moment {
-  in_office_hours = timetable.deadline(since, urgent.allowance(words).time)
+  in_office_hours = timetable.deadline(since, urgent.limit.allowance(words).time)
   emergency = urgent.emergency(words) else return in_office_hours
   min(since + emergency.allowed, in_office_hours)
 }
 
-fn terms_for(copies: [Message], hours: OfficeHours, allowed: Urgency, now: Moment) -> Terms {
-  claim identical(result.hours, hours) and result.allowed == allowed and result.now == now
+fn terms_for(
+  copies: [Message],
+  hours: OfficeHours,
+  follow_up_limit: TimeLimit,
+  now: Moment,
+) -> Terms {
+  claim identical(result.hours, hours)
+    and result.follow_up_limit == follow_up_limit
+    and result.now == now
 
-  Terms { hours, timetable: timetable_for(copies, hours, allowed, now), allowed, now }
+  Terms {
+    hours,
+    timetable: timetable_for(copies, hours, follow_up_limit, now),
+    follow_up_limit,
+    now,
+  }
 }
 
 spec fn are_ranked(rows: [FollowUp]) -> Bool {

@@ -2,16 +2,18 @@ import random
 import zone { Zone }
 import ./office_hours { Shift }
 import ./samples { filed, from_tenant, hour, to_tenant }
+import ./time_limits { Keyword }
 
 // The office is open from 9 to 17 every day, and it's noon on Tuesday.
 fn board_of(copies: List<Message>, emergencies: Emergencies = []) -> Board {
   shifts: List<Shift> = [Shift { opens: 9 * 60, closes: 17 * 60 }]
   hours = OfficeHours { zone: Zone.new_utc(), week: List.filled(7, shifts), holidays: Set() }
-  var urgent = Urgency.new(16h)
-  urgent.add("leak", 4h)
-  urgent.add("gas", 1h)
-  for emergency in emergencies { urgent.add_emergency(emergency.name, 1h * emergency.hours) }
-  Board.of(copies, hours, urgent, follow_up_time: none, now: hour(36))
+  urgent = Urgency {
+    limit: TimeLimit { usual: 16h, words: [Keyword.new("leak", 4h), Keyword.new("gas", 1h)] },
+    emergencies: emergencies.map(emergency => Keyword.new(emergency.name, 1h * emergency.hours)),
+  }
+
+  Board.of(copies, hours, urgent, follow_up_limit: none, now: hour(36))
 }
 
 fn about_gas(message: Message) -> Message { Message { ..message, deadline_words: ["gas"] } }

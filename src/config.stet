@@ -6,14 +6,14 @@ import zone { Zone }
 import ./authors { People }
 import ./layout { Layout, Role }
 import ./office_hours { OfficeHours, Shift, Week }
-import ./urgency { Urgency }
+import ./time_limits { Keyword, TimeLimit, Urgency }
 
 pub data Config {
   layout: Layout,
   people: People,
   hours: OfficeHours,
   urgency: Urgency,
-  follow_up: Urgency?,  // the time allowed between answers, if follow-ups are on
+  follow_up_limit: TimeLimit?,  // the time allowed between answers, if follow-ups are on
 }
 
 pub data Invalid { reason: Text }
@@ -59,7 +59,7 @@ pub fn parse(bytes: [u8], find_zone: fn(Text?) -> Zone?) -> Config {
     },
     hours: OfficeHours { zone: local, week: file.week(), holidays: Set.of(file.holidays) },
     urgency: file.urgency(),
-    follow_up: file.follow_up(),
+    follow_up_limit: file.follow_up_limit(),
   }
 }
 
@@ -109,42 +109,41 @@ fn duration(hours: Hours) -> Duration {
   Duration.from_seconds((hours * 3600.0).round().to_int() else panic("Hours has a range"))
 }
 
-// What an error calls each kind of word, and the setting that it shortens.
-table WordKind | label: Str  | any_word: Str      | setting: Str {
-  urgent       | "urgent"    | "an urgent word"   | "deadline_hours"
-  follow_up    | "follow-up" | "a follow-up word" | "follow_up_hours"
+// What an error calls each kind of word, and the setting whose hours it can't exceed.
+table WordKind | label: Str  | any_word: Str       | capped_by: Str? {
+  urgent       | "urgent"    | "an urgent word"    | "deadline_hours"
+  emergency    | "emergency" | "an emergency word" | none
+  follow_up    | "follow-up" | "a follow-up word"  | "follow_up_hours"
 }
 
-fn urgency_of(kind: WordKind, usual: Hours, words: Map<Text, Hours>) -> Urgency {
-  var urgent = Urgency.new(duration(usual))
-  for word, hours in words {
-    if hours > usual {
-      fail Invalid { reason: "the {kind.label} word {word} has more than {kind.setting}" }
+// `usual` is the hours allowed when none of the words is found.
+fn keywords(kind: WordKind, words: Map<Text, Hours>, usual: Hours) -> List<Keyword> {
+  words.map((word, hours) => {
+    if kind.capped_by is some(setting) and hours > usual {
+      fail Invalid { reason: "the {kind.label} word {word} has more than {setting}" }
     }
 
-    urgent.add(word, duration(hours)) catch _ {
+    Keyword.new(word, duration(hours)) catch _ {
       fail Invalid { reason: "{kind.any_word} needs a letter or a digit" }
     }
-  }
+  })
+}
 
-  urgent
+fn time_limit(kind: WordKind, words: Map<Text, Hours>, usual: Hours) -> TimeLimit {
+  TimeLimit { usual: duration(usual), words: keywords(kind, words, usual) }
 }
 
 fn File.urgency(self) -> Urgency {
-  var urgent = urgency_of(:urgent, @deadline_hours, @urgent_words)
-  for word, hours in @emergency_words {
-    urgent.add_emergency(word, duration(hours)) catch _ {
-      fail Invalid { reason: "an emergency word needs a letter or a digit" }
-    }
+  Urgency {
+    limit: time_limit(:urgent, @urgent_words, @deadline_hours),
+    emergencies: keywords(:emergency, @emergency_words, @deadline_hours),
   }
-
-  urgent
 }
 
-fn File.follow_up(self) -> Urgency? {
+fn File.follow_up_limit(self) -> TimeLimit? {
   if @follow_up_hours is none and @follow_up_words is not none {
     fail Invalid { reason: "follow_up_words needs follow_up_hours" }
   }
 
-  urgency_of(:follow_up, try @follow_up_hours, @follow_up_words else Map())
+  time_limit(:follow_up, @follow_up_words else Map(), try @follow_up_hours)
 }

@@ -18,7 +18,7 @@ test "settings are put in the form that the rules use" {
   config = parse_with("inbox", `[".", "./Flats/4/"]`)
   expect config.layout.roles.keys() == ["", "Flats/4", "Sent", "Finished"]
   expect config.people.office == ["@oak.example"]
-  expect parse_with("deadline_hours", "1.5").urgency.usual == 90m
+  expect parse_with("deadline_hours", "1.5").urgency.limit.usual == 90m
 }
 
 test "a range of days may run over the weekend" {
@@ -47,12 +47,12 @@ test "each mistake is named" {
 fn with_words(words: Str) -> Text { "21, \"follow_up_words\": {words}" }
 
 test "follow-ups are off without their hours, which may be more than the deadline's" {
-  expect parse_with("deadline_hours", "16").follow_up is none
-  expect parse_with("follow_up_hours", "1000").follow_up?.usual == 1000h
+  expect parse_with("deadline_hours", "16").follow_up_limit is none
+  expect parse_with("follow_up_hours", "1000").follow_up_limit?.usual == 1000h
 
   config = parse_with("follow_up_hours", with_words(`{"leak*": 7, "mould": 21}`))
-  follow_up = config.follow_up else panic("they're on")
-  expect follow_up.allowance(follow_up.words_in("Mould, and it leaks")).time == 7h
+  follow_up_limit = config.follow_up_limit else panic("they're on")
+  expect follow_up_limit.allowance(follow_up_limit.words_in("Mould, and it leaks")).time == 7h
   expect config.urgency.words_in("It leaks").is_empty()
 }
 

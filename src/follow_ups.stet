@@ -3,7 +3,7 @@ import ./message { Message }
 import ./next_update { promised_time }
 import ./office_hours { OfficeHours, Timetable, Wait }
 import ./turns { is_answer, is_answered, is_unfinished }
-import ./urgency { Allowance, Urgency }
+import ./time_limits { Allowance, TimeLimit }
 
 // What set the due time. A word is the follow-up word that shortened it.
 pub type Reason = usual | word(Text) | promised
@@ -16,7 +16,7 @@ pub data FollowUp {
 }
 
 // All that a follow-up depends on, apart from the mail.
-pub data Terms { hours: OfficeHours, timetable: Timetable, allowed: Urgency, now: Moment }
+pub data Terms { hours: OfficeHours, timetable: Timetable, follow_up_limit: TimeLimit, now: Moment }
 
 // Returns none if nothing answers the tenant's unfinished mail in this conversation.
 pub fn follow_up(mail: [Message], tenant: Str, terms: Terms) -> FollowUp? {
@@ -62,7 +62,7 @@ pub fn follow_up(mail: [Message], tenant: Str, terms: Terms) -> FollowUp? {
   // A promise that stands sets its due time. Otherwise the shortest time allowed does.
   spec open = turns.unfinished(mail, tenant, terms.now)
   spec replies = turns.answers_to(open, mail, terms.now)
-  spec shortest = terms.allowed.allowance(words_in(open))
+  spec shortest = terms.follow_up_limit.allowance(words_in(open))
   claim if result is some(row) and row.wait is some(wait) {
     match promised_time(replies, wait.since, terms.hours, terms.now) {
       some(due) => wait.due == due and row.reason is :promised
@@ -78,7 +78,7 @@ pub fn follow_up(mail: [Message], tenant: Str, terms: Terms) -> FollowUp? {
   if answers.is_empty() { return none }
 
   open_for = first.believable_date(now).map(since => terms.timetable.waited(since, now))
-  allowance = terms.allowed.allowance(words_in(requests))
+  allowance = terms.follow_up_limit.allowance(words_in(requests))
   reason = reason_for(allowance)
   since = latest_arrival(answers, now) else return FollowUp { first, open_for, wait: none, reason }
 

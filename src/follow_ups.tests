@@ -4,6 +4,7 @@ import zone { Zone }
 import ./board { Board }
 import ./office_hours { OfficeHours, Shift }
 import ./samples { filed, from_tenant, hour, to_tenant }
+import ./time_limits { Keyword, Urgency }
 
 // The office is open from 9 to 17 on weekdays, and it's noon on Friday.
 const now = hour(108)
@@ -13,15 +14,14 @@ fn office() -> OfficeHours {
   OfficeHours { zone: Zone.new_utc(), week: List.filled(5, shifts) + [[], []], holidays: Set() }
 }
 
-fn allowed_time(usual: Duration = 16h) -> Urgency {
-  var allowed = Urgency.new(usual)
-  allowed.add("mould", 8h)
-  allowed.add("leak", 2h)
-  allowed
+const urgent = Urgency { limit: TimeLimit { usual: 4h } }
+
+fn follow_up_limit(usual: Duration = 16h) -> TimeLimit {
+  TimeLimit { usual, words: [Keyword.new("mould", 8h), Keyword.new("leak", 2h)] }
 }
 
 fn rows_of(copies: List<Message>, usual: Duration = 16h) -> List<FollowUp> {
-  Board.of(copies, office(), Urgency.new(4h), allowed_time(usual), now).follow_ups
+  Board.of(copies, office(), urgent, follow_up_limit(usual), now).follow_ups
     else panic("they're on")
 }
 
@@ -241,7 +241,7 @@ test "matches a clerk's cards, and leaves the rest of the list alone" (diary: Di
     (row.wait is not none, row.wait?.due else hour(0), row.first.age_order())
   })
 
-  without = Board.of(copies, office(), Urgency.new(4h), none, hour(end))
-  expect Board.of(copies, office(), Urgency.new(4h), allowed_time(), hour(end))
+  without = Board.of(copies, office(), urgent, none, hour(end))
+  expect Board.of(copies, office(), urgent, follow_up_limit(), hour(end))
     == Board { ..without, follow_ups: wanted }
 }

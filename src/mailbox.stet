@@ -92,7 +92,7 @@ fn Mailbox.read_contents(edit self, file: io.File) -> io.Stat {
   stat = file.stat()
   bytes = file.read_all()
   found = reader.read_message(
-    bytes, @config.people, @config.urgency, @config.follow_up, @config.hours.zone,
+    bytes, @config.people, @config.urgency, @config.follow_up_limit, @config.hours.zone,
   )
   reading: Reading = match found {
     some(message) => :mail(message)

@@ -46,8 +46,13 @@ fn read_config(file: cli.File) -> Config { config.parse(io.read(file.path()), fi
 
 fn current_list(watcher: Watcher, shows_answered: Bool) -> Text {
   office = watcher.mail.config
-  ranked =
-    Board.of(watcher.mail.copies(), office.hours, office.urgency, office.follow_up, Clock.now())
+  ranked = Board.of(
+    watcher.mail.copies(),
+    office.hours,
+    office.urgency,
+    office.follow_up_limit,
+    Clock.now(),
+  )
   listing.render(ranked, office.hours.zone, shows_answered, watcher.warnings())
 }
 

@@ -9,7 +9,7 @@ import extra/mime { Headers }
 import ./authors { People }
 import ./body
 import ./message { Message }
-import ./urgency { Urgency }
+import ./time_limits { TimeLimit, Urgency }
 
 // A date before 1981 comes from a clock that was never set.
 const earliest_date = Moment.from_seconds(347_155_200)
@@ -20,7 +20,7 @@ pub fn read_message(
   bytes: [u8],
   people: People,
   urgent: Urgency,
-  follow_up: Urgency?,
+  follow_up_limit: TimeLimit?,
   local: Zone,
 ) -> Message? {
   if not bytes.contains("\n\n") and not bytes.contains("\n\r\n") { return none }
@@ -44,11 +44,11 @@ pub fn read_message(
       body.versions_of(parsed).map(text => if is_reply { body.without_quotes(text) } else { text })
     searched = "{subject}\n{own_texts.join("\n")}"
     deadline_words = urgent.words_in(searched)
-    if follow_up is some(allowed) { follow_up_words = allowed.words_in(searched) }
+    if follow_up_limit is some(limit) { follow_up_words = limit.words_in(searched) }
   }
 
   // Likewise, a mailing list's copy may be the only whole one of an answer.
-  may_promise = follow_up is not none and sender.author is :office | :bulk
+  may_promise = follow_up_limit is not none and sender.author is :office | :bulk
   Message {
     id,
     parents,

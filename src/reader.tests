@@ -1,11 +1,10 @@
 import ./samples { hour }
+import ./time_limits { Keyword }
 
 fn parse(bytes: [u8]) -> Message? {
-  var urgent = Urgency.new(16h)
-  urgent.add("gas", 1h)
-  var follow_up = Urgency.new(21h)
-  follow_up.add("mould*", 14h)
-  read_message(bytes, People { office: ["@oak.example"] }, urgent, follow_up, Zone.new_utc())
+  urgent = Urgency { limit: TimeLimit { usual: 16h, words: [Keyword.new("gas", 1h)] } }
+  follow_up_limit = TimeLimit { usual: 21h, words: [Keyword.new("mould*", 14h)] }
+  read_message(bytes, People { office: ["@oak.example"] }, urgent, follow_up_limit, Zone.new_utc())
 }
 
 fn from_ann(fields: Str, text: Str = "Hello") -> Message {

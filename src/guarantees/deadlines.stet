@@ -5,7 +5,7 @@ import ../listing { is_overdue }
 import ../message { Message }
 import ../office_hours { OfficeHours, Timetable }
 import ../turns { first_unanswered, reports }
-import ../urgency { Urgency, UrgentWord }
+import ../time_limits { Keyword, TimeLimit, Urgency }
 
 pub proof fn urgent_is_never_due_later(
   timetable: Timetable,
@@ -13,8 +13,8 @@ pub proof fn urgent_is_never_due_later(
   words: [Text],
   since: Moment,
 ) {
-  claim if timetable.deadline(since, urgent.allowance(words).time) returns due {
-    if timetable.deadline(since, urgent.usual) returns usual { due <= usual }
+  claim if timetable.deadline(since, urgent.limit.allowance(words).time) returns due {
+    if timetable.deadline(since, urgent.limit.usual) returns usual { due <= usual }
   }
 }
 
@@ -38,10 +38,10 @@ pub proof fn an_emergency_is_late_once_its_hours_pass(
   copies: List<Message>,
   mail: List<Message>,
   first: Message,
-  word: UrgentWord,
+  word: Keyword,
   hours: OfficeHours,
   urgent: Urgency,
-  follow_up_time: Urgency?,
+  follow_up_limit: TimeLimit?,
   now: Moment,
 ) {
   require conversations.join(copies).has(mail)
@@ -49,11 +49,11 @@ pub proof fn an_emergency_is_late_once_its_hours_pass(
   require urgent.emergencies.has(word) and reports(mail, first.address, word.text, now)
   require first.at is some(since) and since <= now and since + word.allowed < now
 
-  claim if Board.of(copies, hours, urgent, follow_up_time, now) returns board {
+  claim if Board.of(copies, hours, urgent, follow_up_limit, now) returns board {
     any row in board.requests { row.first == first and is_overdue(row.wait, board.now) }
   }
 
-  if Board.of(copies, hours, urgent, follow_up_time, now) returns board {
+  if Board.of(copies, hours, urgent, follow_up_limit, now) returns board {
     // No other conversation has this message, so its row goes by this one's words.
     prove every other in conversations.join(copies) {
       if other.has(first) { other == mail }

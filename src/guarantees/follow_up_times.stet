@@ -5,7 +5,7 @@ import ../message { Message }
 import ../next_update { are_matched }
 import ../office_hours { Timetable }
 import ../turns
-import ../urgency { Urgency }
+import ../time_limits { TimeLimit }
 
 // Whether a follow-up is still there, and is due no later. One with no clock stays at the top.
 spec fn is_no_later(before: FollowUp?, after: FollowUp?) -> Bool {
@@ -20,15 +20,15 @@ spec fn is_no_later(before: FollowUp?, after: FollowUp?) -> Bool {
 
 proof fn less_time_is_no_later(
   timetable: Timetable,
-  allowed: Urgency,
+  follow_up_limit: TimeLimit,
   some_words: [Text],
   more_words: [Text],
   since: Moment,
 ) {
   require every word in some_words { more_words.has(word) }
 
-  claim if timetable.deadline(since, allowed.allowance(some_words).time) returns due {
-    if timetable.deadline(since, allowed.allowance(more_words).time) returns new_due {
+  claim if timetable.deadline(since, follow_up_limit.allowance(some_words).time) returns due {
+    if timetable.deadline(since, follow_up_limit.allowance(more_words).time) returns new_due {
       new_due <= due
     }
   }
@@ -88,7 +88,7 @@ proof fn same_answers_are_no_later(a: [Message], b: [Message], tenant: Str, term
             if row.reason is not :promised {
               less_time_is_no_later(
                 terms.timetable,
-                terms.allowed,
+                terms.follow_up_limit,
                 follow_ups.words_in(open_a),
                 follow_ups.words_in(open_b),
                 wait.since,

@@ -6,7 +6,7 @@ import ../merging { covers, is_copy }
 import ../message { Message }
 import ../office_hours { OfficeHours }
 import ../turns { first_unanswered, whose_turn }
-import ../urgency { Urgency }
+import ../time_limits { TimeLimit, Urgency }
 
 // Whether no stored mail could have dealt with this message: none of its copies is filed, nothing
 // replies to it, and whatever else is there arrived no later.
@@ -27,19 +27,19 @@ pub proof fn newest_message_is_listed(
   latest: Message,
   hours: OfficeHours,
   urgent: Urgency,
-  follow_up_time: Urgency?,
+  follow_up_limit: TimeLimit?,
   now: Moment,
 ) {
   require copies.has(latest) and latest.author is :tenant and latest.at is not none
   require is_newest(latest, copies)
 
-  claim if Board.of(copies, hours, urgent, follow_up_time, now) returns board {
+  claim if Board.of(copies, hours, urgent, follow_up_limit, now) returns board {
     any row in board.requests {
       row.first.address == latest.address and row.first.age_order() <= latest.age_order()
     }
   }
 
-  if Board.of(copies, hours, urgent, follow_up_time, now) returns _ {
+  if Board.of(copies, hours, urgent, follow_up_limit, now) returns _ {
     prove conversations.join(copies) returns _
     all = conversations.join(copies)
     prove any mail in all {
@@ -63,17 +63,17 @@ pub proof fn only_open_mail_is_listed(
   copies: List<Message>,
   hours: OfficeHours,
   urgent: Urgency,
-  follow_up_time: Urgency?,
+  follow_up_limit: TimeLimit?,
   now: Moment,
 ) {
-  claim if Board.of(copies, hours, urgent, follow_up_time, now) returns board {
+  claim if Board.of(copies, hours, urgent, follow_up_limit, now) returns board {
     every row in board.requests {
       (any stored in copies { is_copy(stored, row.first) and stored.author is :tenant })
         and (every stored in copies { not (is_copy(stored, row.first) and stored.is_filed) })
     }
   }
 
-  if Board.of(copies, hours, urgent, follow_up_time, now) returns board {
+  if Board.of(copies, hours, urgent, follow_up_limit, now) returns board {
     prove every row in board.requests {
       any mail in conversations.join(copies) {
         mail.has(row.first) and turns.is_waiting(mail, row.first, row.first.address, now)
@@ -92,10 +92,10 @@ pub proof fn follow_ups_leave_the_rest_alone(
   copies: List<Message>,
   hours: OfficeHours,
   urgent: Urgency,
-  allowed: Urgency,
+  follow_up_limit: TimeLimit,
   now: Moment,
 ) {
-  claim if Board.of(copies, hours, urgent, allowed, now) returns on {
+  claim if Board.of(copies, hours, urgent, follow_up_limit, now) returns on {
     if Board.of(copies, hours, urgent, none, now) returns off {
       on.requests == off.requests
         and on.answered == off.answered

@@ -1,10 +1,11 @@
 fn sample() -> Urgency {
-  var urgency = Urgency.new(16h)
-  urgency.add("leak*", 4h)
-  urgency.add("gas", 1h)
-  urgency.add("no heat", 2h)
-  urgency.add("dégât", 20h)
-  urgency
+  words: List<Keyword> = [
+    Keyword.new("leak*", 4h),
+    Keyword.new("gas", 1h),
+    Keyword.new("no heat", 2h),
+    Keyword.new("dégât", 20h),
+  ]
+  Urgency { limit: TimeLimit { usual: 16h, words } }
 }
 
 test "words match whole, whatever their case, accents and spacing" {
@@ -14,23 +15,21 @@ test "words match whole, whatever their case, accents and spacing" {
 }
 
 test "the shortest time wins, even if that's the usual one" {
-  expect sample().allowance(["leak*", "gas"]) == Allowance { time: 1h, word: "gas" }
-  expect sample().allowance(["dégât"]) == Allowance { time: 16h }
+  expect sample().limit.allowance(["leak*", "gas"]) == Allowance { time: 1h, word: "gas" }
+  expect sample().limit.allowance(["dégât"]) == Allowance { time: 16h }
 }
 
 test "a word that would match everything is refused" {
-  var urgency = sample()
-  expect urgency.add(each("", "*", "!!"), 1h) fails NotAWord {}
+  expect Keyword.new(each("", "*", "!!"), 1h) fails NotAWord {}
 }
 
 test "an emergency word is found as an urgent word is, and leaves the office's time alone" {
   var urgency = sample()
-  urgency.add_emergency("flood*", 2h)
-  urgency.add_emergency("gas", 30m)
+  urgency.emergencies = [Keyword.new("flood*", 2h), Keyword.new("gas", 30m)]
   expect urgency.words_in("The gasket FLOODED it") == ["flood*"]
-  expect urgency.allowance(["flood*"]) == Allowance { time: 16h }
+  expect urgency.limit.allowance(["flood*"]) == Allowance { time: 16h }
   expect urgency.emergency(urgency.words_in("It leaks")) is none
 
   found = urgency.words_in("A flood, and gas")
-  expect urgency.emergency(found)?.allowed == 30m and urgency.allowance(found).time == 1h
+  expect urgency.emergency(found)?.allowed == 30m and urgency.limit.allowance(found).time == 1h
 }

@@ -1,38 +1,29 @@
-// Finds the configured urgent words, and says how long the office has to answer.
+// Finds the configured words in a text, and says how long they leave the office to answer.
 import text_search
 import unicode
 
-pub type Urgency {
-  pub readonly usual: Duration,
-  words: List<UrgentWord> = [],
-  pub readonly emergencies: List<UrgentWord> = [],  // the words whose time runs round the clock
-}
+// An urgent, emergency or follow-up word, and the time that it allows.
+pub type Keyword { pub readonly text: Text, pattern: Text, pub readonly allowed: Duration }
 
-pub type UrgentWord { pub readonly text: Text, pattern: Text, pub readonly allowed: Duration }
+// The office hours that are allowed for something, and the words that shorten them.
+pub data TimeLimit { usual: Duration, words: List<Keyword> = [] }
 
-// `word` is the urgent word that set the time, if one did.
+// How long a tenant may wait for an answer. An emergency's time runs round the clock.
+pub data Urgency { limit: TimeLimit, emergencies: List<Keyword> = [] }
+
+// `word` is the one that shortened the time, if any did.
 pub data Allowance { time: Duration, word: Text? = none }
 
 pub data NotAWord {}
 
-pub fn Urgency.new(usual: Duration) -> Urgency { Urgency { usual } }
-
-pub fn Urgency.add(edit self, text: Str, allowed: Duration) {
-  @words.push(UrgentWord.new(text, allowed))
-}
-
-pub fn Urgency.add_emergency(edit self, text: Str, allowed: Duration) {
-  @emergencies.push(UrgentWord.new(text, allowed))
-}
-
 pub spec fn Urgency.without_emergencies(self) -> Urgency { Urgency { ..self, emergencies: [] } }
 
 // `text` is a word or a phrase. One that ends in * matches any ending.
-fn UrgentWord.new(text: Str, allowed: Duration) -> UrgentWord {
+pub fn Keyword.new(text: Str, allowed: Duration) -> Keyword {
   whole = spaced_words(text)
   if whole.is_blank() { fail NotAWord {} }
   pattern: Text = if text.ends_with("*") { whole.trim_end() } else { whole }
-  UrgentWord { text, pattern, allowed }
+  Keyword { text, pattern, allowed }
 }
 
 // Returns the text's words without case or accents, with one space on each side of each. A search
@@ -51,18 +42,20 @@ fn spaced_words(text: Str) -> Text {
   spaced
 }
 
-// Returns the words of both kinds, since a word's text alone decides where it's found.
+pub fn TimeLimit.words_in(self, text: Str) -> List<Text> { found_in(spaced_words(text), @words) }
+
+// Returns urgent and emergency words together, since a word's text alone decides where it's found.
 pub fn Urgency.words_in(self, text: Str) -> List<Text> {
   spaced = spaced_words(text)
-  found_in(spaced, @words) + found_in(spaced, @emergencies)
+  found_in(spaced, @limit.words) + found_in(spaced, @emergencies)
 }
 
-fn found_in(spaced: Str, words: [UrgentWord]) -> List<Text> {
+fn found_in(spaced: Str, words: [Keyword]) -> List<Text> {
   words.filter(word => spaced.contains(word.pattern)).map(word => word.text)
 }
 
 // Returns the shortest of the emergency words that were found, and the first if there's a tie.
-pub fn Urgency.emergency(self, found: [Text]) -> UrgentWord? {
+pub fn Urgency.emergency(self, found: [Text]) -> Keyword? {
   claim every word in @emergencies {
     if found.has(word.text) { result is some(chosen) and chosen.allowed <= word.allowed }
   }
@@ -78,9 +71,9 @@ pub fn Urgency.emergency(self, found: [Text]) -> UrgentWord? {
   @emergencies.filter(word => found.has(word.text)).min_by(word => word.allowed)
 }
 
-// Returns the time allowed in office hours, in which emergency words play no part.
-pub fn Urgency.allowance(self, found: [Text]) -> Allowance {
-  // An urgent word never makes a request due later, and the shortest time wins.
+// Returns the office hours that are allowed, given the words that were found.
+pub fn TimeLimit.allowance(self, found: [Text]) -> Allowance {
+  // A word never makes anything due later, and the shortest time wins.
   claim result.time <= @usual
   claim every word in @words {
     if found.has(word.text) { result.time <= word.allowed }
