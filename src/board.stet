@@ -1,10 +1,11 @@
 // Puts a clock on each open request, and ranks them.
 import ./conversations { are_apart }
-import ./follow_ups { FollowUp, Terms, follow_up }
-import ./message { Message, max_skew }
+import ./follow_ups { FollowUp, Terms, follows_up }
+import ./message { Message }
 import ./office_hours { OfficeHours, Timetable, Wait }
-import ./turns { first_unanswered, is_answered }
+import ./tables { are_ranked, rank, timetable_for }
 import ./time_limits { TimeLimit, Urgency }
+import ./turns { first_unanswered, is_answered }
 
 pub data Request {
   first: Message,        // the tenant's first unanswered message
@@ -18,11 +19,6 @@ pub data Board {
   answered: List<Message>,  // the latest message of each tenant whose turn it is
   finished_count: Int,
   follow_ups: List<FollowUp>? = none,  // none if they're off
-}
-
-// A row with no deadline may be long overdue, so it goes first.
-fn due_order(clock: Wait?) -> Int {
-  if clock is some(wait) { wait.due.micros() } else { Int.min_value() }
 }
 
 // Whether this is the row of a tenant who's waiting in this conversation, with that wait's clock.
@@ -66,22 +62,6 @@ spec fn lists_everyone(rows: [Request], mail: [Message], now: Moment) -> Bool {
   }
 }
 
-// Whether each tenant with an answer in a conversation has exactly one row, and there are no
-// others.
-spec fn follows_up(rows: [FollowUp], all: [List<Message>], terms: Terms) -> Bool {
-  (every mail in all {
-    every tenant: Text {
-      if is_answered(mail, tenant, terms.now) {
-        any row in rows { row.first.address == tenant and mail.has(row.first) }
-      }
-    }
-  })
-    and rows.all_distinct(row => (row.first.id, row.first.address))
-    and every row in rows {
-      any mail in all { follow_up(mail, row.first.address, terms) == row }
-    }
-}
-
 pub fn Board.of(
   take copies: List<Message>,
   hours: OfficeHours,
@@ -101,44 +81,23 @@ pub fn Board.of(
     any mail in all { is_row_of(row, mail, calendar, urgent, now) }
   }
 
-  claim every j in 0..result.requests.size {
-    every i in 0..j {
-      if result.requests[i].wait is some(above) {
-        result.requests[j].wait is some(below) and above.due <= below.due
-      }
-    }
-  }
-
+  claim are_ranked(result.requests, row => row.wait)
   claim match follow_up_limit {
     some(limit) => result.follow_ups is some(rows)
-      and follows_up(rows, all, terms_for(old copies, hours, limit, now))
-      and are_ranked(rows)
+      and follows_up(rows, all, Terms.of(old copies, hours, limit, now))
+      and are_ranked(rows, row => row.wait)
     none => result.follow_ups is none
   }
 
   timetable = timetable_for(copies, hours, urgent.limit, now)
-  follow_up_terms = follow_up_limit.map(limit => terms_for(copies, hours, limit, now))
+  follow_up_terms = follow_up_limit.map(limit => Terms.of(copies, hours, limit, now))
   joined = conversations.join(copies)
   var board = unranked(joined, timetable, urgent, now)
-  if follow_up_terms is some(terms) { board.follow_ups = ranked_follow_ups(joined, terms) }
+  if follow_up_terms is some(terms) { board.follow_ups = follow_ups.ranked(joined, terms) }
 
-  // Ties are broken by what the messages say, so that renaming a file can't reorder the list.
-  board.answered.sort_by(message => (message.age_order(), message.id[..], message.address[..]))
-  board.requests.sort_by(
-    request => (request.first.age_order(), request.first.id[..], request.first.address[..])
-  )
-  board.requests.sort_by(request => due_order(request.wait))
+  board.answered.sort_by(message => message.sort_key())
+  board.requests.sort_by(row => rank(row.wait, row.first))
   board
-}
-
-fn timetable_for(
-  copies: [Message],
-  hours: OfficeHours,
-  limit: TimeLimit,
-  now: Moment,
-) -> Timetable {
-  earliest = min(copies.filter_map(message => message.at).min() else now, now)
-  hours.timetable(earliest, now + max_skew, limit.usual)
 }
 
 fn unranked(all: [List<Message>], timetable: Timetable, urgent: Urgency, now: Moment) -> Board {
@@ -175,7 +134,7 @@ fn of_conversation(mail: [Message], timetable: Timetable, urgent: Urgency, now: 
   }
 
   var requests = List<Request>(), answered = List<Message>(), finished_count = 0
-  tenants = tenants_in(mail)
+  tenants = turns.tenants_in(mail)
   for done, tenant in tenants {
     invariant every earlier in tenants[..done] {
       if first_unanswered(mail, earlier, now) is some(first) {
@@ -189,7 +148,7 @@ fn of_conversation(mail: [Message], timetable: Timetable, urgent: Urgency, now: 
     match turns.whose_turn(mail, tenant, now) {
       :office(first) => requests.push(row_of(first, mail, timetable, urgent, now))
       :tenant => answered.push(
-        turns.unfinished(mail, tenant, now).max_by(message => (message.age_order(), message.id[..]))
+        turns.unfinished(mail, tenant, now).max_by(message => message.sort_key())
           else panic("it isn't finished")
       )
       :finished => finished_count += 1
@@ -228,82 +187,4 @@ pub fn deadline(since: Moment, words: [Text], timetable: Timetable, urgent: Urge
   in_office_hours = timetable.deadline(since, urgent.limit.allowance(words).time)
   emergency = urgent.emergency(words) else return in_office_hours
   min(since + emergency.allowed, in_office_hours)
-}
-
-fn terms_for(
-  copies: [Message],
-  hours: OfficeHours,
-  follow_up_limit: TimeLimit,
-  now: Moment,
-) -> Terms {
-  claim identical(result.hours, hours)
-    and result.follow_up_limit == follow_up_limit
-    and result.now == now
-
-  Terms {
-    hours,
-    timetable: timetable_for(copies, hours, follow_up_limit, now),
-    follow_up_limit,
-    now,
-  }
-}
-
-spec fn are_ranked(rows: [FollowUp]) -> Bool {
-  every j in 0..rows.size {
-    every i in 0..j {
-      if rows[i].wait is some(above) { rows[j].wait is some(below) and above.due <= below.due }
-    }
-  }
-}
-
-fn ranked_follow_ups(all: [List<Message>], terms: Terms) -> List<FollowUp> {
-  proved require are_apart(all)
-  claim follows_up(result, all, terms) and are_ranked(result)
-
-  var rows = List<FollowUp>()
-  for done, mail in all {
-    invariant follows_up(rows, all[..done], terms)
-    invariant every row in rows {
-      any earlier in all[..done] { earlier.has(row.first) }
-    }
-
-    rows.append(follow_ups_in(mail, terms))
-  }
-
-  rows.sort_by(row => (row.first.age_order(), row.first.id[..], row.first.address[..]))
-  rows.sort_by(row => due_order(row.wait))
-  rows
-}
-
-fn follow_ups_in(mail: [Message], terms: Terms) -> List<FollowUp> {
-  claim every tenant: Text {
-    if is_answered(mail, tenant, terms.now) {
-      any row in result { row.first.address == tenant }
-    }
-  }
-
-  claim result.all_distinct(row => row.first.address)
-  claim every row in result {
-    mail.has(row.first) and follow_up(mail, row.first.address, terms) == row
-  }
-
-  tenants_in(mail).filter_map(tenant => follow_up(mail, tenant, terms))
-}
-
-fn tenants_in(mail: [Message]) -> List<Text> {
-  claim result.all_distinct(tenant => tenant)
-  claim every message in mail {
-    if message.author is :tenant { result.has(message.address) }
-  }
-
-  var tenants = Set<Text>()
-  for done, message in mail {
-    invariant every earlier in mail[..done] {
-      if earlier.author is :tenant { tenants.has(earlier.address) }
-    }
-
-    if message.author is :tenant { tenants.add(message.address) }
-  }
-
-  tenants.keys()
 }

@@ -1,9 +1,11 @@
 // Keeps a clock on a repair that has been answered, until it's filed.
+import ./conversations { are_apart }
 import ./message { Message }
 import ./next_update { promised_time }
 import ./office_hours { OfficeHours, Timetable, Wait }
-import ./turns { is_answer, is_answered, is_unfinished }
+import ./tables { are_ranked, rank, timetable_for }
 import ./time_limits { Allowance, TimeLimit }
+import ./turns { is_answer, is_answered, is_unfinished }
 
 // What set the due time. A word is the follow-up word that shortened it.
 pub type Reason = usual | word(Text) | promised
@@ -18,8 +20,26 @@ pub data FollowUp {
 // All that a follow-up depends on, apart from the mail.
 pub data Terms { hours: OfficeHours, timetable: Timetable, follow_up_limit: TimeLimit, now: Moment }
 
+pub fn Terms.of(
+  copies: [Message],
+  hours: OfficeHours,
+  follow_up_limit: TimeLimit,
+  now: Moment,
+) -> Terms {
+  claim identical(result.hours, hours)
+    and result.follow_up_limit == follow_up_limit
+    and result.now == now
+
+  Terms {
+    hours,
+    timetable: timetable_for(copies, hours, follow_up_limit, now),
+    follow_up_limit,
+    now,
+  }
+}
+
 // Returns none if nothing answers the tenant's unfinished mail in this conversation.
-pub fn follow_up(mail: [Message], tenant: Str, terms: Terms) -> FollowUp? {
+pub fn FollowUp.of(mail: [Message], tenant: Str, terms: Terms) -> FollowUp? {
   claim (result is not none) == is_answered(mail, tenant, terms.now)
 
   // Its age is that of the earliest unfinished message, however many answers there have been.
@@ -73,7 +93,7 @@ pub fn follow_up(mail: [Message], tenant: Str, terms: Terms) -> FollowUp? {
 
   now = terms.now
   requests = turns.unfinished(mail, tenant, now)
-  first = try requests.min_by(request => (request.age_order(), request.id[..]))
+  first = try requests.min_by(request => request.sort_key())
   answers = turns.answers_to(requests, mail, now)
   if answers.is_empty() { return none }
 
@@ -113,4 +133,54 @@ fn latest_arrival(answers: [Message], now: Moment) -> Moment? {
   }
 
   answers.filter_map(answer => answer.believable_date(now)).max()
+}
+
+// Whether each tenant with an answer in a conversation has exactly one row, and there are no
+// others.
+pub spec fn follows_up(rows: [FollowUp], all: [List<Message>], terms: Terms) -> Bool {
+  (every mail in all {
+    every tenant: Text {
+      if is_answered(mail, tenant, terms.now) {
+        any row in rows { row.first.address == tenant and mail.has(row.first) }
+      }
+    }
+  })
+    and rows.all_distinct(row => (row.first.id, row.first.address))
+    and every row in rows {
+      any mail in all { FollowUp.of(mail, row.first.address, terms) == row }
+    }
+}
+
+// Returns the follow-ups of all these conversations.
+pub fn ranked(all: [List<Message>], terms: Terms) -> List<FollowUp> {
+  proved require are_apart(all)
+  claim follows_up(result, all, terms) and are_ranked(result, row => row.wait)
+
+  var rows = List<FollowUp>()
+  for done, mail in all {
+    invariant follows_up(rows, all[..done], terms)
+    invariant every row in rows {
+      any earlier in all[..done] { earlier.has(row.first) }
+    }
+
+    rows.append(of_conversation(mail, terms))
+  }
+
+  rows.sort_by(row => rank(row.wait, row.first))
+  rows
+}
+
+fn of_conversation(mail: [Message], terms: Terms) -> List<FollowUp> {
+  claim every tenant: Text {
+    if is_answered(mail, tenant, terms.now) {
+      any row in result { row.first.address == tenant }
+    }
+  }
+
+  claim result.all_distinct(row => row.first.address)
+  claim every row in result {
+    mail.has(row.first) and FollowUp.of(mail, row.first.address, terms) == row
+  }
+
+  turns.tenants_in(mail).filter_map(tenant => FollowUp.of(mail, tenant, terms))
 }

@@ -58,3 +58,7 @@ pub fn Message.believable_date(self, now: Moment) -> Moment? {
 pub fn Message.age_order(self) -> Int {
   if @at is some(at) { at.micros() } else { Int.min_value() }
 }
+
+// Orders messages by age, and breaks a tie by what they say, so that renaming a file can't reorder
+// them.
+pub fn Message.sort_key(self) -> (Int, Str, Str) { (@age_order(), @id[..], @address[..]) }

@@ -8,6 +8,24 @@ fn is_from(message: Message, tenant: Str) -> Bool {
   message.author is :tenant and message.address == tenant
 }
 
+pub fn tenants_in(mail: [Message]) -> List<Text> {
+  claim result.all_distinct(tenant => tenant)
+  claim every message in mail {
+    if message.author is :tenant { result.has(message.address) }
+  }
+
+  var tenants = Set<Text>()
+  for done, message in mail {
+    invariant every earlier in mail[..done] {
+      if earlier.author is :tenant { tenants.has(earlier.address) }
+    }
+
+    if message.author is :tenant { tenants.add(message.address) }
+  }
+
+  tenants.keys()
+}
+
 // A notice's conversation may have thousands of tenants, and this runs for each pair of messages.
 inline fn answers(reply: Message, request: Message, now: Moment) -> Bool {
   reply.author is :office
@@ -58,7 +76,7 @@ pub fn first_unanswered(mail: [Message], tenant: Str, now: Moment) -> Message? {
 
   mail
     .filter(request => is_waiting(mail, request, tenant, now))
-    .min_by(request => (request.age_order(), request.id[..]))
+    .min_by(request => request.sort_key())
 }
 
 // Returns the tenant's messages that haven't been finished, whether or not they've been answered.

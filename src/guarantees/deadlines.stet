@@ -4,8 +4,8 @@ import ../conversations
 import ../listing { is_overdue }
 import ../message { Message }
 import ../office_hours { OfficeHours, Timetable }
-import ../turns { first_unanswered, reports }
 import ../time_limits { Keyword, TimeLimit, Urgency }
+import ../turns { first_unanswered, reports }
 
 pub proof fn urgent_is_never_due_later(
   timetable: Timetable,

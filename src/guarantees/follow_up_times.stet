@@ -1,11 +1,11 @@
 // What can never remove a follow-up, or make it due later, within one conversation.
-import ../follow_ups { FollowUp, Terms, follow_up }
+import ../follow_ups { FollowUp, Terms }
 import ../merging { distinct, is_alike, is_within }
 import ../message { Message }
 import ../next_update { are_matched }
 import ../office_hours { Timetable }
-import ../turns
 import ../time_limits { TimeLimit }
+import ../turns
 
 // Whether a follow-up is still there, and is due no later. One with no clock stays at the top.
 spec fn is_no_later(before: FollowUp?, after: FollowUp?) -> Bool {
@@ -65,13 +65,13 @@ proof fn same_answers_are_no_later(a: [Message], b: [Message], tenant: Str, term
     }
   }
 
-  claim if follow_up(a, tenant, terms) returns before {
-    if follow_up(b, tenant, terms) returns after { is_no_later(before, after) }
+  claim if FollowUp.of(a, tenant, terms) returns before {
+    if FollowUp.of(b, tenant, terms) returns after { is_no_later(before, after) }
   }
 
   now = terms.now
-  if follow_up(a, tenant, terms) returns before {
-    if follow_up(b, tenant, terms) returns after {
+  if FollowUp.of(a, tenant, terms) returns before {
+    if FollowUp.of(b, tenant, terms) returns after {
       if before is some(row) {
         prove after is not none
         if after is some(new_row) {
@@ -111,8 +111,8 @@ pub proof fn a_reminder_never_delays_a_follow_up(
   require mail.size < Size.max_items()
   require turns.is_waiting(mail + [reminder], reminder, reminder.address, terms.now)
 
-  claim if follow_up(mail, tenant, terms) returns before {
-    if follow_up(mail + [reminder], tenant, terms) returns after { is_no_later(before, after) }
+  claim if FollowUp.of(mail, tenant, terms) returns before {
+    if FollowUp.of(mail + [reminder], tenant, terms) returns after { is_no_later(before, after) }
   }
 
   same_answers_are_no_later(mail, mail + [reminder], tenant, terms)
@@ -129,8 +129,8 @@ pub proof fn only_an_answer_delays_a_follow_up(
   require reply.author is :other | :bulk
     or (reply.author is :office and not reply.recipients.has(tenant))
 
-  claim if follow_up(mail, tenant, terms) returns before {
-    if follow_up(mail + [reply], tenant, terms) returns after { is_no_later(before, after) }
+  claim if FollowUp.of(mail, tenant, terms) returns before {
+    if FollowUp.of(mail + [reply], tenant, terms) returns after { is_no_later(before, after) }
   }
 
   same_answers_are_no_later(mail, mail + [reply], tenant, terms)
@@ -145,8 +145,8 @@ pub proof fn stored_copies_never_delay_a_follow_up(
 ) {
   require is_within(a, b, :all) and is_within(b, a, :all)
 
-  claim if follow_up(distinct(a), tenant, terms) returns before {
-    if follow_up(distinct(b), tenant, terms) returns after { is_no_later(before, after) }
+  claim if FollowUp.of(distinct(a), tenant, terms) returns before {
+    if FollowUp.of(distinct(b), tenant, terms) returns after { is_no_later(before, after) }
   }
 
   merging.same_copies_same_messages(a, b, :all)
@@ -179,8 +179,8 @@ proof fn twins_have_one_role(
 proof fn alike_mail_is_no_later(a: [Message], b: [Message], tenant: Str, terms: Terms) {
   require has_twins(a, b) and has_twins(b, a)
 
-  claim if follow_up(a, tenant, terms) returns before {
-    if follow_up(b, tenant, terms) returns after { is_no_later(before, after) }
+  claim if FollowUp.of(a, tenant, terms) returns before {
+    if FollowUp.of(b, tenant, terms) returns after { is_no_later(before, after) }
   }
 
   now = terms.now

@@ -1,12 +1,12 @@
 // Who is always on the list, and who never is.
 import ../board { Board }
 import ../conversations
-import ../follow_ups { Terms, follow_up }
+import ../follow_ups { FollowUp, Terms }
 import ../merging { covers, is_copy }
 import ../message { Message }
 import ../office_hours { OfficeHours }
-import ../turns { first_unanswered, whose_turn }
 import ../time_limits { TimeLimit, Urgency }
+import ../turns { first_unanswered, whose_turn }
 
 // Whether no stored mail could have dealt with this message: none of its copies is filed, nothing
 // replies to it, and whatever else is there arrived no later.
@@ -106,7 +106,7 @@ pub proof fn follow_ups_leave_the_rest_alone(
 
 // Nobody drops off both tables until their mail is filed.
 pub proof fn a_repair_is_listed_until_filed(mail: [Message], tenant: Str, terms: Terms) {
-  claim if follow_up(mail, tenant, terms) returns row {
+  claim if FollowUp.of(mail, tenant, terms) returns row {
     (row is none and first_unanswered(mail, tenant, terms.now) is none)
       == (whose_turn(mail, tenant, terms.now) is :finished)
   }
