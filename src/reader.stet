@@ -9,6 +9,7 @@ import extra/mime { Headers }
 import ./authors { People }
 import ./body
 import ./message { Message }
+import ./quotes
 import ./time_limits { TimeLimit, Urgency }
 
 // A date before 1981 comes from a clock that was never set.
@@ -40,8 +41,8 @@ pub fn read_message(
 
   // Another copy may show that what looks automatic is a tenant's.
   if sender.author is not :office {
-    own_texts =
-      body.versions_of(parsed).map(text => if is_reply { body.without_quotes(text) } else { text })
+    own_texts = body.versions_for_words(parsed)
+      .map(text => if is_reply { quotes.without_quotes(text) } else { text })
     searched = "{subject}\n{own_texts.join("\n")}"
     deadline_words = urgent.words_in(searched)
     if follow_up_limit is some(limit) { follow_up_words = limit.words_in(searched) }
@@ -67,7 +68,7 @@ pub fn read_message(
 
 // Quotes are left out even with no reply headers, since a copy may have lost those.
 fn next_update(message: mime.Part) -> Date? {
-  own_texts = body.exact_versions_of(message).map(text => body.without_quotes(text))
+  own_texts = body.versions_for_promises(message).map(text => quotes.without_quotes(text))
   own_texts.flat_map(text => text.lines().filter_map(line => promised_date(line))).min()
 }
 
