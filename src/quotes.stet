@@ -18,6 +18,13 @@ fn make_a_header(labels: Set<Text>) -> Bool {
   labels.has("From") and (labels.has("Sent") or (labels.has("Date") and labels.has("To")))
 }
 
+// Whether the line at `at` is directly below From and Date, in that order, and directly above To.
+fn is_between_date_and_to(lines: [Str], at: Int) -> Bool {
+  [.., from, date] = lines[..at] else return false
+  [to, ..] = lines[at + 1..] else return false
+  from.starts_with("From:") and date.starts_with("Date:") and to.starts_with("To:")
+}
+
 // Returns the start of the first run of labelled lines that make a header.
 fn find_quoted_header(lines: [Str]) -> Int? {
   var start = 0, labels = Set<Text>()
@@ -25,7 +32,11 @@ fn find_quoted_header(lines: [Str]) -> Int? {
     if label_of(line) is some(label) {
       labels.add(label)
       if make_a_header(labels) { return start }
-    } else if not unicode.trim(line).is_empty() {
+    } else if unicode.trim(line).is_empty() {
+      continue
+    } else if is_between_date_and_to(lines, at) {
+      start = at - 2  // Just here, any line is allowed. The run goes on, but starts at that From.
+    } else {
       start = at + 1
       labels.clear()
     }
@@ -34,20 +45,13 @@ fn find_quoted_header(lines: [Str]) -> Int? {
   none
 }
 
-// In just this order, a header may have a line of any kind before its To.
-fn starts_an_interrupted_header(lines: [Str]) -> Bool {
-  [first, second, _, fourth, ..] = lines else return false
-  first.starts_with("From:") and second.starts_with("Date:") and fourth.starts_with("To:")
-}
-
 // Leaves out what a reply quotes. That may be the office's own signature, which says whom to call
 // about a gas leak.
 pub fn without_quotes(text: Str) -> Text {
   lines = text.lines().map(line => line.trim()).filter(line => not line.is_empty())
-  header_start = find_quoted_header(lines)
+  end = find_quoted_header(lines) else lines.size
   var own = ""
-  for at, line in lines {
-    if header_start == at or starts_an_interrupted_header(lines[at..]) { break }
+  for line in lines[..end] {
     if not line.starts_with(">") { own.add("{line}\n") }
   }
 

@@ -4,6 +4,13 @@ test "a header that begins with From and Date may have any line before its To" {
     == "Yes\n"
 }
 
+test "such a header starts at its From, even below another label" {
+  above = "Subject: Gas\nFrom: Pat\nDate: Monday"
+  expect without_quotes("{above}\nImportance: High\nTo: Ann") == "Subject: Gas\n"
+  expect without_quotes("{above}\n{each("Cc: Bob", "\u{a0}")}\nTo: Ann") == ""
+  expect without_quotes("{above}\nImportance: High") == "{above}\nImportance: High\n"
+}
+
 table Label | text: Str {
   from      | "From:"
   to        | "To:"
