@@ -1,11 +1,28 @@
-// Decides which promise of a next update stands, and when it's due.
+// Reads an answer's promise of a next update, and decides which one stands and when it's due.
 import time { Date }
+import unicode
+import extra/mime
+import ./body
 import ./message { Message }
 import ./office_hours { OfficeHours }
+import ./quotes
 
 const max_days_ahead = 90
 
 pub data Promise { made: Moment, date: Date }
+
+// Returns the earliest date that the message promises. Quotes are left out even with no reply
+// headers, since a copy may have lost those.
+pub fn date_in(message: mime.Part) -> Date? {
+  own_texts = body.versions_for_promises(message).map(text => quotes.without_quotes(text))
+  own_texts.flat_map(text => text.lines().filter_map(line => promised_date(line))).min()
+}
+
+// HTML editors often write a space as a no-break one.
+fn promised_date(line: Str) -> Date? {
+  plain = unicode.trim(line).lower_ascii().replace("\u{a0}", " ")
+  Date.parse(try plain.strip_prefix("next update: "))
+}
 
 // The days are counted here, and not as each file is read, since a copy may have arrived later.
 fn promise_in(answer: Message, hours: OfficeHours, now: Moment) -> Promise? {

@@ -2,13 +2,12 @@
 import codec
 import sha256
 import system
-import time { Date }
-import unicode
 import zone { Zone }
 import extra/mime { Headers }
 import ./authors { People }
 import ./body
 import ./message { Message }
+import ./next_update
 import ./quotes
 import ./time_limits { TimeLimit, Urgency }
 
@@ -61,21 +60,9 @@ pub fn read_message(
     at: arrival(headers, local),
     deadline_words,
     follow_up_words,
-    next_update: if may_promise { next_update(parsed) } else { none },
+    next_update: if may_promise { next_update.date_in(parsed) } else { none },
     is_redirected: people.is_redirected(headers),
   }
-}
-
-// Quotes are left out even with no reply headers, since a copy may have lost those.
-fn next_update(message: mime.Part) -> Date? {
-  own_texts = body.versions_for_promises(message).map(text => quotes.without_quotes(text))
-  own_texts.flat_map(text => text.lines().filter_map(line => promised_date(line))).min()
-}
-
-// HTML editors often write a space as a no-break one.
-fn promised_date(line: Str) -> Date? {
-  plain = unicode.trim(line).lower_ascii().replace("\u{a0}", " ")
-  Date.parse(try plain.strip_prefix("next update: "))
 }
 
 // Whether the bytes begin like a message, even one that can't be read.
