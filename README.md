@@ -116,29 +116,72 @@ doesn't include the other folders in it. A subfolder is one such as `Inbox/Flat 
 `.Finished.2026`, Thunderbird's `Inbox.sbd/Flat 4` or KMail's `.Inbox.directory/Flat 4`.
 [NOTES.md](NOTES.md) has the finer rules.
 
-## What can still hide a request
-Each of these can keep a request off the list, or too far down it, with no warning.
+## Known limits
+Each of these can make the list wrong, usually with no warning. They're grouped by what you'd see.
 
+### A request is missing
 | Limit | What the office can do |
 |-|-|
 | A colleague's forward isn't a request. | Redirect the tenant's message, or move it to the inbox. |
-| Nor is a form's mail from an office address, if its Reply-To is missing, blank or the office's own. | Have the form put the tenant in Reply-To, and the office in To. |
-| Mail from `not_tenants`, or marked as an automatic reply, isn't listed. | Keep `not_tenants` narrow. Try a request and a follow-up through any portal. |
+| Nor is a form's mail from an office address, if its Reply-To is missing, blank or the office's own, or if the office is only in Bcc. | Have the form put the tenant in Reply-To, and the office in To. |
+| Mail from `not_tenants`, or marked as an automatic reply, isn't listed. Nor is a tenant's whose Reply-To names a contractor first. | Keep `not_tenants` narrow. Try a request and a follow-up through any portal. |
+| `X-Autoreply: no` marks mail as automatic. On a reply, so do a subject that begins "Auto:", an empty `Auto-Submitted` and an empty Return-Path. | Glance at the inbox for mail that has no row. |
 | A message that reuses its sender's Message-ID is taken for a copy. | Have forms and portals give each message a new one. |
-| An office autoresponder with no known mark counts as a person. | Have it add `Auto-Submitted: auto-replied`. |
-| An answer counts even if it bounced. | Read the bounces, and reach the tenant another way. |
-| An answer covers all of a tenant's earlier mail in the conversation, and in any that got joined to it. | Read it all before you reply. Start a new message for a new matter. |
-| A notice that's sent to each tenant separately counts as an answer. | Send it to them all at once, or as a new message and not a reply. |
-| If the office's clock is fast, an answer can cover what a tenant writes just after it. | Keep the computers' clocks set. |
-| Deleted mail doesn't count. If only a reminder is left, the clock starts there. | File requests, and don't delete them. |
-| Nor does mail in a folder that isn't watched, such as Junk, `Inbox.old`, `Inbox.Flat 4` or `Inbox/.Flat 4`. | Look through Junk, and list the others in the config. |
+| Mail isn't read in a folder that isn't watched, such as Junk, `Inbox.old`, `Inbox.Flat 4` or `Inbox/.Flat 4`. | Look through Junk, and list the others in the config. |
 | Links aren't followed, and files that are hidden, or named `dovecot.index*` or `dovecot.list.index*`, aren't read. | Keep mail in real folders, under the names that the mail program gave it. |
 | A folder called tmp isn't read if one called new or cur is beside it, as in a Maildir. | Don't give your own subfolders that pair of names. |
+| In a plain folder, a message is skipped if its first line is blank or begins with `>From `. | End its name with .eml, so that it gets a warning. |
+| A deleted MH copy, such as `Finished/,1`, still files a message that's back in the inbox. | Purge deleted mail. |
 | Filing a message finishes that tenant's earlier ones in the conversation, even if it's an autoresponder's that was taken for theirs. | File it only when they're all dealt with. |
-| Any answer restarts a follow-up's clock, even one that says nothing new. | Watch `OPEN`, and promise a date. |
+
+The reverse can happen too. The office's own mail becomes a request, and answers nobody, if it has a
+colleague in Cc and a Reply-To that isn't an address, such as `Pat`. Correct or remove that Reply-To.
+
+### It looks answered
+| Limit | What the office can do |
+|-|-|
+| An office autoresponder with no known mark counts as a person. | Have it add `Auto-Submitted: auto-replied`. |
+| An emoji reaction counts as an answer. | Don't react to a tenant's mail. |
+| So does a draft that isn't recognized, such as an unflagged one in `Inbox/Entwürfe`, or one whose name ends in `!2,D`. | Keep drafts in a folder that isn't watched, or is in `ignored_subfolders`. |
+| An answer counts even if it bounced. So does a reply that's sent to the address that a tenant mistyped. | Read the bounces, and reach the tenant another way. |
+| An answer covers all of a tenant's earlier mail in the conversation, and in any that got joined to it. That includes an emergency that nobody read. | Read it all before you reply. Start a new message for a new matter. |
+| An address in angle brackets in In-Reply-To joins unrelated repairs, so answering or filing one covers the earlier ones. | Check the tenant's other repairs first. |
+| A notice that's sent to each tenant separately counts as an answer. | Send it to them all at once, or as a new message and not a reply. |
+| If the office's clock is fast, an answer can cover what a tenant writes just after it. | Keep the computers' clocks set. |
+
+### A word is missed or wrongly found
+This goes for urgent, emergency and follow-up words. If one is missed, the usual time applies.
+
+| Limit | What the office can do |
+|-|-|
+| A tenant's reply isn't searched below a quoted header, or on lines that begin with `>`, even if the words are their own. A forward or a portal's message can begin with such a header. | Read each reply to its end. |
 | A quote needs `>`, a blockquote, or English header lines that include From and Sent, or From, Date and To. A header on one line, or a bare "On Tuesday, Pat wrote:", starts no quote, so a `Next update:` below it counts as yours, and an urgent word as the tenant's. | Trim such quotes from your reply. |
-| A tenant's own words below a quoted header aren't searched, so an emergency there gets the usual deadline. | Read each reply to its end. |
-| Urgent, emergency and follow-up words match whole words only, so they're missed in languages written without spaces. | List each form, or use `leak*`. Read mail in those languages yourself. |
+| Only the listed form of a word matches, and words are missed in languages written without spaces. | List each form, or use `leak*`. Read mail in those languages yourself. |
+| In Hindi and Tamil, vowel signs are ignored, so `आग` (fire) also matches `आगे` (front). | Read the mail behind such a row. |
+| A picture between two words, with no space, hides both. | Read mail that has pictures yourself. |
+| A word is read as two if flowed text wraps inside it, or it has a zero-width space. So "flooded" can be missed, and "gasket" can count as `gas`. | Don't rely on the words alone. |
+| A body isn't searched if it's `text/enriched`, opaque S/MIME or a wrapped `message/rfc822`. | Read such mail yourself. |
+| A star only works at the end of a phrase, so `smell* of gas` misses "smells of gas". | List each form. |
+| Filing only the first message takes its words off an unanswered reminder, whose clock then starts at its own date. | File a repair only when it's done. |
+
+### A clock or a promise misleads
+| Limit | What the office can do |
+|-|-|
+| A download starts the clock if its Received line doesn't name POP or IMAP. A redirect can start it too. | Download often, and redirect at once. |
+| Deleted mail doesn't count. If only a reminder is left, the clock starts there. | File requests, and don't delete them. |
+| With no Received line, a date that's hours ahead starts the clock that much late. An emergency that follows an undated, unanswered request is never `LATE`. | Treat `no valid date` as late, and answer emergencies at once. |
+| Any answer restarts a follow-up's clock, even one that says nothing new. | Watch `OPEN`, and promise a date. |
+| A promise in HTML is missed if it has a no-break space beside a space, or its date is in a tag such as `<time>` or `<nobr>`. | Check that the row says `promised`. |
+| A promise that's struck out still counts. | Delete the line. |
+| A promise outlasts worse news. If the tenant then reports a leak, and you answer with no date, the old date stands. | Promise a new date. |
+
+### The list is slow, stale or too wide
+| Limit | What the office can do |
+|-|-|
+| One huge conversation is slow, as when a portal puts one References ID on all its mail. With nothing filed, 40,000 messages took 6 s, and 200,000 took over 200 s. | Have the portal keep requests apart. |
+| A file that isn't mail is read whole. One of 5 GB took 14 s, and as much memory. | Keep other files out of the mail folders. |
+| `watch` misses a file that's rewritten with the same size and time. | Restart it after using a tool that does that. |
+| An address is never cut short, so one long one can push every subject off the screen. | Widen the window, or use `--out`. |
 
 ## What's proved, and what's tested
 The proofs start from mail that has been read, and stop at the rows, before they're printed. They
