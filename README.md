@@ -1,11 +1,16 @@
 # Tenants Still Waiting
 
-Watches a property manager's mail folders on Linux, and lists the tenants who haven't had an answer,
-with the office hours that each has waited. It reads Maildirs, or plain folders with a file for each
-message. It keeps no database, so it can be stopped and started at any time.
+This program shows a property manager which tenants are still waiting for an answer to a repair
+request. It reads the office's mail folders on Linux, counts the office hours that each tenant has
+waited, and lists the requests by their deadlines.
 
-Build it with `stet build -o tmp/waiting`, and try it on the example:
+The folders can be Maildirs, or plain folders with a file for each message. The program never changes
+the mail and keeps no database, so you can stop and start it at any time.
 
+## Listing who's waiting
+From this folder, build the program and run it on the example's mail:
+
+    stet build -o tmp/waiting
     tmp/waiting list example/mail --config example/office.json
 
 On the evening of 7 January 2027, that printed:
@@ -17,9 +22,17 @@ On the evening of 7 January 2027, that printed:
     Fri 08 Jan 10:20          0h40  no heat*  Bob Ito <bob@home.example>  Re: Boiler
     Sat 09 Jan 12:00          5h00            Cy Novak <cy@home.example>  Stair light
 
-A request leaves that table when you reply to the tenant, or file their latest message as finished.
-Mail to two or more people outside `office` and `not_tenants` is a notice, and only answers the
-messages that its reply headers name.
+`DUE` is when the answer is due, and `WAITED` is the office hours so far. `URGENT` shows the word that
+brought a deadline forward, as Bob's "no heating" did. Ann has had an automatic reply and has sent a
+reminder, but her clock still runs from her first message.
+
+If you run it later, you'll see the same requests with the same deadlines. What changes is the time in
+the first line, `WAITED`, and which rows are marked and counted as late. After 2027, `DUE` also shows
+the year.
+
+A request leaves the table when you reply to the tenant, or file their latest message by moving it to
+the Finished folder. Mail to two or more people, not counting colleagues and contractors, is a notice,
+and only answers the messages that its reply headers name.
 
 If a tenant mistypes their address in your web form, `TENANT` shows what they typed, such as
 `ann.home.example` or a phone number. A reply to their real address leaves that row, so file the request.
@@ -33,14 +46,38 @@ If a tenant mistypes their address in your web form, `TENANT` shows what they ty
 at the top of the list, as does an mbox that holds several messages, and `list` then exits with 1.
 Both commands exit with 2 if they can't go on.
 
-## Emergencies
+## The config
+To use your own mail, copy [example/office.json](example/office.json), and put in your office's
+addresses and hours. The config is read once, at the start, so restart `watch` after you change it.
+
+| Setting | Meaning | Default |
+|-|-|-|
+| `office` | The office's addresses. `@example.com` is a whole domain. | required |
+| `office_hours` | Opening times, for days such as `sat` or `mon-fri` | required |
+| `deadline_hours` | The office hours allowed for an answer, from 0.01 to 1000 | required |
+| `urgent_words` | Words or phrases, each with fewer hours, which apply until their message is finished. `leak*` matches any ending. | none |
+| `emergency_words` | Like `urgent_words`, each with from 0.01 to 1000 hours that run round the clock | none |
+| `follow_up_hours` | The office hours allowed between answers, from 0.01 to 1000 | no follow-ups |
+| `follow_up_words` | Like `urgent_words`, each with at most `follow_up_hours` | none |
+| `holidays` | Dates when the office is closed | none |
+| `time_zone` | A name such as `Europe/London` | the machine's |
+| `not_tenants` | Addresses or domains that are never listed, such as contractors' | none |
+| `inbox`, `sent`, `finished` | Lists of folders inside the mail folder. Their subfolders count too. | `["Inbox"]`, `["Sent"]`, `["Finished"]` |
+| `ignored_subfolders` | The names of subfolders to leave out, in place of the usual ones | Drafts, Junk, Outbox, Spam, Trash |
+
+For Maildir++, write `"inbox": ["."], "sent": [".Sent"], "finished": [".Finished"]`. The folder `.`
+doesn't include the other folders in it. A subfolder is one such as `Inbox/Flat 4`,
+`.Finished.2026`, Thunderbird's `Inbox.sbd/Flat 4` or KMail's `.Inbox.directory/Flat 4`.
+[NOTES.md](NOTES.md) has the finer rules.
+
+## Optional: emergencies
 Deadlines count office hours, so a smell of gas that's reported after closing on Saturday isn't due
 until Monday. To have a word's hours run round the clock, add to the config:
 
     "emergency_words": {"gas": 0.5, "flood*": 2, "no water": 24}
 
-These are real hours from the start of the wait, through nights, holidays and clock changes. If Ann
-wrote at 12:05 on Saturday, both `list` and `watch` show this on Sunday:
+These are real hours from the start of the wait, through nights, holidays and clock changes. The
+example's mail has no emergency. But if Ann reported gas at 12:05 on Saturday, Sunday's list might be:
 
     Sun 10 Jan 2027 12:00 GMT: 2 waiting (1 late), 0 answered, 0 finished
 
@@ -55,7 +92,7 @@ wrote at 12:05 on Saturday, both `list` and `watch` show this on Sunday:
 - The word applies until its message is finished, so a tenant who writes again after your answer has
   an emergency again. Follow-ups ignore these words, and count only office hours.
 
-## Following up on repairs
+## Optional: following up on repairs
 "We'll look into it" ends a tenant's wait, but doesn't mend the tap. To keep a clock on each answered
 repair until it's filed, add to the config:
 
@@ -63,7 +100,8 @@ repair until it's filed, add to the config:
     "follow_up_words": {"leak*": 7, "mould": 14}
 
 A tenant may then go 21 office hours without another answer, or 7 if they've mentioned a leak. Both
-`list` and `watch` gain a second line, and a table below the waiting one:
+`list` and `watch` gain a second line, and a table below the waiting one. Nobody in the example's mail
+has been answered yet, but with three answered repairs the list might be:
 
     Thu 07 Jan 2027 23:56 GMT: 0 waiting (0 late), 3 answered, 0 finished
     3 to follow up (2 late)
@@ -92,29 +130,6 @@ A tenant who writes again is in both tables. `no valid date` means that none of 
 believable date, so answer again. When you first turn this on, every old answered request that was
 never filed gets a row. If `watch` runs out of screen, it cuts the follow-ups before the waiting rows,
 and the second line still counts them.
-
-## The config
-It's a JSON file like [example/office.json](example/office.json), and is read once, at the start.
-
-| Setting | Meaning | Default |
-|-|-|-|
-| `office` | The office's addresses. `@example.com` is a whole domain. | required |
-| `office_hours` | Opening times, for days such as `sat` or `mon-fri` | required |
-| `deadline_hours` | The office hours allowed for an answer, from 0.01 to 1000 | required |
-| `urgent_words` | Words or phrases, each with fewer hours. `leak*` matches any ending. | none |
-| `emergency_words` | Like `urgent_words`, each with from 0.01 to 1000 hours that run round the clock | none |
-| `follow_up_hours` | The office hours allowed between answers, from 0.01 to 1000 | no follow-ups |
-| `follow_up_words` | Like `urgent_words`, each with at most `follow_up_hours` | none |
-| `holidays` | Dates when the office is closed | none |
-| `time_zone` | A name such as `Europe/London` | the machine's |
-| `not_tenants` | Addresses or domains that are never listed, such as contractors' | none |
-| `inbox`, `sent`, `finished` | Lists of folders inside the mail folder. Their subfolders count too. | `["Inbox"]`, `["Sent"]`, `["Finished"]` |
-| `ignored_subfolders` | The names of subfolders to leave out | Drafts, Junk, Outbox, Spam, Trash |
-
-For Maildir++, write `"inbox": ["."], "sent": [".Sent"], "finished": [".Finished"]`. The folder `.`
-doesn't include the other folders in it. A subfolder is one such as `Inbox/Flat 4`,
-`.Finished.2026`, Thunderbird's `Inbox.sbd/Flat 4` or KMail's `.Inbox.directory/Flat 4`.
-[NOTES.md](NOTES.md) has the finer rules.
 
 ## Known limits
 Each of these can make the list wrong, usually with no warning. They're grouped by what you'd see.
@@ -184,9 +199,30 @@ This goes for urgent, emergency and follow-up words. If one is missed, the usual
 | An address is never cut short, so one long one can push every subject off the screen. | Widen the window, or use `--out`. |
 
 ## What's proved, and what's tested
+### In short
+A rule that's proved has been checked by the compiler for all possible mail. One that's only tested has
+been tried on many examples. If the mail has been read correctly, and sorted into the right
+conversations, these are proved:
+
+- A tenant who's waiting has exactly one row for that conversation. The rows go by their deadlines,
+  after any with no valid date.
+- A reminder, a duplicate or a reply that's known to be automatic never ends a wait, or makes it start
+  later.
+- A tenant whose message is the newest, and hasn't been answered or filed, is waiting, even if their
+  repair was finished before.
+- An urgent or emergency word never gives you more time. A waiting emergency with a valid date is late
+  once its hours have passed, even if the office is closed.
+- With follow-ups on, an unfinished repair is always in at least one of the two tables.
+
+Reading the mail and sorting it into conversations are only tested, and most of the limits above lie
+there. So are following files as they're read, flagged and moved, working out when the office is open,
+keeping an answered repair unfinished until it's filed, and printing the list.
+
+### In full
 The proofs start from mail that has been read, and stop at the rows, before they're printed. They
 show that a list is right, and not that the program never stops with an error. Most of the rules are
-stated in [src/guarantees](src/guarantees).
+stated in [src/guarantees](src/guarantees), and `stet prove` checks them. The tests of the whole program
+are in [src/scenes](src/scenes) and [test](test), and `stet test --scripts` runs them with the rest.
 
 Filing is proved to finish a tenant's mail. That answered mail stays unfinished until it's filed is
 only tested, and the rules below that speak of unfinished mail rely on it.

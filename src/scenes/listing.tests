@@ -1,5 +1,6 @@
 // All that `list` prints, and its errors.
-import server/scenarios { CommandResult, run_command }
+import server/scenarios { CommandResult, run_command, write_file }
+import ../samples { moment }
 import ./letters {
   Letter, ann, answer, automatic_reply, dripping_tap, reminder, smell_of_gas, tap_on_thursday,
   tap_row,
@@ -31,6 +32,25 @@ test "lists the open requests by deadline" with scenarios {
 
         TENANT'S TURN     SUBJECT
         ann@home.example  Door
+
+        """,
+    }
+  })
+}
+
+const example_mail = embed "../../example/mail/"
+
+test "the example prints what README.md shows" with scenarios {
+  office_at(moment("2027-01-07T20:49:00Z"), () => {
+    for (path, contents) in example_mail { write_file("mail/{path}", contents) }
+    expect run_list() == CommandResult {
+      stdout: """
+        Thu 07 Jan 2027 20:49 GMT: 3 waiting (1 late), 0 answered, 0 finished
+
+        DUE                     WAITED  URGENT    TENANT                      SUBJECT
+        Tue 05 Jan 17:00  LATE   28h00            Ann Lee <ann@home.example>  Dripping tap
+        Fri 08 Jan 10:20          0h40  no heat*  Bob Ito <bob@home.example>  Re: Boiler
+        Sat 09 Jan 12:00          5h00            Cy Novak <cy@home.example>  Stair light
 
         """,
     }
