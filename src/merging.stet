@@ -6,29 +6,45 @@ import ./message { Message }
 // The sender is part of a message's identity, so that nobody's mail can hide another's by its ID.
 pub spec fn is_copy(a: Message, b: Message) -> Bool { a.id == b.id and a.address == b.address }
 
-// Which of a message's facts are compared. Its facts are its author, whether it's filed, its
-// arrival, reply headers, recipients and words, and its promise. Its subject, name and redirection
-// aren't among them, since no clock depends on those.
-pub type Facts =
-  | all
-  | for_a_wait  // all but the follow-up words and the promise
+// What a copy says that a clock can depend on. Its subject, name and redirection aren't facts.
+table Fact        | affects_a_wait: Bool {
+  author          | true
+  filing          | true
+  arrival         | true
+  parents         | true
+  recipients      | true
+  deadline_words  | true
+  follow_up_words | false
+  promise         | false
+}
 
-// Whether `stored` is a copy of `message` that would add nothing to these facts.
-pub spec fn covers(message: Message, stored: Message, facts: Facts) -> Bool {
-  is_copy(stored, message)
-    and message.author.weight >= stored.author.weight
-    and (message.is_filed or not stored.is_filed)
-    and (stored.at is none
-      or (message.at is not none and message.age_order() <= stored.age_order()))
-    and (every id in stored.parents { message.parents.has(id) })
-    and (every address in stored.recipients { message.recipients.has(address) })
-    and (every word in stored.deadline_words { message.deadline_words.has(word) })
-    and if facts is :all {
-      (every word in stored.follow_up_words { message.follow_up_words.has(word) })
-        and if stored.next_update is some(date) {
-          message.next_update is some(kept) and kept.day_number() <= date.day_number()
-        }
+// Which facts are compared.
+pub type Facts = all | for_a_wait
+
+spec fn Facts.include(self, fact: Fact) -> Bool { self is :all or fact.affects_a_wait }
+
+// Whether `stored` is a copy of `message` that would add nothing to this fact.
+spec fn covers_fact(message: Message, stored: Message, fact: Fact) -> Bool {
+  is_copy(stored, message) and match fact {
+    :author => message.author.weight >= stored.author.weight
+    :filing => message.is_filed or not stored.is_filed
+    :arrival =>
+      stored.at is none or (message.at is not none and message.age_order() <= stored.age_order())
+    :parents => every id in stored.parents { message.parents.has(id) }
+    :recipients => every address in stored.recipients { message.recipients.has(address) }
+    :deadline_words => every word in stored.deadline_words { message.deadline_words.has(word) }
+    :follow_up_words => every word in stored.follow_up_words { message.follow_up_words.has(word) }
+    :promise => if stored.next_update is some(date) {
+      message.next_update is some(kept) and kept.day_number() <= date.day_number()
     }
+  }
+}
+
+// Whether it would add nothing to any of these.
+pub spec fn covers(message: Message, stored: Message, facts: Facts) -> Bool {
+  every fact in Fact.all {
+    if facts.include(fact) { covers_fact(message, stored, fact) }
+  }
 }
 
 // Whether each of the message's facts is in one of its copies.
@@ -140,10 +156,15 @@ pub fn distinct(take copies: List<Message>) -> List<Message> {
   messages
 }
 
-// Whether the copies in `a` would add nothing to these facts of those in `b`.
+// Whether the copies in `a` would add nothing to these facts of those in `b`. Each fact may be
+// covered by a different copy.
 pub spec fn is_within(a: [Message], b: [Message], facts: Facts) -> Bool {
   every stored in a {
-    any other in b { covers(other, stored, facts) }
+    every fact in Fact.all {
+      if facts.include(fact) {
+        any other in b { covers_fact(other, stored, fact) }
+      }
+    }
   }
 }
 

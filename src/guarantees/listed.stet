@@ -21,6 +21,13 @@ spec fn is_newest(latest: Message, copies: [Message]) -> Bool {
   }
 }
 
+proof fn merging_makes_nothing_newer(other: Message, latest: Message, copies: [Message]) {
+  require copies.has(latest) and latest.at is not none and is_newest(latest, copies)
+  require merging.is_made_of(other, copies)
+
+  claim not other.parents.has(latest.id) and other.age_order() <= latest.age_order()
+}
+
 // This goes all the way from the stored copies to the list, however they're merged and joined.
 pub proof fn newest_message_is_listed(
   copies: List<Message>,
@@ -49,8 +56,12 @@ pub proof fn newest_message_is_listed(
     if all.first_where(mail => mail.any(whole => covers(whole, latest, :all))) is some(mail)
         and mail.first_where(whole => covers(whole, latest, :all)) is some(whole) {
       prove whole.author is :tenant and not whole.is_filed and whole.at == latest.at
-      prove every other in mail { not other.parents.has(latest.id) }
-      prove every other in mail { other.age_order() <= latest.age_order() }
+      prove every other in mail {
+        not other.parents.has(latest.id) and other.age_order() <= latest.age_order()
+      } by {
+        merging_makes_nothing_newer(other, latest, copies)
+      }
+
       prove turns.is_waiting(mail, whole, latest.address, now)
       prove first_unanswered(mail, latest.address, now) is some(first)
         and first.age_order() <= latest.age_order()
