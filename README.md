@@ -208,14 +208,14 @@ conversations, these are proved:
   after any with no valid date.
 - A reminder, a duplicate or a reply that's known to be automatic never ends a wait, or makes it start
   later.
-- A tenant whose message is the newest, and hasn't been answered or filed, is waiting, even if their
+- If the newest message is a tenant's, has no reply and isn't filed, they're waiting, even if their
   repair was finished before.
-- An urgent or emergency word never gives you more time. A waiting emergency with a valid date is late
-  once its hours have passed, even if the office is closed.
+- An urgent or emergency word never gives you more time. A waiting emergency is late once its hours
+  have passed, even if the office is closed, unless its row says `no valid date`.
 - With follow-ups on, an unfinished repair is always in at least one of the two tables.
 
-Reading the mail and sorting it into conversations are only tested, and most of the limits above lie
-there. So are following files as they're read, flagged and moved, working out when the office is open,
+Most of the limits above come from reading the mail and sorting it into conversations, which are only
+tested. So are following files as they're read, flagged and moved, working out when the office is open,
 keeping an answered repair unfinished until it's filed, and printing the list.
 
 ### In full
