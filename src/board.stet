@@ -5,7 +5,7 @@ import ./message { Message }
 import ./office_hours { OfficeHours, Timetable, Wait }
 import ./tables { are_ranked, rank, timetable_for }
 import ./time_limits { TimeLimit, Urgency }
-import ./turns { first_unanswered, is_answered }
+import ./turns { first_unanswered }
 
 pub data Request {
   first: Message,        // the tenant's first unanswered message
